@@ -1,0 +1,50 @@
+// Splits a commentary into its comments. Each starts at a line that begins with [[.
+import unicode
+import ./quotations { Defect, Quotation }
+
+pub data Comment {
+  line: Int,
+  typed: Str,  // All of the comment, as it was typed.
+  opening: Opening,
+  explanation: Str,  // The end of `typed`, after the quotation.
+}
+
+pub type Opening = quoted(Quotation) | unreadable(Defect)
+
+// No text is dropped. Any that comes before the first quotation is returned as a comment too.
+pub fn parse(file: Str) -> List<Comment> {
+  text = file.trim_prefix("\u{feff}")
+  var comments = List<Comment>(), start = 0, first_line = 1, at = 0
+  for index, line in text.split_inclusive('\n') {
+    if unicode.trim(line).starts_with("[[") {
+      if parse_comment(text[start..at], first_line) is some(comment) { comments.push(comment) }
+      start = at
+      first_line = index + 1
+    }
+
+    at += line.size
+  }
+
+  if parse_comment(text[start..], first_line) is some(comment) { comments.push(comment) }
+  comments
+}
+
+// Returns none if the text is blank.
+fn parse_comment(text: Str, first_line: Int) -> Comment? {
+  typed = unicode.trim(text)
+  if typed.is_empty() { return none }
+
+  line = first_line + unicode.split_prefix_where(text, c => c.is_space()).0.count("\n")
+  marked = typed.strip_prefix("[[") else return unreadable(typed, line, :unmarked)
+  (inside, some(rest)) = marked.cut_text("]]") else return unreadable(typed, line, :unclosed)
+  explanation = unicode.trim(rest)
+  quotation = quotations.parse(inside) catch defect {
+    return Comment { line, typed, opening: :unreadable(defect), explanation }
+  }
+
+  Comment { line, typed, opening: :quoted(quotation), explanation }
+}
+
+fn unreadable(typed: Str, line: Int, defect: Defect) -> Comment {
+  Comment { line, typed, opening: :unreadable(defect), explanation: typed }
+}

@@ -1,0 +1,32 @@
+test "a comment runs until the next line that begins with a quotation" {
+  comments = parse("\u{feff}[[a]] One [[b]]\n\n  two.\n\n  [[c …\nd]]\r\nThree.\r\n")
+  expect comments.map(comment => comment.line) == [1, 5]
+  expect comments.map(comment => comment.explanation) == ["One [[b]]\n\n  two.", "Three."]
+  expect comments[1].opening == :quoted(quotations.parse("c … d"))
+}
+
+test "text that has no readable quotation is kept" {
+  comments = parse("\nHomage.\n[[a] One.\n[[]] Two.")
+  expect comments.map(comment => comment.line) == [2, 3, 4]
+  expect comments.map(comment => comment.typed) == ["Homage.", "[[a] One.", "[[]] Two."]
+  expect comments.map(comment => comment.opening)
+    == [:unreadable(:unmarked), :unreadable(:unclosed), :unreadable(:no_words)]
+}
+
+expect parse(" \n\n").is_empty()
+
+table Token | text: Str {
+  word      | "jīva"
+  open      | "[["
+  close     | "]]"
+  at        | "@"
+  gap       | "…"
+  space     | " "
+  newline   | "\n"
+}
+
+test "the comments have all of the file but the space between them" (tokens: List<Token>) {
+  file = tokens.map(token => token.text).join("")
+  kept = parse(file).map(comment => comment.typed).join("")
+  expect kept.words().list().join("") == file.words().list().join("")
+}

@@ -1,0 +1,53 @@
+// What counts as a word, and when two words are the same.
+import unicode
+
+// The offsets of a word in a text.
+pub data Word { start: Size, end: Size }
+
+// Finds the words, which are parted by spaces and punctuation.
+pub fn split(text: Str) -> List<Word> {
+  var words = List<Word>(), start: Size? = none
+  for (at, c) in unicode.char_indices(text) {
+    if is_separator(c) {
+      if start.take() is some(first) { words.push(Word { start: first, end: at }) }
+    } else if start is none and not unicode.is_default_ignorable(c) {
+      start = at
+    }
+  }
+
+  if start is some(first) { words.push(Word { start: first, end: text.size }) }
+  words
+}
+
+fn is_separator(c: Char) -> Bool {
+  c.is_space() or unicode.is_punctuation_or_symbol(c) or unicode.category(c) is :control
+}
+
+// The spelling by which a word is compared. It keeps the diacritics, since kāla isn't kala, but not
+// case, invisible joiners, or whether an accent was typed as a character of its own.
+pub fn key(word: Str) -> Text {
+  var visible = ""
+  for c in word.chars {
+    if not unicode.is_default_ignorable(c) { visible.push_char(c) }
+  }
+
+  unicode.name_key(visible)
+}
+
+fn keys_of(text: Str) -> List<Text> { split(text).map(word => key(text[word.start..word.end])) }
+
+test "spaces and punctuation part words, and vowel signs don't" {
+  expect keys_of("jīva-ajīva,\r\n'ca' |") == ["jīva", "ajīva", "ca"]
+  expect keys_of("परस्परोपग्रहो जीवानाम्॥") == ["परस्परोपग्रहो", "जीवानाम्"]
+  expect keys_of(" \u{200d} । ") == []
+}
+
+test "diacritics count, but not how they were typed" {
+  expect key("kāla") != key("kala")
+  expect key(each("Kāla", "ka\u{304}la", "kā\u{ad}la")) == "kāla"
+  expect key("मोक्\u{200d}ष") == "मोक्ष"
+}
+
+test "a word's key is never empty, and has no space" (text: Text) {
+  expect keys_of(text).all(word => not word.is_empty() and not word.has(' '))
+}

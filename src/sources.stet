@@ -1,0 +1,182 @@
+// A text that quotations are looked for in, and the search for them.
+import extra/multi_search
+import ./numbers { VerseNumber }
+import ./quotations { Phrase, Quotation }
+import ./words
+
+// A stretch of text that no quotation may run out of, such as a verse.
+pub data Unit { text: Str, line: Int, number: VerseNumber? }
+
+pub type Source {
+  pub readonly units: List<Unit>,
+  // The words' keys, each between spaces, and a newline after each unit. To find a phrase is then
+  // to find a string, whether or not its words are cut.
+  keys: Text,
+  words: List<IndexedWord>,
+  units_by_number: Map<VerseNumber, List<Size>>,
+}
+
+// `start` and `end` are offsets in the unit's text.
+type IndexedWord { unit: Size, line: Int, start: Size, end: Size, key_start: Size }
+
+// Where a phrase or a quotation is. The offsets are in the source's keys, so they put passages in
+// order, even two parts of one compound.
+pub data Passage { unit: Size, start: Size, end: Size }
+
+pub fn Source.new(take units: List<Unit>) -> Source {
+  var keys = "", indexed = List<IndexedWord>(), units_by_number = Map<VerseNumber, List<Size>>()
+  for index, unit in units {
+    if unit.number is some(number) { units_by_number.get_or_insert(number, []).push(index) }
+
+    var line = unit.line, at = 0
+    for word in words.split(unit.text) {
+      line += unit.text[at..word.start].count("\n")
+      at = word.end
+      keys.push(' ')
+      indexed.push(IndexedWord {
+        unit: index,
+        line,
+        start: word.start,
+        end: word.end,
+        key_start: keys.size,
+      })
+
+      keys.add(words.key(unit.text[word.start..word.end]))
+    }
+
+    keys.add(" \n")
+  }
+
+  Source { units, keys, words: indexed, units_by_number }
+}
+
+// The indexes of the units that have this number. There are several if each chapter starts at 1.
+pub fn Source.numbered(self, number: VerseNumber) -> [Size] {
+  from self
+
+  @units_by_number.get(number) else []
+}
+
+// The index of the word that has this offset of the keys.
+fn Source.word_at(self, offset: Int) -> Int {
+  @words.partition_point(word => word.key_start <= offset) - 1
+}
+
+// Where each of some phrases is in a source, in order.
+pub type Concordance { places: Map<Phrase, List<Passage>> }
+
+// A searcher's tables can take a kilobyte for each byte that it looks for. So it's given only the
+// start of each phrase, and only so many phrases at a time.
+const needle_size = 48
+const needles_per_pass = 4096
+
+pub fn Source.concordance(self, phrases: [Phrase]) -> Concordance {
+  var places = Map<Phrase, List<Passage>>()
+  for batch in Set.of(phrases).keys().chunks(needles_per_pass) {
+    patterns = batch.map(phrase => pattern_of(phrase))
+    needles = patterns.map(pattern => pattern.bytes.first_items(needle_size))
+    searcher = multi_search.compile(needles, :overlapping, ignore_case: false)
+      else panic("the needles are few and short, and none is empty")
+
+    var found = List.filled(batch.size, List<Passage>())
+    searcher.each_end(@keys.bytes, (needle_end, index) => {
+      at = needle_end - needles[index].size
+      if @keys.bytes[at..].starts_with(patterns[index]) {
+        start = if batch[index].starts_inside_word { at } else { at + 1 }
+        unit = @words[@word_at(start)].unit
+        found[index].push(Passage { unit, start, end: start + batch[index].keys.size })
+      }
+    })
+
+    for index, passages in take found { places[batch[index]] = passages }
+  }
+
+  Concordance { places }
+}
+
+fn pattern_of(phrase: Phrase) -> Text {
+  before = if phrase.starts_inside_word { "" } else { " " }
+  after = if phrase.ends_inside_word { "" } else { " " }
+  "{before}{phrase.keys}{after}"
+}
+
+// Returns every passage that a quotation could mean, in order. Its phrases must be in `known`.
+pub fn Source.find(self, quotation: Quotation, known: Concordance) -> List<Passage> {
+  places = quotation.phrases.map(phrase => known.places_of(phrase))
+  units = if quotation.verse is some(number) {
+    copy @numbered(number)
+  } else {
+    likely_units(places)
+  }
+
+  var found = List<Passage>()
+  for unit in units {
+    add_passages(edit found, unit, places.map(each => within(each, unit)))
+  }
+
+  found
+}
+
+fn Concordance.places_of(self, phrase: Phrase) -> [Passage] {
+  from self
+
+  @places.get(phrase) else panic("the concordance has every phrase that is looked for")
+}
+
+// The units that have the rarest of the phrases.
+fn likely_units(places: [[Passage]]) -> List<Size> {
+  rarest = places.min_by(each => each.size) else panic("a quotation has a phrase")
+  var units = rarest.map(passage => passage.unit)
+  units.dedup()
+  units
+}
+
+fn within(passages: [Passage], unit: Size) -> [Passage] {
+  rest = passages[passages.partition_point(passage => passage.unit < unit)..]
+  rest[..rest.partition_point(passage => passage.unit == unit)]
+}
+
+fn starting_from(passages: [Passage], offset: Size) -> [Passage] {
+  passages[passages.partition_point(passage => passage.start < offset)..]
+}
+
+// Adds each stretch of a unit that runs from the first phrase to the last, with the others between.
+fn add_passages(edit found: List<Passage>, unit: Size, places: [[Passage]]) {
+  for first in places[0] {
+    if places.size == 1 {
+      found.push(Passage { unit, start: first.start, end: first.end })
+      continue
+    }
+
+    // The earliest place for each phrase in the middle leaves the most places for the last.
+    var reached = first.end
+    for middle in places[1..places.size - 1] {
+      next = starting_from(middle, reached).first() else return
+      reached = next.end
+    }
+
+    for last in starting_from(places[places.size - 1], reached) {
+      found.push(Passage { unit, start: first.start, end: last.end })
+    }
+  }
+}
+
+// The line of the source's file on which a passage starts.
+pub fn Source.line_of(self, passage: Passage) -> Int { @words[@word_at(passage.start)].line }
+
+// A longer excerpt is shown by this many of its first words, and as many of its last.
+const excerpt_edge = 15
+
+// A passage's words on one line, as the source spells them. A word that's cut is given whole.
+pub fn Source.excerpt(self, passage: Passage) -> Text {
+  first = @word_at(passage.start)
+  last = @word_at(passage.end - 1)
+  if last - first < 2 * excerpt_edge { return @spelling(first, last) }
+
+  "{@spelling(first, first + excerpt_edge - 1)} … {@spelling(last - excerpt_edge + 1, last)}"
+}
+
+fn Source.spelling(self, first: Int, last: Int) -> Text {
+  text = @units[@words[first].unit].text
+  text[@words[first].start..@words[last].end].words().list().join(" ")
+}

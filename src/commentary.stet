@@ -11,6 +11,10 @@ pub data Comment {
 
 pub type Opening = quoted(Quotation) | unreadable(Defect)
 
+pub fn Comment.quotation(self) -> Quotation? {
+  if @opening is :quoted(quotation) { quotation } else { none }
+}
+
 // No text is dropped. Any that comes before the first quotation is returned as a comment too.
 pub fn parse(file: Str) -> List<Comment> {
   text = file.trim_prefix("\u{feff}")

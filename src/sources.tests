@@ -1,4 +1,3 @@
-import ./numbers
 import ./quotations
 import ./verses
 

@@ -1,0 +1,127 @@
+// Uses the order of a file's comments to choose among the places that each could mean.
+//
+// A reading gives each comment one of its places. The best readings are those with the longest
+// chain of comments that are in order. A place is ruled out only if no best reading uses it.
+
+pub data Spot { start: Size, end: Size }
+
+// In a chain, no spot starts before the one that it follows. This says whether it may be the same.
+pub type Repeats = allowed | refused
+
+pub type Verdict =
+  | anywhere  // Some best reading has this comment out of order, and then any place is as good.
+  | among(Set<Spot>)
+
+pub fn Verdict.allows(self, spot: Spot) -> Bool {
+  match self {
+    :anywhere => true
+    :among(spots) => spots.has(spot)
+  }
+}
+
+// Returns a verdict for each comment, given the spots that each could mean.
+pub fn judge(choices: [[Spot]], repeats: Repeats) -> List<Verdict> {
+  claim result.size == choices.size
+
+  last_start = choices.map(spots => spots.max_by(spot => spot.start)?.start else 0).max() else 0
+  lengths = longest_chains_to(choices, Chains(last_start, repeats))
+  longest = lengths.map(each => each.max() else 0).max() else 0
+
+  // Going backward finds the spots that are on a longest chain, and how far such a chain can jump.
+  var chains = Chains(last_start, repeats), verdicts = List.filled(choices.size, Verdict.anywhere)
+  var furthest_next = List.filled(choices.size, 0), latest_first = 0
+  for comment, spots in reverse choices {
+    var kept = Set<Spot>(), found = List<(Spot, Chain)>()
+    for index, spot in spots {
+      mirrored = Spot { start: last_start - spot.start, end: spot.end }
+      rest = chains.best_before(mirrored)
+      if lengths[comment][index] + rest.length < longest { continue }
+
+      kept.add(spot)
+      found.push((mirrored, Chain { length: rest.length + 1, comment }))
+      next = if rest.length == 0 { choices.size } else { rest.comment }
+      furthest_next[comment] = max(furthest_next[comment], next)
+      if lengths[comment][index] == 1 { latest_first = max(latest_first, comment) }
+    }
+
+    for (spot, chain) in found { chains.add(spot, chain) }
+    verdicts[comment] = :among(kept)
+  }
+
+  var skipped_before = latest_first
+  for comment, next in furthest_next {
+    if comment < skipped_before { verdicts[comment] = :anywhere }
+    skipped_before = max(skipped_before, next)
+  }
+
+  verdicts
+}
+
+// The length of the longest chain that ends at each spot. These take most of the program's memory
+// when common words are quoted, so they're kept in four bytes.
+fn longest_chains_to(choices: [[Spot]], take chains: Chains) -> List<List<u32>> {
+  var all = List<List<u32>>()
+  for comment, spots in choices {
+    lengths = spots.map(spot => u32(chains.best_before(spot).length + 1))
+    for index, spot in spots { chains.add(spot, Chain { length: lengths[index], comment }) }
+    all.push(lengths)
+  }
+
+  all
+}
+
+// A chain, and the comment that it ends with.
+type Chain { length: Int = 0, comment: Int = 0 }
+
+fn Chain.beats(self, other: Chain) -> Bool {
+  @length > other.length or (@length == other.length and @comment > other.comment)
+}
+
+// The best chains that have been found so far, by the spots that they end at.
+type Chains {
+  repeats: Repeats,
+  by_start: List<Chain>,  // A Fenwick tree of maximums, whose indexes are one more than the starts.
+  rivals: Map<Size, Rivals> = Map(),  // This is only needed if repeats are refused.
+}
+
+// Of the chains to the spots with one start: the best, its spot's end, and the best to another end.
+type Rivals { best: Chain = Chain {}, end: Size, runner_up: Chain = Chain {} }
+
+fn Chains.new(last_start: Size, repeats: Repeats) -> Chains {
+  Chains { repeats, by_start: List.filled(last_start + 2, Chain {}) }
+}
+
+// The best chain that this spot can follow.
+fn Chains.best_before(self, spot: Spot) -> Chain {
+  var best = Chain {}, index: Int = spot.start
+  if @repeats is :allowed {
+    index += 1
+  } else if @rivals.get(spot.start) is some(rivals) {
+    best = if rivals.end == spot.end { rivals.runner_up } else { rivals.best }
+  }
+
+  while index > 0 {
+    if @by_start[index].beats(best) { best = @by_start[index] }
+    index -= index & -index
+  }
+
+  best
+}
+
+fn Chains.add(edit self, spot: Spot, chain: Chain) {
+  var index: Int = spot.start + 1
+  while index < @by_start.size and chain.beats(@by_start[index]) {
+    @by_start[index] = chain
+    index += index & -index
+  }
+
+  if @repeats is :allowed { return }
+
+  edit rivals = @rivals.get_or_insert(spot.start, Rivals { end: spot.end })
+  if chain.beats(rivals.best) {
+    runner_up = if rivals.end == spot.end { rivals.runner_up } else { rivals.best }
+    rivals = Rivals { best: chain, end: spot.end, runner_up }
+  } else if rivals.end != spot.end and chain.beats(rivals.runner_up) {
+    rivals.runner_up = chain
+  }
+}

@@ -1,8 +1,9 @@
 // A base text and its commentaries, with each comment located.
 import ./commentary { Comment }
+import ./narrowing { Search }
 import ./numbers { VerseNumber }
-import ./quotations { Defect }
-import ./sources { Passage, Source, Unit }
+import ./quotations { Defect, Quotation }
+import ./sources { Concordance, Passage, Source, Unit }
 import ./verses { Verse }
 
 pub type Study {
@@ -32,16 +33,36 @@ pub fn Study.add_commentary(edit self, name: Str, text: Str) {
   from name, text
 
   comments = commentary.parse(text)
-  quoted = comments.filter_map(comment => comment.quotation())
-  known = @source.concordance(quoted.flat_map(quotation => quotation.phrases))
-  for comment in comments {
+  best = narrowing.narrow(@search_all(comments))
+  for index, comment in comments {
     outcome: Outcome = match comment.opening {
       :unreadable(defect) => :unreadable(defect)
-      :quoted(quotation) => @outcome(quotation.verse, @source.find(quotation, known))
+      :quoted(quotation) => @outcome(quotation.verse, best[index])
     }
 
     @notes.push(Note { commentary: name, comment, outcome })
   }
+}
+
+// Comments that quote the same words share a search, since a common word has thousands of places.
+fn Study.search_all(self, comments: [Comment]) -> List<Frozen<Search>> {
+  quoted = comments.filter_map(comment => comment.quotation())
+  known = @source.concordance(quoted.flat_map(quotation => quotation.phrases))
+  var done = Map<Quotation, Frozen<Search>>()
+  comments.map(comment => {
+    quotation = comment.quotation() else return Frozen.of(Search {})
+    done.get_or_insert_by(quotation, () => Frozen.of(@search(quotation, known)))
+  })
+}
+
+fn Study.search(self, quotation: Quotation, known: Concordance) -> Search {
+  passages = @source.find(quotation, known)
+  var verses = passages.map(passage => passage.unit)
+  verses.dedup()
+
+  // Even if its words are mistyped, a comment's number shows how far the commentator has got.
+  if verses.is_empty() and quotation.verse is some(number) { verses = @source.numbered(number) }
+  Search { passages, verses: verses.map(verse => narrowing.verse_spot(verse)) }
 }
 
 fn Study.outcome(self, verse: VerseNumber?, best: [Passage]) -> Outcome {

@@ -9,28 +9,49 @@ pub data Comment {
   explanation: Str,  // The end of `typed`, after the quotation.
 }
 
+pub fn Comment.explanation_line(self) -> Int {
+  @line + @typed.count("\n") - @explanation.count("\n")
+}
+
 pub type Opening = quoted(Quotation) | unreadable(Defect)
 
 pub fn Comment.quotation(self) -> Quotation? {
   if @opening is :quoted(quotation) { quotation } else { none }
 }
 
-// No text is dropped. Any that comes before the first quotation is returned as a comment too.
+// No text is dropped. Any that comes before the first quotation is returned as a comment too,
+// apart from an opening line such as "on: bhashya", which names the file that the comments quote.
 pub fn parse(file: Str) -> List<Comment> {
   text = file.trim_prefix("\u{feff}")
   var comments = List<Comment>(), start = 0, first_line = 1, at = 0
+  var subject: Str? = none, is_at_top = true
   for index, line in text.split_inclusive('\n') {
-    if unicode.trim(line).starts_with("[[") {
+    if is_at_top and subject_named(line) is some(name) {
+      subject = name
+      start = at + line.size
+      first_line = index + 2
+    } else if unicode.trim(line).starts_with("[[") {
       if parse_comment(text[start..at], first_line) is some(comment) { comments.push(comment) }
       start = at
       first_line = index + 1
     }
 
     at += line.size
+    is_at_top = is_at_top and unicode.trim(line).is_empty()
   }
 
   if parse_comment(text[start..], first_line) is some(comment) { comments.push(comment) }
+  for edit comment in comments {
+    :quoted(quotation) = edit comment.opening else continue
+    if quotation.work is none { quotation.work = subject }
+  }
+
   comments
+}
+
+fn subject_named(line: Str) -> Str? {
+  (label, name) = line.cut(':')
+  if unicode.trim(label).equals_no_case_ascii("on") { unicode.trim(try name) } else { none }
 }
 
 // Returns none if the text is blank.

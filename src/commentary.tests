@@ -13,6 +13,13 @@ test "text that has no readable quotation is kept" {
     == [:unreadable(:unmarked), :unreadable(:unclosed), :unreadable(:no_words)]
 }
 
+test "the opening line may name the file that is quoted, and a comment may name another" {
+  comments = parse("\nOn: bhashya\r\nHomage.\n[[a]]\non: x\n[[b @ sutra 1]]")
+  expect comments.map(comment => comment.line) == [3, 4, 6]
+  expect comments.map(comment => comment.quotation()?.work else "-") == ["-", "bhashya", "sutra"]
+  expect comments[1].explanation == "on: x" and comments[1].explanation_line() == 5
+}
+
 expect parse(" \n\n").is_empty()
 
 table Token | text: Str {

@@ -1,12 +1,12 @@
-// Writes the study edition: the base text, with each comment beneath its verse, and then the list
-// of unplaced comments.
+// Writes the study edition: the base text, with each comment beneath its verse and each remark
+// beneath its comment, and then the list of unplaced comments.
 import unicode
 import ./sources { Passage }
-import ./study { Note, Study }
+import ./study { Note, Study, Work, base_work }
 import ./weaving { Slot }
 
 pub fn write(study: Study) -> List<u8> {
-  slots = List.filled_by(study.notes.size, index => slot_for(study, index))
+  slots = slots_for(study)
   var output = List<u8>(), has_heading = false
   for piece in weaving.weave(study.base.bytes, slots) {
     match piece {
@@ -14,12 +14,12 @@ pub fn write(study: Study) -> List<u8> {
       :note(index) => {
         note = study.notes[index]
         if output.last() is some(byte) and byte != '\n' { output.push('\n') }
-        if note.outcome is not :attached(_) and not has_heading {
+        if note.outcome is not :attached(_, _) and not has_heading {
           output.extend("\n══ Unplaced comments ══\n")
           has_heading = true
         }
 
-        output.extend(entry(study, note))
+        output.extend(entry(study, note, slots[index].depth))
       }
     }
   }
@@ -27,50 +27,74 @@ pub fn write(study: Study) -> List<u8> {
   output
 }
 
-// Within a verse, comments are in the order of their passages, with the longer of two first.
-fn slot_for(study: Study, note: Size) -> Slot {
-  :attached(passage) = study.notes[note].outcome
-    else return Slot { note, address: [study.verses.size, note], offset: study.base.size }
+// A note's address is that of its verse or its parent, and then its own place there. Notes are in
+// the order of their passages, with the longer of two first.
+fn slots_for(study: Study) -> List<Slot> {
+  var slots = List<Slot>()
+  for index, note in study.notes {
+    :attached(work, passage) = note.outcome else {
+      address: List<Int> = [study.verses.size, index]
+      slots.push(Slot { note: index, address, offset: study.base.size, depth: 0 })
+      continue
+    }
 
-  Slot {
-    note,
-    address: [passage.unit, passage.start, -passage.end, note],
-    offset: study.verses[passage.unit].line_end,
+    place: List<Int> = [passage.start, -passage.end, index]
+    if work == base_work {
+      offset = study.verses[passage.unit].line_end
+      slots.push(Slot { note: index, address: [passage.unit] + place, offset, depth: 0 })
+    } else {
+      parent = slots[study.works[work].first_note + passage.unit]
+      slots.push(Slot {
+        note: index,
+        address: parent.address + place,
+        offset: parent.offset,
+        depth: parent.depth + 1,
+      })
+    }
   }
+
+  slots
 }
 
-fn entry(study: Study, note: Note) -> Text {
-  credit = "{note.commentary}, line {note.comment.line}"
-  if note.outcome is :attached(passage) {
-    return "  ┌ «{study.source.excerpt(passage)}» — {credit}\n{indented(note.comment.explanation)}"
+fn entry(study: Study, note: Note, depth: Size) -> Text {
+  credit = "{study.works[note.work].name}, line {note.comment.line}"
+  if note.outcome is :attached(work, passage) {
+    margin = "  │".repeat(depth)
+    heading = "{margin}  ┌ «{study.works[work].source.excerpt(passage)}» — {credit}\n"
+    return heading + indented(note.comment.explanation, margin)
   }
 
   var text = "\n  ┌ Unplaced — {credit}\n"
   for line in reason(study, note) { text.add("  ├ {line}\n") }
-  text + indented(note.comment.typed)
+  text + indented(note.comment.typed, "")
 }
 
-fn indented(text: Str) -> Text {
-  text.lines()
-    .map(line => if unicode.trim(line).is_empty() { "  │\n" } else { "  │ {line}\n" })
-    .join("")
+fn indented(text: Str, margin: Str) -> Text {
+  var lines = ""
+  for line in text.lines() {
+    lines.add(if unicode.trim(line).is_empty() { "{margin}  │\n" } else { "{margin}  │ {line}\n" })
+  }
+
+  lines
 }
 
 // The lines that say why a comment is unplaced.
 fn reason(study: Study, note: Note) -> List<Text> {
   match note.outcome {
-    :attached(_) => []
-    :tied(passages) => ["These {passages.size} locations are equally good:"]
-      + passages.map(passage => "  {location(study, passage)}")
-    :not_found(some(verse)) => ["The quotation isn't in verse {verse}."]
-    :not_found(none) => ["The quotation isn't in the text."]
-    :no_such_verse(verse) => ["The text has no verse {verse}."]
+    :attached(_, _) => []
+    :tied(work, passages) => ["These {passages.size} locations are equally good:"]
+      + passages.map(passage => "  {location(study.works[work], passage)}")
+    :not_found(work, some(verse)) => [
+      "The quotation isn't in {study.works[work].name} at verse {verse}.",
+    ]
+    :not_found(work, none) => ["The quotation isn't in {study.works[work].name}."]
+    :no_such_verse(verse) => ["There is no verse {verse} in {study.works[base_work].name}."]
+    :no_such_work(name) => ["\"{name}\" is neither a verse number nor the name of an earlier file."]
     :unreadable(defect) => [defect.message]
   }
 }
 
-fn location(study: Study, passage: Passage) -> Text {
-  source = study.source
-  verse = if source.units[passage.unit].number is some(number) { ", verse {number}" } else { "" }
-  "line {source.line_of(passage)}{verse}: «{source.excerpt(passage)}»"
+fn location(work: Work, passage: Passage) -> Text {
+  verse = if work.source.number_of(passage) is some(number) { ", verse {number}" } else { "" }
+  "{work.name}, line {work.source.line_of(passage)}{verse}: «{work.source.excerpt(passage)}»"
 }

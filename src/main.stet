@@ -41,7 +41,7 @@ fn read_documents(files: [cli.File]) -> List<Document> {
 
 fn summary(study: Study) -> Text {
   total = study.notes.size
-  attached = study.notes.count(note => note.outcome is :attached(_))
+  attached = study.notes.count(note => note.outcome is :attached(_, _))
   "{total.with_noun("comment", "comments")}: {attached} attached, {total - attached} unplaced"
 }
 
@@ -58,7 +58,7 @@ fn main() -> u8 {
     }
   }
 
-  var study = Study(documents[0].text)
+  var study = Study(documents[0].name, documents[0].text)
   for document in documents[1..] { study.add_commentary(document.name, document.text) }
 
   io.with_stdout(print => print(edition.write(study))) catch e {

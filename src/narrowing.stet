@@ -1,37 +1,67 @@
 // Narrows down where a file's comments belong: first by the order of the verses, and then by the
 // order of the words. The verses come first because a commentator often takes the words of one
 // verse in another order.
-import ./order { Spot }
+import ./order { Spot, Verdict }
 import ./sources { Passage }
 
 // What was found for one comment.
 pub data Search {
+  work: Size = 0,  // The file that was searched.
   passages: List<Passage> = [],
-  verses: List<Spot> = [],  // The verses that it could be about, each made by `verse_spot`.
+  verses: List<Spot> = [],  // The verses that it could be about, from `verse_spots`.
 }
 
-pub fn verse_spot(verse: Size) -> Spot { Spot { start: verse, end: verse } }
+// The indexes of the first and the last verse that a unit of text could belong to. They only differ
+// for a comment that is unplaced, or is beneath one that is.
+pub data Reach { first: Size, last: Size }
 
-// Returns the best of each comment's passages.
-pub fn narrow(searches: [Frozen<Search>]) -> List<List<Passage>> {
-  by_word_order(by_verse_order(searches))
+pub fn Reach.of(verse: Size) -> Reach { Reach { first: verse, last: verse } }
+
+pub fn Reach.joined(self, other: Reach) -> Reach {
+  Reach { first: min(@first, other.first), last: max(@last, other.last) }
 }
 
-fn by_verse_order(searches: [Frozen<Search>]) -> List<List<Passage>> {
-  verdicts = order.judge(searches.map(search => search.verses[..]), :allowed)
-  List.filled_by(searches.size, index => {
-    searches[index].passages.filter(passage => verdicts[index].allows(verse_spot(passage.unit)))
-  })
-}
-
-fn by_word_order(take candidates: List<List<Passage>>) -> List<List<Passage>> {
-  spots = candidates.map(passages => passages.map(passage => word_spot(passage)))
-  verdicts = order.judge(spots.map(each => each[..]), :refused)
-  for index, verdict in verdicts {
-    candidates[index].retain(passage => verdict.allows(word_spot(passage)))
+// A spot for each verse that is in any of the reaches.
+pub fn verse_spots(take reaches: List<Reach>) -> List<Spot> {
+  reaches.sort_by_int(reach => reach.first)
+  var spots = List<Spot>(), next = 0
+  for reach in reaches {
+    for verse in max(next, reach.first)..=reach.last { spots.push(verse_spot(verse)) }
+    next = max(next, reach.last + 1)
   }
 
-  candidates
+  spots
+}
+
+fn verse_spot(verse: Size) -> Spot { Spot { start: verse, end: verse } }
+
+// Returns the best of each comment's passages. `reaches` has one for each unit of each file.
+pub fn narrow(searches: [Frozen<Search>], reaches: [[Reach]]) -> List<List<Passage>> {
+  verdicts = order.judge(searches.map(search => search.verses[..]), :allowed)
+  var best = List.filled_by(searches.size, index => {
+    search = searches[index]
+    search.passages.filter(passage => fits(verdicts[index], reaches[search.work][passage.unit]))
+  })
+
+  // Words in two files have no order, so each file's are taken by themselves.
+  for work in 0..reaches.size {
+    spots = List.filled_by(searches.size, index => {
+      if searches[index].work == work { best[index].map(passage => word_spot(passage)) } else { [] }
+    })
+
+    for index, verdict in order.judge(spots.map(each => each[..]), :refused) {
+      if searches[index].work != work { continue }
+      best[index].retain(passage => verdict.allows(word_spot(passage)))
+    }
+  }
+
+  best
+}
+
+fn fits(verdict: Verdict, reach: Reach) -> Bool {
+  if reach.first == reach.last { return verdict.allows(verse_spot(reach.first)) }
+  :among(spots) = verdict else return true
+  spots.any(spot => reach.first <= spot.start <= reach.last)
 }
 
 fn word_spot(passage: Passage) -> Spot { Spot { start: passage.start, end: passage.end } }

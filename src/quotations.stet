@@ -1,11 +1,12 @@
-// Reads what is between a comment's brackets, as in [[samyag- … -mārgaḥ @ 1.1]].
+// Reads what is between a comment's brackets, as in [[samyag- … -mārgaḥ @ bhashya 1.1]].
 import unicode
 import ./numbers { VerseNumber }
 import ./words
 
 pub data Quotation {
   phrases: List<Phrase>,  // Any words may come between one phrase and the next.
-  verse: VerseNumber?,
+  work: Text? = none,     // The name of the file that is quoted.
+  verse: VerseNumber? = none,
 } where not phrases.is_empty()
 
 // Words that are next to each other in the quoted text.
@@ -20,7 +21,6 @@ pub table Defect | message: Str {
   unmarked       | "This text comes before the file's first [[quotation]]."
   unclosed       | "The quotation has no closing ]]."
   no_words       | "The quotation has no words."
-  bad_limit      | "What follows the @ isn't a verse number."
 }
 
 pub fn parse(marked: Str) -> Quotation {
@@ -28,9 +28,11 @@ pub fn parse(marked: Str) -> Quotation {
   phrases = split_at_gaps(quoted).filter_map(part => parse_phrase(part))
   if phrases.is_empty() { fail Defect.no_words }
 
-  typed = limit else return Quotation { phrases, verse: none }
-  verse = numbers.parse(unicode.trim(typed)) else fail Defect.bad_limit
-  Quotation { phrases, verse }
+  // Whatever isn't understood is taken for a file's name, so a mistyped number is never ignored.
+  var terms = unicode.words(limit else "")
+  verse = numbers.parse(terms.last() else "")
+  if verse is not none { _ = terms.pop() }
+  Quotation { phrases, work: if terms.is_empty() { none } else { terms.join(" ") }, verse }
 }
 
 // A gap is an ellipsis, or two or more full stops.
@@ -68,9 +70,10 @@ test "a mark that touches a word says that it's cut" {
   expect parse("- a-b -").phrases == [Phrase { keys: "a b" }]
 }
 
-test "a verse number follows an @" {
+test "a file's name and a verse number follow an @" {
   expect parse("a @ १.२").verse == numbers.parse("1.2")
   expect parse("a 1.2").verse is none
-  expect parse("a @ 1-2") fails Defect.bad_limit
+  expect parse("a @ old tika 3") == Quotation { ..parse("a @ 3"), work: "old tika" }
+  expect parse("a @ 1-2") == Quotation { ..parse("a"), work: "1-2" }
   expect parse(" … @ 1") fails Defect.no_words
 }

@@ -161,6 +161,8 @@ fn add_passages(edit found: List<Passage>, unit: Size, places: [[Passage]]) {
   }
 }
 
+pub fn Source.number_of(self, passage: Passage) -> VerseNumber? { @units[passage.unit].number }
+
 // The line of the source's file on which a passage starts.
 pub fn Source.line_of(self, passage: Passage) -> Int { @words[@word_at(passage.start)].line }
 

@@ -1,53 +1,90 @@
 // A base text and its commentaries, with each comment located.
+import unicode
 import ./commentary { Comment }
-import ./narrowing { Search }
+import ./narrowing { Reach, Search }
 import ./numbers { VerseNumber }
-import ./quotations { Defect, Quotation }
+import ./quotations { Defect, Phrase, Quotation }
 import ./sources { Concordance, Passage, Source, Unit }
 import ./verses { Verse }
 
 pub type Study {
   pub readonly base: Str,
   pub readonly verses: List<Verse>,
-  pub readonly source: Source,
+  pub readonly works: List<Work>,  // The base text, and then the commentaries.
   pub readonly notes: List<Note>,  // Every comment, in the order of the files.
 }
 
-// A comment, and what became of it.
-pub data Note { commentary: Str, comment: Comment, outcome: Outcome }
+pub const base_work: Size = 0
 
+// A file that can be quoted. The base text's units are its verses, and a commentary's are the
+// explanations of its notes, starting with `first_note`.
+pub data Work { name: Str, source: Source, reaches: List<Reach>, first_note: Size }
+
+// A comment, the work that it's from, and what became of it.
+pub data Note { work: Size, comment: Comment, outcome: Outcome }
+
+// `work` is the one that is quoted.
 pub type Outcome =
-  | attached(Passage)
-  | tied(List<Passage>)
-  | not_found(verse: VerseNumber?)
+  | attached(work: Size, Passage)
+  | tied(work: Size, List<Passage>)
+  | not_found(work: Size, verse: VerseNumber?)
   | no_such_verse(VerseNumber)
+  | no_such_work(name: Text)
   | unreadable(Defect)
 
-pub fn Study.new(base: Str) -> Study {
+pub fn Study.new(name: Str, base: Str) -> Study {
   found = verses.split(base)
   units = found.map(verse => Unit { text: verse.text, line: verse.line, number: verse.number })
-  Study { base, verses: found, source: Source(units), notes: [] }
+  reaches = List.filled_by(found.size, verse => Reach.of(verse))
+  work = Work { name, source: Source(units), reaches, first_note: 0 }
+  Study { base, verses: found, works: [work], notes: [] }
 }
 
+// Locates a commentary's comments in the files that have been added so far.
 pub fn Study.add_commentary(edit self, name: Str, text: Str) {
   from name, text
 
   comments = commentary.parse(text)
-  best = narrowing.narrow(@search_all(comments))
-  for index, comment in comments {
-    outcome: Outcome = match comment.opening {
-      :unreadable(defect) => :unreadable(defect)
-      :quoted(quotation) => @outcome(quotation.verse, best[index])
+  best = narrowing.narrow(@search_all(comments), @works.map(work => work.reaches[..]))
+  notes = List.filled_by(comments.size, index => {
+    Note {
+      work: @works.size,
+      comment: comments[index],
+      outcome: @outcome(comments[index], best[index]),
     }
+  })
 
-    @notes.push(Note { commentary: name, comment, outcome })
-  }
+  units = notes.map(note => Unit {
+    text: note.comment.explanation,
+    line: note.comment.explanation_line(),
+    number: @verse_number(note),
+  })
+
+  @works.push(Work {
+    name,
+    source: Source(units),
+    reaches: @reaches(notes),
+    first_note: @notes.size,
+  })
+
+  @notes.append(notes)
+}
+
+fn Study.quoted_work(self, quotation: Quotation) -> Size? {
+  name = quotation.work else return base_work
+  key = unicode.name_key(name)
+  @works.find_where(work => unicode.name_key(work.name) == key)
 }
 
 // Comments that quote the same words share a search, since a common word has thousands of places.
 fn Study.search_all(self, comments: [Comment]) -> List<Frozen<Search>> {
-  quoted = comments.filter_map(comment => comment.quotation())
-  known = @source.concordance(quoted.flat_map(quotation => quotation.phrases))
+  var phrases = List.filled(@works.size, List<Phrase>())
+  for comment in comments {
+    quotation = comment.quotation() else continue
+    phrases[@quoted_work(quotation) else continue].extend(quotation.phrases)
+  }
+
+  known = List.filled_by(@works.size, work => @works[work].source.concordance(phrases[work]))
   var done = Map<Quotation, Frozen<Search>>()
   comments.map(comment => {
     quotation = comment.quotation() else return Frozen.of(Search {})
@@ -55,19 +92,62 @@ fn Study.search_all(self, comments: [Comment]) -> List<Frozen<Search>> {
   })
 }
 
-fn Study.search(self, quotation: Quotation, known: Concordance) -> Search {
-  passages = @source.find(quotation, known)
-  var verses = passages.map(passage => passage.unit)
-  verses.dedup()
+fn Study.search(self, quotation: Quotation, known: [Concordance]) -> Search {
+  work = @quoted_work(quotation) else return Search {}
+  passages = @works[work].source.find(quotation, known[work])
+  var reaches = passages.map(passage => @works[work].reaches[passage.unit])
 
   // Even if its words are mistyped, a comment's number shows how far the commentator has got.
-  if verses.is_empty() and quotation.verse is some(number) { verses = @source.numbered(number) }
-  Search { passages, verses: verses.map(verse => narrowing.verse_spot(verse)) }
+  if passages.is_empty() and quotation.verse is some(number) {
+    reaches = @works[base_work].source.numbered(number).map(verse => Reach.of(verse))
+  }
+
+  Search { work, passages, verses: narrowing.verse_spots(reaches) }
 }
 
-fn Study.outcome(self, verse: VerseNumber?, best: [Passage]) -> Outcome {
-  if best is [only] { return :attached(only) }
-  if not best.is_empty() { return :tied(best) }
-  if verse is some(number) and @source.numbered(number).is_empty() { return :no_such_verse(number) }
-  :not_found(verse)
+fn Study.outcome(self, comment: Comment, best: [Passage]) -> Outcome {
+  quotation = match comment.opening {
+    :quoted(readable) => readable
+    :unreadable(defect) => return :unreadable(defect)
+  }
+
+  work = @quoted_work(quotation)
+    else return :no_such_work(quotation.work else panic("the base text is always there"))
+  if best is [only] { return :attached(work, only) }
+  if not best.is_empty() { return :tied(work, best) }
+  if quotation.verse is some(number) and @works[base_work].source.numbered(number).is_empty() {
+    return :no_such_verse(number)
+  }
+
+  :not_found(work, quotation.verse)
+}
+
+// The number of the verse that a note is about, if that is certain.
+fn Study.verse_number(self, note: Note) -> VerseNumber? {
+  match note.outcome {
+    :attached(work, passage) => @works[work].source.number_of(passage)
+    :tied(work, passages) => {
+      source = @works[work].source
+      number = source.number_of(passages[0])
+      if passages.all(passage => source.number_of(passage) == number) { number } else { none }
+    }
+    :not_found(_, _) | :no_such_verse(_) | :no_such_work(_) | :unreadable(_) =>
+      note.comment.quotation()?.verse
+  }
+}
+
+// For the order of later remarks, an unplaced note lies between its nearest attached neighbors.
+fn Study.reaches(self, notes: [Note]) -> List<Reach> {
+  var reaches = List<Reach>(), before = Reach.of(0)
+  for index, note in notes {
+    :attached(work, passage) = note.outcome else continue
+    reach = @works[work].reaches[passage.unit]
+    reaches.grow_to(index, before.joined(reach))
+    reaches.push(reach)
+    before = reach
+  }
+
+  // Those that are left may lie anywhere up to the end of the text.
+  reaches.grow_to(notes.size, before.joined(Reach.of(@verses.size)))
+  reaches
 }

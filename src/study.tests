@@ -1,14 +1,26 @@
-// Says where each comment went: the line that it's attached to, or "3|5" for a tie, or "-".
-fn places(base: Str, comments: Str) -> Text {
-  var study = Study(base)
-  study.add_commentary("tika", comments)
-  study.notes
+// Says where each comment of the last commentary went: the line that it's attached to, or "3|5" for
+// a tie, or "-". The base text is named a, and the commentaries b, c and d.
+fn places_among(base: Str, commentaries: [Str]) -> Text {
+  names = ["b", "c", "d"]
+  var study = Study("a", base)
+  for index, text in commentaries { study.add_commentary(names[index], text) }
+
+  notes = study.notes.filter(note => note.work == commentaries.size)
+  notes
     .map(note => match note.outcome {
-      :attached(passage) => "{study.source.line_of(passage)}"
-      :tied(passages) => passages.map(passage => "{study.source.line_of(passage)}").join("|")
-      :not_found(_) | :no_such_verse(_) | :unreadable(_) => "-"
+      :attached(work, passage) => place(study, work, passage)
+      :tied(work, passages) => passages.map(passage => place(study, work, passage)).join("|")
+      :not_found(_, _) | :no_such_verse(_) | :no_such_work(_) | :unreadable(_) => "-"
     })
     .join(" ")
+}
+
+fn places(base: Str, comments: Str) -> Text { places_among(base, [comments]) }
+
+// A line of a commentary has the file's name in front.
+fn place(study: Study, work: Size, passage: Passage) -> Text {
+  name = if work == 0 { "" } else { study.works[work].name }
+  "{name}{study.works[work].source.line_of(passage)}"
 }
 
 test "a quotation with one location is attached, and one with several is reported" {
@@ -63,4 +75,38 @@ test "the order also chooses within a verse, and within a compound" {
 test "the order chooses among verses that share a number" {
   expect places("1 r\n2 a\n1 r", "[[r @ 1]]") == "1|3"
   expect places("1 r\n2 a\n1 r", "[[a]]\n[[r @ 1]]") == "2 3"
+}
+
+const glosses = "[[a]] p s\n[[b]] q s\n[[c]] s r\n[[d]] s"
+
+test "a remark is looked for in the file that it names, and otherwise in the base text" {
+  expect places_among(refrains, [glosses, "[[q @ B]]\n[[q]]\n[[r @ b]]\n[[r @ 4]]"]) == "b2 - b3 4"
+  expect places_among(refrains, [glosses, "on: b\n[[q]]\n[[c]]\n[[c @ a]]"]) == "b2 - 3"
+}
+
+test "only an earlier file can be quoted" {
+  expect places_among(refrains, ["[[a]] p\n[[p @ b]]\n[[p @ c]]\n[[a @ 1-2]]"]) == "1 - - -"
+}
+
+test "order and verse numbers locate remarks too" {
+  expect places_among(refrains, [glosses, "on: b\n[[q]]\n[[s]]\n[[s]]\n[[r]]"]) == "b2 b2 b3 b3"
+  expect places_among(refrains, [glosses, "on: b\n[[s @ 3]]\n[[s]]\n[[p @ 2]]"]) == "b3 b4 -"
+  expect places_among(refrains, [glosses, "on: b\n[[q]]\n[[s]]"]) == "b2 b2|b3|b4"
+}
+
+test "comments on the base text and remarks on a commentary guide each other" {
+  expect places_among(refrains, [glosses, "[[b]]\n[[s @ b]]\n[[r @ 2]]"]) == "2 b2 2"
+  expect places_among(refrains, [glosses, "[[q @ b]]\n[[r]]\n[[s @ b 2]]"]) == "b2 2 b2"
+}
+
+test "a remark on a remark has the verse of the comment above it" {
+  expect places_among(refrains, [glosses, "on: b\n[[p]] t\n[[q]] t", "[[t @ c 2]]"]) == "c3"
+}
+
+test "an unplaced comment is ordered by its neighbors, but has only a verse number that is sure" {
+  unsure = "[[a]] s\n[[x]] s t\n[[b]] u\n[[x @ 3]] t\n[[d]] s"
+  expect places_among(refrains, [unsure, "[[b]]\n[[s @ b]]\n[[c]]"]) == "2 b2 3"
+  expect places_among(refrains, [unsure, "on: b\n[[t @ 1]]\n[[t @ 2]]\n[[t @ 3]]"]) == "- - b4"
+  expect places_among("1 r r", ["[[r]] s", "[[s @ b 1]]"]) == "b1"
+  expect places_among("", ["s", "[[s @ b]]"]) == "b1"
 }

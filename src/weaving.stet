@@ -4,7 +4,8 @@
 pub data Slot {
   note: Size,
   address: List<Int>,
-  offset: Size,  // How much of the base text comes first.
+  offset: Size,     // How much of the base text comes first.
+  depth: Size = 0,  // How many comments it is beneath.
 }
 
 pub type Piece = base([u8]) | note(Size)

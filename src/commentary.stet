@@ -43,7 +43,7 @@ pub fn parse(file: Str) -> List<Comment> {
   if parse_comment(text[start..], first_line) is some(comment) { comments.push(comment) }
   for edit comment in comments {
     :quoted(quotation) = edit comment.opening else continue
-    if quotation.work is none { quotation.work = subject }
+    quotation.usual_work = subject
   }
 
   comments

@@ -16,7 +16,8 @@ test "text that has no readable quotation is kept" {
 test "the opening line may name the file that is quoted, and a comment may name another" {
   comments = parse("\nOn: bhashya\r\nHomage.\n[[a]]\non: x\n[[b @ sutra 1]]")
   expect comments.map(comment => comment.line) == [3, 4, 6]
-  expect comments.map(comment => comment.quotation()?.work else "-") == ["-", "bhashya", "sutra"]
+  expect comments.map(comment => comment.quotation()?.work_name() else "-")
+    == ["-", "bhashya", "sutra"]
   expect comments[1].explanation == "on: x" and comments[1].explanation_line() == 5
 }
 

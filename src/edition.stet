@@ -1,8 +1,8 @@
 // Writes the study edition: the base text, with each comment beneath its verse and each remark
 // beneath its comment, and then the list of unplaced comments.
 import unicode
-import ./sources { Passage }
-import ./study { Note, Study, Work, base_work }
+import ./quotations { Quotation }
+import ./study { Choice, Note, Study, Work, base_work }
 import ./weaving { Slot }
 
 pub fn write(study: Study) -> List<u8> {
@@ -82,19 +82,23 @@ fn indented(text: Str, margin: Str) -> Text {
 fn reason(study: Study, note: Note) -> List<Text> {
   match note.outcome {
     :attached(_, _) => []
-    :tied(work, passages) => ["These {passages.size} locations are equally good:"]
-      + passages.map(passage => "  {location(study.works[work], passage)}")
-    :not_found(work, some(verse)) => [
-      "The quotation isn't in {study.works[work].name} at verse {verse}.",
-    ]
-    :not_found(work, none) => ["The quotation isn't in {study.works[work].name}."]
+    :tied(work, choices) => [
+      "These locations are equally good. To choose one, end the quotation with its @.",
+    ] + choices.map(choice => choice_line(study.works[work], choice))
+    :not_found(work, quotation) => [absence(study.works[work], quotation)]
     :no_such_verse(verse) => ["There is no verse {verse} in {study.works[base_work].name}."]
     :no_such_work(name) => ["\"{name}\" is neither a verse number nor the name of an earlier file."]
     :unreadable(defect) => [defect.message]
   }
 }
 
-fn location(work: Work, passage: Passage) -> Text {
-  verse = if work.source.number_of(passage) is some(number) { ", verse {number}" } else { "" }
-  "{work.name}, line {work.source.line_of(passage)}{verse}: «{work.source.excerpt(passage)}»"
+fn choice_line(work: Work, choice: Choice) -> Text {
+  line = work.source.line_of(choice.passage)
+  "  {choice.limit}   {work.name}, line {line}: {work.source.in_context(choice.passage)}"
+}
+
+fn absence(work: Work, quotation: Quotation) -> Text {
+  verse = if quotation.verse is some(number) { " at verse {number}" } else { "" }
+  count = quotation.occurrence else return "The quotation isn't in {work.name}{verse}."
+  "The quotation has no occurrence #{count} in {work.name}{verse}."
 }

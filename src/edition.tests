@@ -1,3 +1,6 @@
+import random
+import ./samples
+
 // The files are named a, b, c and so on, starting with the base text.
 fn edition_of(files: [Str]) -> Text {
   names = ["a", "b", "c", "d"]
@@ -39,9 +42,9 @@ test "the unplaced list has each comment as it was typed, and says why it's ther
         │ Homage.
 
         ┌ Unplaced — b, line 2
-        ├ These 2 locations are equally good:
-        ├   a, line 1, verse 1: «x»
-        ├   a, line 2, verse 2: «x»
+        ├ These locations are equally good. To choose one, end the quotation with its @.
+        ├   @ 1   a, line 1: «x»
+        ├   @ 2   a, line 2: «x»
         │ [[x]] B1
 
         ┌ Unplaced — c, line 1
@@ -102,4 +105,67 @@ test "a remark is beneath the comment that it quotes, even if that is unplaced" 
         │ [[w @ c]] t
 
       """
+}
+
+test "a tie shows each location among its neighbors, and how to choose it" {
+  base = "1 x\n\nTitle x\n\n2 p q r s x t\nx u v w y\n"
+  expect edition_of([base, "[[x @ a]]", "[[x @ 1 #2]]"]) == base + """
+
+      ══ Unplaced comments ══
+
+        ┌ Unplaced — b, line 1
+        ├ These locations are equally good. To choose one, end the quotation with its @.
+        ├   @ a 1   a, line 1: «x»
+        ├   @ a #2   a, line 3: Title «x»
+        ├   @ a 2 #1   a, line 5: q r s «x» t x u
+        ├   @ a 2 #2   a, line 6: s x t «x» u v w
+        │ [[x @ a]]
+
+        ┌ Unplaced — c, line 1
+        ├ The quotation has no occurrence #2 in a at verse 1.
+        │ [[x @ 1 #2]]
+
+      """
+}
+
+fn has_in_order(line: Str, quoted: Str) -> Bool {
+  var rest = line
+  for word in quoted.split_text(" … ") { rest = rest.cut_text(word).1 else return false }
+  true
+}
+
+// This reads only what is printed, as a member of the study group would.
+test "the printed edition keeps the rules" (seed: u64) {
+  var rng = random.new(seed)
+  base = samples.base(edit rng)
+  works = List.filled_by(3, index => samples.comments(edit rng, index + 1))
+  files = [base] + works.map(comments => samples.file_of(comments))
+  printed = edition_of(files.map(file => file[..]))
+
+  placed = printed.cut_text("\n══ Unplaced comments ══\n").0
+  expect placed.split_inclusive('\n').filter(line => not line.starts_with("  ")).join("") == base
+
+  // The report of a tie shows a few words around each location, which may include a tag.
+  lines = printed.lines().filter(line => not line.starts_with("  ├"))
+  for sample in works.flat_map(comments => comments) {
+    expect lines.sum(line => line.count(sample.tag)) == 1
+    at = try lines.find_where(line => line.ends_with(sample.tag))
+    if lines[at].contains("[[") {
+      expect not placed.contains(sample.tag)
+      continue
+    }
+
+    // What it quotes is the nearest line above that is one level further out.
+    depth = lines[at].count("│")
+    above =
+      try lines[..at].last_where(line => line.count("│") == depth - 1 and not line.contains("┌"))
+    expect has_in_order(above, sample.quoted) and has_in_order(lines[at - 1], sample.quoted)
+    work = try samples.names.find(sample.work else "a")
+    expect if work == 0 { depth == 1 } else { above.contains("tag{work}") }
+
+    if sample.verse is some(number) and placed.contains(sample.tag) {
+      verse = try lines[..at].last_where(line => not line.starts_with("  "))
+      expect verse.ends_with("॥{number}॥")
+    }
+  }
 }

@@ -2,13 +2,15 @@
 // order of the words. The verses come first because a commentator often takes the words of one
 // verse in another order.
 import ./order { Spot, Verdict }
+import ./quotations { Occurrence }
 import ./sources { Passage }
 
 // What was found for one comment.
 pub data Search {
   work: Size = 0,  // The file that was searched.
   passages: List<Passage> = [],
-  verses: List<Spot> = [],  // The verses that it could be about, from `verse_spots`.
+  occurrences: List<Occurrence?> = [],  // One for each passage, as `Source.occurrences` gives.
+  verses: List<Spot> = [],              // The verses that it could be about, from `verse_spots`.
 }
 
 // The indexes of the first and the last verse that a unit of text could belong to. They only differ

@@ -1,13 +1,20 @@
-// Reads what is between a comment's brackets, as in [[samyag- … -mārgaḥ @ bhashya 1.1]].
+// Reads what is between a comment's brackets, as in [[samyag- … -mārgaḥ @ bhashya 1.1 #2]].
 import unicode
 import ./numbers { VerseNumber }
 import ./words
 
 pub data Quotation {
   phrases: List<Phrase>,  // Any words may come between one phrase and the next.
-  work: Text? = none,     // The name of the file that is quoted.
+  work: Text? = none,     // The name of the file that is quoted, if the comment gives it.
   verse: VerseNumber? = none,
+  occurrence: Occurrence? = none,  // Which of the passages that match the rest is meant.
+  usual_work: Text? = none,        // The name that the commentary gives at its top.
 } where not phrases.is_empty()
+
+pub type Occurrence = Int where it >= 1
+
+// Returns none if the base text is meant by default.
+pub fn Quotation.work_name(self) -> Text? { @work else @usual_work }
 
 // Words that are next to each other in the quoted text.
 pub data Phrase {
@@ -29,10 +36,32 @@ pub fn parse(marked: Str) -> Quotation {
   if phrases.is_empty() { fail Defect.no_words }
 
   // Whatever isn't understood is taken for a file's name, so a mistyped number is never ignored.
-  var terms = unicode.words(limit else "")
+  (place, occurrence) = split_occurrence(limit else "")
+  var terms = unicode.words(place)
   verse = numbers.parse(terms.last() else "")
   if verse is not none { _ = terms.pop() }
-  Quotation { phrases, work: if terms.is_empty() { none } else { terms.join(" ") }, verse }
+  work: Text? = if terms.is_empty() { none } else { terms.join(" ") }
+  Quotation { phrases, work, verse, occurrence }
+}
+
+fn split_occurrence(limit: Str) -> (Str, Occurrence?) {
+  (place, some(digits)) = limit.cut_last('#') else return (limit, none)
+  occurrence = parse_occurrence(unicode.trim(digits)) else return (limit, none)
+  (place, occurrence)
+}
+
+fn parse_occurrence(digits: Str) -> Occurrence? {
+  number = try numbers.parse(digits)
+  Occurrence.of(try number.text().to_int())
+}
+
+// What to type at the end of this quotation, in place of any @ that it has, to name one passage.
+pub fn Quotation.limit_for(self, verse: VerseNumber?, occurrence: Occurrence?) -> Text {
+  var limit = "@"
+  if @work is some(name) { limit.add(" {name}") }
+  if verse is some(number) { limit.add(" {number}") }
+  if occurrence is some(count) { limit.add(" #{count}") }
+  limit
 }
 
 // A gap is an ellipsis, or two or more full stops.
@@ -76,4 +105,10 @@ test "a file's name and a verse number follow an @" {
   expect parse("a @ old tika 3") == Quotation { ..parse("a @ 3"), work: "old tika" }
   expect parse("a @ 1-2") == Quotation { ..parse("a"), work: "1-2" }
   expect parse(" … @ 1") fails Defect.no_words
+}
+
+test "an occurrence comes last, and counts from 1" {
+  expect parse(each("a @ b 3 #2", "a @b 3#२ ")) == Quotation { ..parse("a @ b 3"), occurrence: 2 }
+  typed = each("#0", "#", "#1.2", "#99999999999999999999")
+  expect parse("a @ {typed}") == Quotation { ..parse("a"), work: typed }
 }

@@ -1,7 +1,7 @@
 // A text that quotations are looked for in, and the search for them.
 import extra/multi_search
 import ./numbers { VerseNumber }
-import ./quotations { Phrase, Quotation }
+import ./quotations { Occurrence, Phrase, Quotation }
 import ./words
 
 // A stretch of text that no quotation may run out of, such as a verse.
@@ -114,7 +114,22 @@ pub fn Source.find(self, quotation: Quotation, known: Concordance) -> List<Passa
     add_passages(edit found, unit, places.map(each => within(each, unit)))
   }
 
-  found
+  occurrence = quotation.occurrence else return found
+  if occurrence <= found.size { [found[occurrence - 1]] } else { [] }
+}
+
+// Takes all that `find` returned, and says which occurrence to ask for, along with a passage's
+// verse number, to find just that one. It's none where the number is enough.
+pub fn Source.occurrences(self, found: [Passage]) -> List<Occurrence?> {
+  var totals = Map<VerseNumber?, Int>(), seen = Map<VerseNumber?, Int>()
+  for passage in found { totals.increment(@number_of(passage)) }
+
+  List.filled_by(found.size, index => {
+    number = @number_of(found[index]) else return index + 1
+    edit count = seen.get_or_insert(number, 0)
+    count += 1
+    if totals.get(number) == 1 { none } else { count }
+  })
 }
 
 fn Concordance.places_of(self, phrase: Phrase) -> [Passage] {
@@ -176,6 +191,28 @@ pub fn Source.excerpt(self, passage: Passage) -> Text {
   if last - first < 2 * excerpt_edge { return @spelling(first, last) }
 
   "{@spelling(first, first + excerpt_edge - 1)} … {@spelling(last - excerpt_edge + 1, last)}"
+}
+
+const context_words = 3
+
+// A passage's excerpt in « », with a few of the words around it.
+pub fn Source.in_context(self, passage: Passage) -> Text {
+  first = @word_at(passage.start)
+  last = @word_at(passage.end - 1)
+  unit_start = @words.partition_point(word => word.unit < passage.unit)
+  unit_end = @words.partition_point(word => word.unit <= passage.unit)
+
+  var text = ""
+  if first > unit_start {
+    text.add("{@spelling(max(unit_start, first - context_words), first - 1)} ")
+  }
+
+  text.add("«{@excerpt(passage)}»")
+  if last + 1 < unit_end {
+    text.add(" {@spelling(last + 1, min(unit_end - 1, last + context_words))}")
+  }
+
+  text
 }
 
 fn Source.spelling(self, first: Int, last: Int) -> Text {

@@ -119,3 +119,9 @@ test "the search agrees with trying every offset" (
   found = source.find(quotation, source.concordance(quotation.phrases))
   expect found.map(passage => (Int(passage.unit), Int(passage.start), Int(passage.end))) == expected
 }
+
+test "an occurrence is counted within the verse number, if there is one" {
+  base = "1 a\n2 a\na"
+  expect search(base, "a @ #2") == ["2:a"] and search(base, "a @ 2 #2") == ["3:a"]
+  expect search(base, "a @ 1 #2") == []
+}

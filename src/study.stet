@@ -3,7 +3,7 @@ import unicode
 import ./commentary { Comment }
 import ./narrowing { Reach, Search }
 import ./numbers { VerseNumber }
-import ./quotations { Defect, Phrase, Quotation }
+import ./quotations { Defect, Occurrence, Phrase, Quotation }
 import ./sources { Concordance, Passage, Source, Unit }
 import ./verses { Verse }
 
@@ -26,11 +26,14 @@ pub data Note { work: Size, comment: Comment, outcome: Outcome }
 // `work` is the one that is quoted.
 pub type Outcome =
   | attached(work: Size, Passage)
-  | tied(work: Size, List<Passage>)
-  | not_found(work: Size, verse: VerseNumber?)
+  | tied(work: Size, List<Choice>)
+  | not_found(work: Size, Quotation)
   | no_such_verse(VerseNumber)
   | no_such_work(name: Text)
   | unreadable(Defect)
+
+// One of several equally good locations, and what a reader would type to choose it.
+pub data Choice { passage: Passage, limit: Text }
 
 pub fn Study.new(name: Str, base: Str) -> Study {
   found = verses.split(base)
@@ -45,12 +48,13 @@ pub fn Study.add_commentary(edit self, name: Str, text: Str) {
   from name, text
 
   comments = commentary.parse(text)
-  best = narrowing.narrow(@search_all(comments), @works.map(work => work.reaches[..]))
+  searches = @search_all(comments)
+  best = narrowing.narrow(searches, @works.map(work => work.reaches[..]))
   notes = List.filled_by(comments.size, index => {
     Note {
       work: @works.size,
       comment: comments[index],
-      outcome: @outcome(comments[index], best[index]),
+      outcome: @outcome(comments[index], searches[index], best[index]),
     }
   })
 
@@ -71,7 +75,7 @@ pub fn Study.add_commentary(edit self, name: Str, text: Str) {
 }
 
 fn Study.quoted_work(self, quotation: Quotation) -> Size? {
-  name = quotation.work else return base_work
+  name = quotation.work_name() else return base_work
   key = unicode.name_key(name)
   @works.find_where(work => unicode.name_key(work.name) == key)
 }
@@ -102,34 +106,45 @@ fn Study.search(self, quotation: Quotation, known: [Concordance]) -> Search {
     reaches = @works[base_work].source.numbered(number).map(verse => Reach.of(verse))
   }
 
-  Search { work, passages, verses: narrowing.verse_spots(reaches) }
+  occurrences = @works[work].source.occurrences(passages)
+  Search { work, passages, occurrences, verses: narrowing.verse_spots(reaches) }
 }
 
-fn Study.outcome(self, comment: Comment, best: [Passage]) -> Outcome {
+fn Study.outcome(self, comment: Comment, search: Search, best: [Passage]) -> Outcome {
   quotation = match comment.opening {
     :quoted(readable) => readable
     :unreadable(defect) => return :unreadable(defect)
   }
 
   work = @quoted_work(quotation)
-    else return :no_such_work(quotation.work else panic("the base text is always there"))
+    else return :no_such_work(quotation.work_name() else panic("the base text is always there"))
   if best is [only] { return :attached(work, only) }
-  if not best.is_empty() { return :tied(work, best) }
+  if not best.is_empty() {
+    return :tied(work, best.map(passage => @choice(quotation, search, passage)))
+  }
+
   if quotation.verse is some(number) and @works[base_work].source.numbered(number).is_empty() {
     return :no_such_verse(number)
   }
 
-  :not_found(work, quotation.verse)
+  :not_found(work, quotation)
+}
+
+fn Study.choice(self, quotation: Quotation, search: Search, passage: Passage) -> Choice {
+  index =
+    search.passages.partition_point(each => (each.start, each.end) < (passage.start, passage.end))
+  number = @works[search.work].source.number_of(passage)
+  Choice { passage, limit: quotation.limit_for(number, search.occurrences[index]) }
 }
 
 // The number of the verse that a note is about, if that is certain.
 fn Study.verse_number(self, note: Note) -> VerseNumber? {
   match note.outcome {
     :attached(work, passage) => @works[work].source.number_of(passage)
-    :tied(work, passages) => {
+    :tied(work, choices) => {
       source = @works[work].source
-      number = source.number_of(passages[0])
-      if passages.all(passage => source.number_of(passage) == number) { number } else { none }
+      number = source.number_of(choices[0].passage)
+      if choices.all(choice => source.number_of(choice.passage) == number) { number } else { none }
     }
     :not_found(_, _) | :no_such_verse(_) | :no_such_work(_) | :unreadable(_) =>
       note.comment.quotation()?.verse

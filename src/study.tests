@@ -1,3 +1,6 @@
+import random
+import ./samples
+
 // Says where each comment of the last commentary went: the line that it's attached to, or "3|5" for
 // a tie, or "-". The base text is named a, and the commentaries b, c and d.
 fn places_among(base: Str, commentaries: [Str]) -> Text {
@@ -9,7 +12,7 @@ fn places_among(base: Str, commentaries: [Str]) -> Text {
   notes
     .map(note => match note.outcome {
       :attached(work, passage) => place(study, work, passage)
-      :tied(work, passages) => passages.map(passage => place(study, work, passage)).join("|")
+      :tied(work, choices) => choices.map(choice => place(study, work, choice.passage)).join("|")
       :not_found(_, _) | :no_such_verse(_) | :no_such_work(_) | :unreadable(_) => "-"
     })
     .join(" ")
@@ -109,4 +112,56 @@ test "an unplaced comment is ordered by its neighbors, but has only a verse numb
   expect places_among(refrains, [unsure, "on: b\n[[t @ 1]]\n[[t @ 2]]\n[[t @ 3]]"]) == "- - b4"
   expect places_among("1 r r", ["[[r]] s", "[[s @ b 1]]"]) == "b1"
   expect places_among("", ["s", "[[s @ b]]"]) == "b1"
+}
+
+test "typing what a tie suggests attaches the comment to that location" (seed: u64) {
+  var rng = random.new(seed)
+  base = samples.base(edit rng)
+  earlier = samples.file_of(samples.comments(edit rng, 1))
+  comments = samples.comments(edit rng, 2)
+  file = samples.file_of(comments)
+  var before = Study("a", base)
+  before.add_commentary("b", earlier)
+  var study = copy before
+  study.add_commentary("c", file)
+
+  for index, note in study.notes[before.notes.size..] {
+    :tied(work, choices) = note.outcome else continue
+    for choice in choices {
+      sample = comments[index]
+      mended = file.replace(sample.typed(), "[[{sample.quoted} {choice.limit}]]\n")
+      var settled = copy before
+      settled.add_commentary("c", mended)
+      expect settled.notes[before.notes.size + index].outcome == :attached(work, choice.passage)
+    }
+  }
+}
+
+test "a commentary that is in order is never attached to the wrong place" (seed: u64) {
+  var rng = random.new(seed)
+
+  // Each word has a line to itself, so a line says exactly which was meant.
+  var base = "", file = "", meant = List<Int>(), line = 0
+  for verse in 1..=6 {
+    words = samples.some_words(edit rng)
+    for index, word in words {
+      line += 1
+      base.add(if index == 0 { "{verse} {word}\n" } else { "{word}\n" })
+      if rng.below(2) == 0 { continue }
+
+      rest = if index + 1 < words.size and rng.below(2) == 0 {
+        "… {words[words.size - 1]}"
+      } else {
+        ""
+      }
+
+      limit = if rng.below(4) == 0 { "@ {verse}" } else { "" }
+      file.add("[[{word} {rest} {limit}]]\n")
+      meant.push(line)
+    }
+  }
+
+  offered = places(base, file).words().map(place => copy place)
+  expect offered.size == meant.size
+  for index, lines in offered { expect lines.split('|').has("{meant[index]}") }
 }

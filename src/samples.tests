@@ -1,0 +1,45 @@
+// Makes small files from a few words, so that most quotations match in several places.
+import random
+
+pub const names: List<Text> = ["a", "b", "c", "d"]
+
+// A comment. `tag` is a word that no other has.
+pub data Sample { quoted: Text, work: Text?, verse: Int?, explanation: Text, tag: Text }
+
+pub fn some_words(edit rng: random.Rng) -> List<Text> {
+  vocabulary: List<Text> = ["ca", "kāla", "जीव"]
+  List.filled_by(1 + rng.below(4), _ => vocabulary[rng.below(vocabulary.size)])
+}
+
+// Each verse is one line. Some have no number, and some share one.
+pub fn base(edit rng: random.Rng) -> Text {
+  var text = ""
+  for _ in 0..1 + rng.below(4) {
+    number = rng.below(4)
+    line = some_words(edit rng).join(" ")
+    text.add(if number == 0 { "{line} \r\n\n" } else { "{line} ॥{number}॥\n" })
+  }
+
+  text
+}
+
+// The comments of the file that is called `names[work]`, in no particular order.
+pub fn comments(edit rng: random.Rng, work: Int) -> List<Sample> {
+  List.filled_by(rng.below(5), index => {
+    tag = "tag{work}{index}"
+    Sample {
+      quoted: some_words(edit rng).first_items(1 + rng.below(2)).join(" … "),
+      work: if rng.below(3) == 0 { none } else { names[rng.below(work)] },
+      verse: if rng.below(3) == 0 { 1 + rng.below(3) } else { none },
+      explanation: "{some_words(edit rng).join(" ")} {tag}",
+      tag,
+    }
+  })
+}
+
+pub fn Sample.typed(self) -> Text {
+  verse = if @verse is some(number) { "{number}" } else { "" }
+  "[[{@quoted} @ {@work else ""} {verse}]] {@explanation}\n"
+}
+
+pub fn file_of(samples: [Sample]) -> Text { samples.map(sample => sample.typed()).join("") }

@@ -3,33 +3,44 @@
 import unicode
 import ./quotations { Quotation }
 import ./study { Choice, Note, Study, Work, base_work }
-import ./weaving { Slot }
+import ./weaving { Piece, Slot }
 
 pub fn write(study: Study) -> List<u8> {
   slots = slots_for(study)
-  var output = List<u8>(), has_heading = false
-  for piece in weaving.weave(study.base.bytes, slots) {
-    match piece {
-      :base(bytes) => output.extend(bytes)
-      :note(index) => {
-        note = study.notes[index]
-        if output.last() is some(byte) and byte != '\n' { output.push('\n') }
-        if note.outcome is not :attached(_, _) and not has_heading {
-          output.extend("\n══ Unplaced comments ══\n")
-          has_heading = true
-        }
+  entries = entries_for(study, slots)
+  layout(study, slots).flat_map(piece => match piece {
+    :base(bytes) => bytes
+    :note(index) => entries[index].bytes
+    :line_break => "\n".bytes
+  })
+}
 
-        output.extend(entry(study, note, slots[index].depth))
-      }
-    }
+fn layout(study: Study, slots: [Slot]) -> List<Piece> {
+  proved require slots.size == study.notes.size, every i in 0..slots.size { slots[i].note == i }
+
+  // The base text is all there, in order, and nothing else passes for it.
+  claim weaving.base_text(result) == study.base.bytes
+
+  // No comment is lost, and none is printed twice.
+  claim every note in 0..study.notes.size { weaving.appearances(result, note) == 1 }
+
+  weaving.weave(study.base.bytes, slots)
+}
+
+fn entries_for(study: Study, slots: [Slot]) -> List<Text> {
+  var entries = slots.map(slot => entry(study, study.notes[slot.note], slot.depth))
+  if study.notes.find_where(note => note.outcome is not :attached(_, _)) is some(first) {
+    entries[first].insert(0, "\n══ Unplaced comments ══\n")
   }
 
-  output
+  entries
 }
 
 // A note's address is that of its verse or its parent, and then its own place there. Notes are in
 // the order of their passages, with the longer of two first.
 fn slots_for(study: Study) -> List<Slot> {
+  claim result.size == study.notes.size and every i in 0..result.size { result[i].note == i }
+
   var slots = List<Slot>()
   for index, note in study.notes {
     :attached(work, passage) = note.outcome else {

@@ -8,16 +8,40 @@ pub data Slot {
   depth: Size = 0,  // How many comments it is beneath.
 }
 
-pub type Piece = base([u8]) | note(Size)
+pub type Piece =
+  | base([u8])
+  | note(Size)
+  | line_break  // It ends the base text's last line, if that has no ending and a comment follows.
+
+pub spec fn base_text(pieces: [Piece]) -> [u8] {
+  pieces.flat_map(piece => if piece is :base(bytes) { bytes } else { [] })
+}
+
+pub spec fn appearances(pieces: [Piece], note: Int) -> Int {
+  pieces.count(piece => piece is :note(each) and each == note)
+}
 
 // The offsets have to be within the base text, and to rise with the addresses.
-pub fn weave(base: [u8], take slots: List<Slot>) -> List<Piece> {
-  slots.sort_by(slot => slot.address[..])
+pub fn weave(base: [u8], slots: [Slot]) -> List<Piece> {
+  claim base_text(result) == base
+  claim every note: Int {
+    appearances(result, note) == slots.count(slot => slot.note == note)
+  }
 
+  in_order = slots.sorted_by(slot => slot.address[..])
   var pieces = List<Piece>(), at = 0
-  for slot in slots {
-    if slot.offset != at { pieces.push(:base(base[at..slot.offset])) }
-    at = slot.offset
+  for done, slot in in_order {
+    invariant 0 <= at <= base.size and base_text(pieces) == base[..at]
+    invariant every note: Int {
+      appearances(pieces, note) == in_order[..done].count(each => each.note == note)
+    }
+
+    if slot.offset != at {
+      pieces.push(:base(base[at..slot.offset]))
+      at = slot.offset
+      if base[at - 1] != '\n' { pieces.push(:line_break) }
+    }
+
     pieces.push(:note(slot.note))
   }
 

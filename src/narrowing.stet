@@ -39,6 +39,11 @@ fn verse_spot(verse: Size) -> Spot { Spot { start: verse, end: verse } }
 
 // Returns the best of each comment's passages. `reaches` has one for each unit of each file.
 pub fn narrow(searches: [Frozen<Search>], reaches: [[Reach]]) -> List<List<Passage>> {
+  // The order only chooses among the passages that were found.
+  claim result.size == searches.size and every index in 0..searches.size {
+    every passage in result[index] { searches[index].passages.has(passage) }
+  }
+
   verdicts = order.judge(searches.map(search => search.verses[..]), :allowed)
   var best = List.filled_by(searches.size, index => {
     search = searches[index]

@@ -15,6 +15,14 @@ pub type Source {
   words: List<IndexedWord>,
   units_by_number: Map<VerseNumber, List<Size>>,
 }
+  claim every number, indexes in @units_by_number {
+    every index in indexes { index < @units.size and @units[index].number == number }
+  }
+
+// Whether a passage is somewhere that a quotation's verse number allows, if it has one.
+pub spec fn Source.is_in_verse(self, passage: Passage, verse: VerseNumber?) -> Bool {
+  verse is none or (passage.unit < @units.size and @units[passage.unit].number == verse)
+}
 
 // `start` and `end` are offsets in the unit's text.
 type IndexedWord { unit: Size, line: Int, start: Size, end: Size, key_start: Size }
@@ -102,6 +110,8 @@ fn pattern_of(phrase: Phrase) -> Text {
 
 // Returns every passage that a quotation could mean, in order. Its phrases must be in `known`.
 pub fn Source.find(self, quotation: Quotation, known: Concordance) -> List<Passage> {
+  claim every passage in result { @is_in_verse(passage, quotation.verse) }
+
   places = quotation.phrases.map(phrase => known.places_of(phrase))
   units = if quotation.verse is some(number) {
     copy @numbered(number)
@@ -157,6 +167,8 @@ fn starting_from(passages: [Passage], offset: Size) -> [Passage] {
 
 // Adds each stretch of a unit that runs from the first phrase to the last, with the others between.
 fn add_passages(edit found: List<Passage>, unit: Size, places: [[Passage]]) {
+  claim every passage in found { passage.unit == unit or (old found).has(passage) }
+
   for first in places[0] {
     if places.size == 1 {
       found.push(Passage { unit, start: first.start, end: first.end })

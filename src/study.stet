@@ -47,17 +47,11 @@ pub fn Study.new(name: Str, base: Str) -> Study {
 pub fn Study.add_commentary(edit self, name: Str, text: Str) {
   from name, text
 
-  comments = commentary.parse(text)
-  searches = @search_all(comments)
-  best = narrowing.narrow(searches, @works.map(work => work.reaches[..]))
-  notes = List.filled_by(comments.size, index => {
-    Note {
-      work: @works.size,
-      comment: comments[index],
-      outcome: @outcome(comments[index], searches[index], best[index]),
-    }
-  })
+  // The earlier notes are kept, and each of the file's comments is added once.
+  claim @notes.map(note => note.comment)
+    == (old @notes).map(note => note.comment) + commentary.parse(text)
 
+  notes = @locate(commentary.parse(text))
   units = notes.map(note => Unit {
     text: note.comment.explanation,
     line: note.comment.explanation_line(),
@@ -74,6 +68,45 @@ pub fn Study.add_commentary(edit self, name: Str, text: Str) {
   @notes.append(notes)
 }
 
+fn Study.locate(self, take comments: List<Comment>) -> List<Note> {
+  from comments
+
+  // Every comment gets one note.
+  claim result.size == comments.size
+    and every index in 0..comments.size { result[index].comment == comments[index] }
+  claim every note in result { obeys_number(@works, note.comment, note.outcome) }
+
+  searches = @search_all(comments)
+  best = narrowing.narrow(searches, @works.map(work => work.reaches[..]))
+  var notes = List<Note>()
+  for index, comment in comments {
+    outcome = @outcome(comment, searches[index], best[index])
+    notes.push(Note { work: @works.size, comment, outcome })
+  }
+
+  notes
+}
+
+// A comment that gives a verse number is neither attached nor offered anywhere else.
+spec fn obeys_number(works: [Work], comment: Comment, outcome: Outcome) -> Bool {
+  :quoted(quotation) = comment.opening else return true
+  match outcome {
+    :attached(work, passage) => is_allowed(works, work, passage, quotation)
+    :tied(work, choices) => every choice in choices {
+      is_allowed(works, work, choice.passage, quotation)
+    }
+    :not_found(_, _) | :no_such_verse(_) | :no_such_work(_) | :unreadable(_) => true
+  }
+}
+
+spec fn is_allowed(works: [Work], work: Size, passage: Passage, quotation: Quotation) -> Bool {
+  work < works.size and works[work].source.is_in_verse(passage, quotation.verse)
+}
+
+spec fn is_limited(works: [Work], search: Search, quotation: Quotation) -> Bool {
+  every passage in search.passages { is_allowed(works, search.work, passage, quotation) }
+}
+
 fn Study.quoted_work(self, quotation: Quotation) -> Size? {
   name = quotation.work_name() else return base_work
   key = unicode.name_key(name)
@@ -82,6 +115,12 @@ fn Study.quoted_work(self, quotation: Quotation) -> Size? {
 
 // Comments that quote the same words share a search, since a common word has thousands of places.
 fn Study.search_all(self, comments: [Comment]) -> List<Frozen<Search>> {
+  claim result.size == comments.size and every index in 0..comments.size {
+    if comments[index].opening is :quoted(quotation) {
+      is_limited(@works, result[index], quotation)
+    }
+  }
+
   var phrases = List.filled(@works.size, List<Phrase>())
   for comment in comments {
     quotation = comment.quotation() else continue
@@ -89,14 +128,23 @@ fn Study.search_all(self, comments: [Comment]) -> List<Frozen<Search>> {
   }
 
   known = List.filled_by(@works.size, work => @works[work].source.concordance(phrases[work]))
-  var done = Map<Quotation, Frozen<Search>>()
-  comments.map(comment => {
-    quotation = comment.quotation() else return Frozen.of(Search {})
-    done.get_or_insert_by(quotation, () => Frozen.of(@search(quotation, known)))
-  })
+  var done = Map<Quotation, Frozen<Search>>(), searches = List<Frozen<Search>>()
+  for comment in comments {
+    invariant every quotation, search in done { is_limited(@works, search, quotation) }
+
+    searches.push(match comment.opening {
+      :quoted(quotation) =>
+        done.get_or_insert_by(quotation, () => Frozen.of(@search(quotation, known)))
+      :unreadable(_) => Frozen.of(Search {})
+    })
+  }
+
+  searches
 }
 
 fn Study.search(self, quotation: Quotation, known: [Concordance]) -> Search {
+  claim is_limited(@works, result, quotation)
+
   work = @quoted_work(quotation) else return Search {}
   passages = @works[work].source.find(quotation, known[work])
   var reaches = passages.map(passage => @works[work].reaches[passage.unit])
@@ -111,18 +159,28 @@ fn Study.search(self, quotation: Quotation, known: [Concordance]) -> Search {
 }
 
 fn Study.outcome(self, comment: Comment, search: Search, best: [Passage]) -> Outcome {
+  // Nothing is picked from several best locations, and none of them goes unreported.
+  claim if comment.opening is :quoted(_) {
+    match result {
+      :attached(work, passage) => work == search.work and best == [passage]
+      :tied(work, choices) =>
+        work == search.work and best.size > 1 and choices.map(choice => choice.passage) == best
+      :not_found(_, _) | :no_such_verse(_) | :no_such_work(_) | :unreadable(_) => best.is_empty()
+    }
+  }
+
   quotation = match comment.opening {
     :quoted(readable) => readable
     :unreadable(defect) => return :unreadable(defect)
   }
 
-  work = @quoted_work(quotation)
-    else return :no_such_work(quotation.work_name() else panic("the base text is always there"))
-  if best is [only] { return :attached(work, only) }
+  if best is [only] { return :attached(search.work, only) }
   if not best.is_empty() {
-    return :tied(work, best.map(passage => @choice(quotation, search, passage)))
+    return :tied(search.work, best.map(passage => @choice(quotation, search, passage)))
   }
 
+  work = @quoted_work(quotation)
+    else return :no_such_work(quotation.work_name() else panic("the base text is always there"))
   if quotation.verse is some(number) and @works[base_work].source.numbered(number).is_empty() {
     return :no_such_verse(number)
   }

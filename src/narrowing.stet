@@ -40,29 +40,66 @@ fn verse_spot(verse: Size) -> Spot { Spot { start: verse, end: verse } }
 // Returns the best of each comment's passages. `reaches` has one for each unit of each file.
 pub fn narrow(searches: [Frozen<Search>], reaches: [[Reach]]) -> List<List<Passage>> {
   // The order only chooses among the passages that were found.
-  claim result.size == searches.size and every index in 0..searches.size {
-    every passage in result[index] { searches[index].passages.has(passage) }
-  }
+  claim were_found(result, searches)
 
+  // This first pass is the largest, so it reads the shared searches and copies only what it keeps.
   verdicts = order.judge(searches.map(search => search.verses[..]), :allowed)
   var best = List.filled_by(searches.size, index => {
     search = searches[index]
     search.passages.filter(passage => fits(verdicts[index], reaches[search.work][passage.unit]))
   })
 
-  // Words in two files have no order, so each file's are taken by themselves.
-  for work in 0..reaches.size {
-    spots = List.filled_by(searches.size, index => {
-      if searches[index].work == work { best[index].map(passage => word_spot(passage)) } else { [] }
-    })
+  // What the order of the words settles may say more about the verses, and the other way round.
+  loop {
+    invariant were_found(best, searches)
 
-    for index, verdict in order.judge(spots.map(each => each[..]), :refused) {
-      if searches[index].work != work { continue }
-      best[index].retain(passage => verdict.allows(word_spot(passage)))
+    for work in 0..reaches.size {
+      invariant were_found(best, searches)
+
+      keep_word_order(edit best, searches, work)
     }
-  }
 
-  best
+    count = best.sum(passages => passages.size)
+    keep_verse_order(edit best, searches, reaches)
+    if best.sum(passages => passages.size) == count { return best }
+  }
+}
+
+spec fn were_found(best: [List<Passage>], searches: [Frozen<Search>]) -> Bool {
+  best.size == searches.size and every index in 0..searches.size {
+    every passage in best[index] { searches[index].passages.has(passage) }
+  }
+}
+
+// Words in two files have no order, so this takes just the comments that quote one.
+fn keep_word_order(edit best: List<List<Passage>>, searches: [Frozen<Search>], work: Size) {
+  claim if were_found(old best, searches) { were_found(best, searches) }
+
+  spots = List.filled_by(searches.size, index => {
+    if searches[index].work == work { best[index].map(passage => word_spot(passage)) } else { [] }
+  })
+
+  for index, verdict in order.judge(spots.map(each => each[..]), :refused) {
+    if searches[index].work != work { continue }
+    best[index].retain(passage => verdict.allows(word_spot(passage)))
+  }
+}
+
+fn keep_verse_order(
+  edit best: List<List<Passage>>,
+  searches: [Frozen<Search>],
+  reaches: [[Reach]],
+) {
+  claim if were_found(old best, searches) { were_found(best, searches) }
+
+  spots = List.filled_by(searches.size, index => {
+    if best[index].is_empty() { return searches[index].verses }
+    verse_spots(best[index].map(passage => reaches[searches[index].work][passage.unit]))
+  })
+
+  for index, verdict in order.judge(spots.map(each => each[..]), :allowed) {
+    best[index].retain(passage => fits(verdict, reaches[searches[index].work][passage.unit]))
+  }
 }
 
 fn fits(verdict: Verdict, reach: Reach) -> Bool {

@@ -102,6 +102,10 @@ test "comments on the base text and remarks on a commentary guide each other" {
   expect places_among(refrains, [glosses, "[[q @ b]]\n[[r]]\n[[s @ b 2]]"]) == "b2 2 b2"
 }
 
+test "what word order settles in one file guides the comments on another" {
+  expect places_among(refrains, [glosses, "[[s @ b 3]]\n[[s @ b]]\n[[r]]"]) == "b3 b4 4"
+}
+
 test "a remark on a remark has the verse of the comment above it" {
   expect places_among(refrains, [glosses, "on: b\n[[p]] t\n[[q]] t", "[[t @ c 2]]"]) == "c3"
 }
@@ -137,31 +141,47 @@ test "typing what a tie suggests attaches the comment to that location" (seed: u
   }
 }
 
-test "a commentary that is in order is never attached to the wrong place" (seed: u64) {
+// Quotes about half of the words, in order, and returns each comment with its first word's index.
+fn quote_some(edit rng: random.Rng, words: [Text], work: Str, verse: Int) -> List<(Text, Int)> {
+  var comments = List<(Text, Int)>()
+  for index, word in words {
+    if rng.below(2) == 0 { continue }
+
+    rest = if index + 1 < words.size and rng.below(2) == 0 { words[words.size - 1] } else { "" }
+    number = if rng.below(4) == 0 { "{verse}" } else { "" }
+    comments.push(("[[{word} … {rest} @ {work} {number}]]\n", index))
+  }
+
+  comments
+}
+
+test "a commentary that is in order is never attached to the wrong place" (
+  seed: u64,
+  has_remarks: Bool,
+) {
   var rng = random.new(seed)
 
   // Each word has a line to itself, so a line says exactly which was meant.
-  var base = "", file = "", meant = List<Int>(), line = 0
+  var base = "", earlier = "", file = "", meant = List<Text>()
   for verse in 1..=6 {
     words = samples.some_words(edit rng)
-    for index, word in words {
-      line += 1
-      base.add(if index == 0 { "{verse} {word}\n" } else { "{word}\n" })
-      if rng.below(2) == 0 { continue }
-
-      rest = if index + 1 < words.size and rng.below(2) == 0 {
-        "… {words[words.size - 1]}"
-      } else {
-        ""
-      }
-
-      limit = if rng.below(4) == 0 { "@ {verse}" } else { "" }
-      file.add("[[{word} {rest} {limit}]]\n")
-      meant.push(line)
+    for (comment, index) in quote_some(edit rng, words, "a", verse) {
+      file.add(comment)
+      meant.push("{base.count("\n") + 1 + index}")
     }
+
+    gloss = samples.some_words(edit rng)
+    for (comment, index) in quote_some(edit rng, gloss, "b", verse) {
+      if not has_remarks { break }
+      file.add(comment)
+      meant.push("b{earlier.count("\n") + 1 + index}")
+    }
+
+    base.add("{verse} {words.join("\n")}\n")
+    earlier.add("[[{words[0]} @ {verse}]] {gloss.join("\n")}\n")
   }
 
-  offered = places(base, file).words().map(place => copy place)
+  offered = places_among(base, [earlier, file]).words().map(place => copy place)
   expect offered.size == meant.size
-  for index, lines in offered { expect lines.split('|').has("{meant[index]}") }
+  for index, lines in offered { expect lines.split('|').has(meant[index]) }
 }

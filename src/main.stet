@@ -42,7 +42,7 @@ fn read_documents(files: [cli.File]) -> List<Document> {
 fn summary(study: Study) -> Text {
   total = study.notes.size
   attached = study.notes.count(note => note.outcome is :attached(_, _))
-  "{total.with_noun("comment", "comments")}: {attached} attached, {total - attached} unplaced"
+  "{total.with_noun("comment", "comments")}: {attached.with_commas()} attached, {(total - attached).with_commas()} unplaced"
 }
 
 fn report(exit_code: u8, message: Str) -> u8 {

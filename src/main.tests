@@ -52,3 +52,16 @@ test "a reader that goes away ends the tool with 141" with scenarios {
 expect short_name("a.d/b.c.txt") == "b.c"
   and short_name("a.d/b") == "b"
   and short_name(".a") == ".a"
+
+const sutra: [u8] = embed "../example/sutra.txt"
+const bhashya: [u8] = embed "../example/bhashya.txt"
+const tika: [u8] = embed "../example/tika.txt"
+const example_edition: [u8] = embed "../example/edition.txt"
+
+test "the example in README.md" with scenarios {
+  files = [("sutra.txt", sutra), ("bhashya.txt", bhashya), ("tika.txt", tika)]
+  scenarios.run(main, autostart: false, files: files, () => {
+    run = run_command("sutra.txt bhashya.txt tika.txt")
+    expect run.exit_code == 0 and run.stdout.bytes == example_edition
+  })
+}

@@ -13,3 +13,18 @@
 4. The program never guesses. If several locations are equally good, the comment is left unplaced and all of them are reported.
 5. A comment is only attached to a passage that has the words that it quotes.
 6. A remark on another comment is printed beneath that comment, wherever that one is.
+
+## Other rules
+- A file is known by its name without the folder or the extension, in either case. Two files with one name are refused.
+- Any line of the base text that opens with a number starts a verse. If a verse has a closing number too, that one counts.
+- A verse number is matched whole, so `@ 1` doesn't mean 1.2. If several verses have it, all of them are searched.
+- Text after an `@` that isn't understood leaves the comment unplaced. It's never ignored.
+- A comment is in order if it starts no earlier than the one before, and isn't on exactly the same passage. So a refrain that is quoted three times goes to three verses, if they're there.
+- A comment's verse number guides its neighbors even if its own words aren't found.
+- If a quotation's last words occur twice after its first, those are two locations.
+- A remark can quote an earlier comment's explanation, but not its opening quotation.
+- A remark with a verse number finds an unplaced comment only if that one gives the number, or all of its tied locations have it.
+- Text before a commentary's first quotation is listed as an unplaced comment.
+- Comments are printed after their verse's last line, in the order of their passages, with the longer first, and then in the order of the files.
+- An attached comment is headed by the passage as the source spells it, in place of the typed quotation. A passage of over 30 words is shown by its first and last 15.
+- Added lines end with LF. If the base text's last line has no ending and anything follows it, an LF is added.

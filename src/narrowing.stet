@@ -53,11 +53,7 @@ pub fn narrow(searches: [Frozen<Search>], reaches: [[Reach]]) -> List<List<Passa
   loop {
     invariant were_found(best, searches)
 
-    for work in 0..reaches.size {
-      invariant were_found(best, searches)
-
-      keep_word_order(edit best, searches, work)
-    }
+    for work in 0..reaches.size { keep_word_order(edit best, searches, work) }
 
     count = best.sum(passages => passages.size)
     keep_verse_order(edit best, searches, reaches)

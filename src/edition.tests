@@ -169,3 +169,11 @@ test "the printed edition keeps the rules" (seed: u64) {
     }
   }
 }
+
+test "a tie is listed in full, however long it is" {
+  count = each(2, 6, 11, 101, 1001)
+  base = List.filled_by(count, index => "{index + 1} x\n").join("")
+  listed = edition_of([base, "[[x]]"]).lines().filter(line => line.starts_with("  ├   @"))
+  expect listed.map(line => copy line)
+    == List.filled_by(count, index => "  ├   @ {index + 1}   a, line {index + 1}: «x»")
+}

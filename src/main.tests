@@ -23,6 +23,33 @@ test "the edition is printed, and the comments are counted" with scenarios {
   })
 }
 
+// What an editor or a careless reader might strip, normalize or take for the end of a line.
+table Oddity      | text: Str {
+  byte_order_mark | "\u{feff}"
+  cr_lf           | "\r\n"
+  cr              | "\r"
+  lf              | "\n"
+  spaces          | " \t\u{a0}"
+  combining_mark  | "A\u{304}"
+  composed        | "ā\u{958}"
+  joiner          | "\u{200d}"
+  controls        | "\u{0}\u{1a}\u{1b}\u{85}\u{2028}"
+}
+
+test "the base text is printed byte for byte, whatever it starts or ends with" with scenarios {
+  with_tool(() => {
+    for first in Oddity.all {
+      for last in Oddity.all {
+        before = "{first.text}{last.text} a {last.text}{first.text} b ॥१॥\n"
+        after = "{first.text}{last.text}"
+        write_file("odd.txt", before + after)
+        expect run_command("odd.txt old/tika.txt").stdout
+          == "{before}  ┌ «b» — tika, line 1\n  │ One.\n{after}"
+      }
+    }
+  })
+}
+
 test "an unplaced comment isn't a failure" with scenarios {
   with_tool(() => {
     run = run_command("sutra.txt Tika.md")

@@ -118,6 +118,14 @@ test "an unplaced comment is ordered by its neighbors, but has only a verse numb
   expect places_among("", ["s", "[[s @ b]]"]) == "b1"
 }
 
+test "a comment that is tied between two verses is in neither, and nor is a remark on it" {
+  verse = each(1, 2, 3)
+  expect places_among("1 r\n2 r", ["[[r]] s", "[[s @ b {verse}]]"]) == "-"
+  expect places_among("1 r r\n2 r\n1 r", ["[[r]] s", "[[s @ b {verse}]]"]) == "-"
+  expect places_among("1 r\n\nr", ["[[r]] s", "[[s @ b {verse}]]"]) == "-"
+  expect places_among("1 r\n2 r", ["[[r]] s", "[[s @ b]] t", "[[t @ c {verse}]]"]) == "-"
+}
+
 test "typing what a tie suggests attaches the comment to that location" (seed: u64) {
   var rng = random.new(seed)
   base = samples.base(edit rng)

@@ -18,9 +18,10 @@ expect_text() {
   grep -qF -- "$2" "$1" || { echo "expected '$2' in $1, but got: $(cat "$1")"; exit 1; }
 }
 
-printf '1 kāla  \r\n2 kala' > text
+# The text starts with a byte order mark.
+printf '\357\273\2771 kāla  \r\n2 kala' > text
 printf '[[kāla]] Time.\n' > notes
-printf '1 kāla  \r\n  ┌ «kāla» — notes, line 1\n  │ Time.\n2 kala' > expected
+printf '\357\273\2771 kāla  \r\n  ┌ «kāla» — notes, line 1\n  │ Time.\n2 kala' > expected
 expect_exit 0 "$PROGRAM" text notes
 cmp expected out
 expect_text err '1 comment: 1 attached, 0 unplaced'

@@ -1,7 +1,7 @@
 // Narrows down where a file's comments belong: first by the order of the verses, and then by the
 // order of the words. The verses come first because a commentator often takes the words of one
 // verse in another order.
-import ./order { Spot, Verdict }
+import ./order { Reach, Spot, Verdict }
 import ./quotations { Occurrence }
 import ./sources { Passage }
 
@@ -12,30 +12,6 @@ pub data Search {
   occurrences: List<Occurrence?> = [],  // One for each passage, as `Source.occurrences` gives.
   verses: List<Spot> = [],              // The verses that it could be about, from `verse_spots`.
 }
-
-// The indexes of the first and the last verse that a unit of text could belong to. They only differ
-// for a comment that is unplaced, or is beneath one that is.
-pub data Reach { first: Size, last: Size }
-
-pub fn Reach.of(verse: Size) -> Reach { Reach { first: verse, last: verse } }
-
-pub fn Reach.joined(self, other: Reach) -> Reach {
-  Reach { first: min(@first, other.first), last: max(@last, other.last) }
-}
-
-// A spot for each verse that is in any of the reaches.
-pub fn verse_spots(take reaches: List<Reach>) -> List<Spot> {
-  reaches.sort_by_int(reach => reach.first)
-  var spots = List<Spot>(), next = 0
-  for reach in reaches {
-    for verse in max(next, reach.first)..=reach.last { spots.push(verse_spot(verse)) }
-    next = max(next, reach.last + 1)
-  }
-
-  spots
-}
-
-fn verse_spot(verse: Size) -> Spot { Spot { start: verse, end: verse } }
 
 // Returns the best of each comment's passages. `reaches` has one for each unit of each file.
 pub fn narrow(searches: [Frozen<Search>], reaches: [[Reach]]) -> List<List<Passage>> {
@@ -90,7 +66,7 @@ fn keep_verse_order(
 
   spots = List.filled_by(searches.size, index => {
     if best[index].is_empty() { return searches[index].verses }
-    verse_spots(best[index].map(passage => reaches[searches[index].work][passage.unit]))
+    order.verse_spots(best[index].map(passage => reaches[searches[index].work][passage.unit]))
   })
 
   for index, verdict in order.judge(spots.map(each => each[..]), :allowed) {
@@ -99,7 +75,7 @@ fn keep_verse_order(
 }
 
 fn fits(verdict: Verdict, reach: Reach) -> Bool {
-  if reach.first == reach.last { return verdict.allows(verse_spot(reach.first)) }
+  if reach.first == reach.last { return verdict.allows(order.verse_spot(reach.first)) }
   :among(spots) = verdict else return true
   spots.any(spot => reach.first <= spot.start <= reach.last)
 }

@@ -5,6 +5,30 @@
 
 pub data Spot { start: Size, end: Size }
 
+// The indexes of the first and the last verse that a unit of text could belong to. They only differ
+// for a comment that is unplaced, or is beneath one that is.
+pub data Reach { first: Size, last: Size }
+
+pub fn Reach.of(verse: Size) -> Reach { Reach { first: verse, last: verse } }
+
+pub fn Reach.joined(self, other: Reach) -> Reach {
+  Reach { first: min(@first, other.first), last: max(@last, other.last) }
+}
+
+// A spot for each verse that is in any of the reaches.
+pub fn verse_spots(take reaches: List<Reach>) -> List<Spot> {
+  reaches.sort_by_int(reach => reach.first)
+  var spots = List<Spot>(), next = 0
+  for reach in reaches {
+    for verse in max(next, reach.first)..=reach.last { spots.push(verse_spot(verse)) }
+    next = max(next, reach.last + 1)
+  }
+
+  spots
+}
+
+pub fn verse_spot(verse: Size) -> Spot { Spot { start: verse, end: verse } }
+
 // In a chain, no spot starts before the one that it follows. This says whether it may be the same.
 pub type Repeats = allowed | refused
 

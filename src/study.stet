@@ -1,8 +1,9 @@
 // A base text and its commentaries, with each comment located.
 import unicode
 import ./commentary { Comment }
-import ./narrowing { Reach, Search }
+import ./narrowing { Search }
 import ./numbers { VerseNumber }
+import ./order { Reach }
 import ./quotations { Defect, Occurrence, Phrase, Quotation }
 import ./sources { Concordance, Passage, Source, Unit }
 import ./verses { Verse }
@@ -155,7 +156,7 @@ fn Study.search(self, quotation: Quotation, known: [Concordance]) -> Search {
   }
 
   occurrences = @works[work].source.occurrences(passages)
-  Search { work, passages, occurrences, verses: narrowing.verse_spots(reaches) }
+  Search { work, passages, occurrences, verses: order.verse_spots(reaches) }
 }
 
 fn Study.outcome(self, comment: Comment, search: Search, best: [Passage]) -> Outcome {

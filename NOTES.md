@@ -20,6 +20,8 @@
 - A verse number is matched whole, so `@ 1` doesn't mean 1.2. If several verses have it, all of them are searched.
 - Text after an `@` that isn't understood leaves the comment unplaced. It's never ignored.
 - A comment is in order if it starts no earlier than the one before, and isn't on exactly the same passage. So a refrain that is quoted three times goes to three verses, if they're there.
+- For the order of verses, a remark on an unplaced comment can count as being in any verse between that comment's nearest attached neighbors.
+- The search by word order gets a billion steps for each file, and 16 more for each passage. If it runs out, a tie lists every location that is best by verse. The limit counts steps and not time, so the edition is the same on every machine.
 - A comment's verse number guides its neighbors even if its own words aren't found.
 - If a quotation's last words occur twice after its first, those are two locations.
 - A remark can quote an earlier comment's explanation, but not its opening quotation.

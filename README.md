@@ -79,6 +79,10 @@ A quotation is from the base text, unless it names a file, or the commentary's f
 ## How a location is chosen
 A quotation that matches in one place is attached there. If it matches in several, the order of the file decides. The program finds the ways to locate all of its comments that leave the fewest out of order, first by verse and then by word. If those all agree about a comment, it's attached. If not, every location that they give it is reported.
 
+The two counts are taken separately, so a comment that is out of order by verse can still be in order by word. Words are only compared among comments that quote the same file.
+
+A long file that is far out of order can have too many ways to weigh. After a few seconds' work, the program then uses only the order of the verses for that file, and reports more ties. It still doesn't guess.
+
 ## What's proved and what's tested
 Proved, for every input:
 - The edition's layout has every byte of the base text, in order.

@@ -49,6 +49,14 @@ test "only the locations that fit the order are reported" {
   expect places(refrains, "[[r]]\n".repeat(3)) == "1|2 2|3 3|4"
 }
 
+test "the words only choose among readings that are best by verse" {
+  // The middle two are both in verse 1 or both in verse 2, though the words want one in each.
+  expect places("1 d\n2 d e a", "[[a]]\n[[d]]\n[[d]]\n[[d @ 1]]") == "2 1|2 1|2 1"
+
+  // The words don't mind the first being in verse 2, but then all three would have to be.
+  expect places("1 c\n2 c", "[[c]]\n".repeat(3)) == "1 1|2 2"
+}
+
 test "a verse number wins over the order" {
   expect places(refrains, "[[c]]\n[[r @ 1]]\n[[d]]") == "3 1 4"
 }

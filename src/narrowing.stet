@@ -29,7 +29,7 @@ pub fn narrow(
   claim were_found(result, searches)
 
   // This first pass is the largest, so it reads the shared searches and copies only what it keeps.
-  verdicts = order.judge(searches.map(search => search.verses[..]), :allowed)
+  verdicts = order.judge(searches.map(search => search.verses[..]))
   by_verse = List.filled_by(searches.size, index => {
     search = searches[index]
     search.passages.filter(passage => fits(verdicts[index], reaches[search.work][passage.unit]))

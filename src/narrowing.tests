@@ -66,6 +66,27 @@ fn search_of(work: Size, passages: List<Passage>, reaches: [[Reach]]) -> Frozen<
   Frozen.of(Search { work, passages, verses })
 }
 
+// Takes and returns the words of one verse as digits, with a group of them for each comment.
+fn kept_digits(comments: Str) -> Text {
+  base = [Reach.of(0)]
+  searches = comments.words().map(digits => {
+    search_of(0, digits.bytes.map(byte => Passage { unit: 0, start: byte - '0', end: 9 }), [base])
+  })
+
+  narrow(searches, [base]).map(kept => kept.map(passage => "{passage.start}").join("")).join(" ")
+}
+
+test "within a verse, a comment is put between its neighbors, and a repeated one moves on" {
+  expect kept_digits("2 135 4") == "2 3 4"
+  expect kept_digits("2 1345 5") == "2 34 5"
+  expect kept_digits("123 123 123") == "1 2 3"
+}
+
+test "within a verse, a comment that may be out of order keeps all its places" {
+  expect kept_digits("1 89 27 3 4") == "1 89 2 3 4"
+  expect kept_digits("3 59 4 6") == "3 59 4 6"
+}
+
 // The base text, and two commentaries whose comments may be out of order or unplaced.
 fn some_reaches(edit rng: random.Rng) -> List<List<Reach>> {
   verses = 2 + rng.below(2)

@@ -1,7 +1,8 @@
-// Uses the order of a file's comments to choose among the places that each could mean.
+// Uses the order of a file's comments to choose among the verses that each could mean.
 //
 // A reading gives each comment one of its places. The best readings are those with the longest
-// chain of comments that are in order. A place is ruled out only if no best reading uses it.
+// chain of comments that are in order, where no spot starts before the one that it follows. A place
+// is ruled out only if no best reading uses it.
 
 pub data Spot { start: Size, end: Size }
 
@@ -29,9 +30,6 @@ pub fn verse_spots(take reaches: List<Reach>) -> List<Spot> {
 
 pub fn verse_spot(verse: Size) -> Spot { Spot { start: verse, end: verse } }
 
-// In a chain, no spot starts before the one that it follows. This says whether it may be the same.
-pub type Repeats = allowed | refused
-
 pub type Verdict =
   | anywhere  // Some best reading has this comment out of order, and then any place is as good.
   | among(Set<Spot>)
@@ -44,15 +42,15 @@ pub fn Verdict.allows(self, spot: Spot) -> Bool {
 }
 
 // Returns a verdict for each comment, given the spots that each could mean.
-pub fn judge(choices: [[Spot]], repeats: Repeats) -> List<Verdict> {
+pub fn judge(choices: [[Spot]]) -> List<Verdict> {
   claim result.size == choices.size
 
   last_start = choices.map(spots => spots.max_by(spot => spot.start)?.start else 0).max() else 0
-  lengths = longest_chains_to(choices, Chains(last_start, repeats))
+  lengths = longest_chains_to(choices, Chains(last_start))
   longest = lengths.map(each => each.max() else 0).max() else 0
 
   // Going backward finds the spots that are on a longest chain, and how far such a chain can jump.
-  var chains = Chains(last_start, repeats), verdicts = List.filled(choices.size, Verdict.anywhere)
+  var chains = Chains(last_start), verdicts = List.filled(choices.size, Verdict.anywhere)
   var furthest_next = List.filled(choices.size, 0), latest_first = 0
   for comment, spots in reverse choices {
     var kept = Set<Spot>(), found = List<(Spot, Chain)>()
@@ -103,27 +101,16 @@ fn Chain.beats(self, other: Chain) -> Bool {
 
 // The best chains that have been found so far, by the spots that they end at.
 type Chains {
-  repeats: Repeats,
   by_start: List<Chain>,  // A Fenwick tree of maximums, whose indexes are one more than the starts.
-  rivals: Map<Size, Rivals> = Map(),  // This is only needed if repeats are refused.
 }
 
-// Of the chains to the spots with one start: the best, its spot's end, and the best to another end.
-type Rivals { best: Chain = Chain {}, end: Size, runner_up: Chain = Chain {} }
-
-fn Chains.new(last_start: Size, repeats: Repeats) -> Chains {
-  Chains { repeats, by_start: List.filled(last_start + 2, Chain {}) }
+fn Chains.new(last_start: Size) -> Chains {
+  Chains { by_start: List.filled(last_start + 2, Chain {}) }
 }
 
 // The best chain that this spot can follow.
 fn Chains.best_before(self, spot: Spot) -> Chain {
-  var best = Chain {}, index: Int = spot.start
-  if @repeats is :allowed {
-    index += 1
-  } else if @rivals.get(spot.start) is some(rivals) {
-    best = if rivals.end == spot.end { rivals.runner_up } else { rivals.best }
-  }
-
+  var best = Chain {}, index: Int = spot.start + 1
   while index > 0 {
     if @by_start[index].beats(best) { best = @by_start[index] }
     index -= index & -index
@@ -137,15 +124,5 @@ fn Chains.add(edit self, spot: Spot, chain: Chain) {
   while index < @by_start.size and chain.beats(@by_start[index]) {
     @by_start[index] = chain
     index += index & -index
-  }
-
-  if @repeats is :allowed { return }
-
-  edit rivals = @rivals.get_or_insert(spot.start, Rivals { end: spot.end })
-  if chain.beats(rivals.best) {
-    runner_up = if rivals.end == spot.end { rivals.runner_up } else { rivals.best }
-    rivals = Rivals { best: chain, end: spot.end, runner_up }
-  } else if rivals.end != spot.end and chain.beats(rivals.runner_up) {
-    rivals.runner_up = chain
   }
 }

@@ -1,5 +1,8 @@
 // Says how many of the comments that are still to come could be in order, after a given spot.
-import ./order { Repeats, Spot }
+import ./order { Spot }
+
+// In a chain, no spot starts before the one that it follows. This says whether it may be the same.
+pub type Repeats = allowed | refused
 
 // Add a file's comments from the last to the first, and then remove each one as it's reached.
 pub type Outlook {

@@ -6,6 +6,10 @@ import ./study { Choice, Note, Study, Work, base_work }
 import ./weaving { Piece, Slot }
 
 pub fn write(study: Study) -> List<u8> {
+  // The edition is the pieces of the layout, with nothing changed or left out.
+  claim result
+    == weaving.printed(layout(study, slots_for(study)), entries_for(study, slots_for(study)))
+
   slots = slots_for(study)
   entries = entries_for(study, slots)
   layout(study, slots).flat_map(piece => match piece {

@@ -3,6 +3,7 @@ import cli
 import io
 import system
 import unicode
+import ./commentary
 import ./edition
 import ./study { Study }
 
@@ -27,8 +28,18 @@ fn short_name(path: Str) -> Str {
   if extension is none or stem.is_empty() { name } else { stem }
 }
 
+spec fn was_read(file: cli.File, text: Str) -> Bool {
+  any io.read_text(path, _) returned contents { path == file.path() and contents == text }
+}
+
 // The edition tells files apart by their names, so no two may have the same one.
 fn read_documents(files: [cli.File]) -> List<Document> {
+  // Each document is exactly what its file held.
+  claim if succeeds {
+    result.size == files.size
+      and every index in 0..files.size { was_read(files[index], result[index].text) }
+  }
+
   var documents = List<Document>(), taken = Set<Text>()
   for file in files {
     name = short_name(file.text())
@@ -37,6 +48,25 @@ fn read_documents(files: [cli.File]) -> List<Document> {
   }
 
   documents
+}
+
+fn study_of(documents: [Document]) -> Study {
+  from documents
+
+  // The first document is the base text, and every comment of the others is there once.
+  claim result.base == documents[0].text
+  claim result.notes.map(note => note.comment)
+    == documents[1..].flat_map(document => commentary.parse(document.text))
+
+  var study = Study(documents[0].name, documents[0].text)
+  for document in documents[1..] { study.add_commentary(document.name, document.text) }
+  study
+}
+
+fn print_edition(study: Study) {
+  claim if succeeds { io.printed() == edition.write(study) }
+
+  io.with_stdout(print => print(edition.write(study)))
 }
 
 fn summary(study: Study) -> Text {
@@ -50,6 +80,16 @@ fn report(exit_code: u8, message: Str) -> u8 {
 }
 
 fn main() -> u8 {
+  // The edition is made from the text that was read from TEXT.
+  claim before print_edition(study) {
+    any cli.read<Options>(_, _, _, _, _) returned options { was_read(options.text, study.base) }
+  }
+
+  // Unless it only gave help, a run that succeeds has printed that edition and nothing else.
+  claim result != 0 or print_edition returned _ or cli.report called
+  claim print_edition.calls.size <= 1
+  claim never uses Stdout except [print_edition, cli.read, cli.report]
+
   options = cli.read<Options>("beside") catch e { return cli.report(e) }
   documents = read_documents([options.text] + options.commentaries) catch e {
     return match e {
@@ -58,12 +98,8 @@ fn main() -> u8 {
     }
   }
 
-  var study = Study(documents[0].name, documents[0].text)
-  for document in documents[1..] { study.add_commentary(document.name, document.text) }
-
-  io.with_stdout(print => print(edition.write(study))) catch e {
-    return report(3, "the edition is incomplete: {e.text()}")
-  }
+  study = study_of(documents)
+  print_edition(study) catch e { return report(3, "the edition is incomplete: {e.text()}") }
 
   report(0, summary(study))
 }

@@ -37,6 +37,8 @@ pub type Outcome =
 pub data Choice { passage: Passage, limit: Text }
 
 pub fn Study.new(name: Str, base: Str) -> Study {
+  claim result.base == base and result.notes.is_empty()
+
   found = verses.split(base)
   units = found.map(verse => Unit { text: verse.text, line: verse.line, number: verse.number })
   reaches = List.filled_by(found.size, verse => Reach.of(verse))
@@ -47,6 +49,8 @@ pub fn Study.new(name: Str, base: Str) -> Study {
 // Locates a commentary's comments in the files that have been added so far.
 pub fn Study.add_commentary(edit self, name: Str, text: Str) {
   from name, text
+
+  claim @base == old @base
 
   // The earlier notes are kept, and each of the file's comments is added once.
   claim @notes.map(note => note.comment)

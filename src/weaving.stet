@@ -21,6 +21,15 @@ pub spec fn appearances(pieces: [Piece], note: Int) -> Int {
   pieces.count(piece => piece is :note(each) and each == note)
 }
 
+// What the pieces look like on the page, given the text of each comment.
+pub spec fn printed(pieces: [Piece], entries: [Text]) -> [u8] {
+  pieces.flat_map(piece => match piece {
+    :base(bytes) => bytes
+    :note(index) => if index < entries.size { entries[index].bytes } else { [] }
+    :line_break => ['\n']
+  })
+}
+
 // The offsets have to be within the base text, and to rise with the addresses.
 pub fn weave(base: [u8], slots: [Slot]) -> List<Piece> {
   claim base_text(result) == base

@@ -32,6 +32,10 @@ fn layout(study: Study, slots: [Slot]) -> List<Piece> {
 }
 
 fn entries_for(study: Study, slots: [Slot]) -> List<Text> {
+  claim result.size == slots.size and every index, slot in slots {
+    result[index].ends_with(entry(study, study.notes[slot.note], slot.depth))
+  }
+
   var entries = slots.map(slot => entry(study, study.notes[slot.note], slot.depth))
   if study.notes.find_where(note => note.outcome is not :attached(_, _)) is some(first) {
     entries[first].insert(0, "\n══ Unplaced comments ══\n")
@@ -72,6 +76,11 @@ fn slots_for(study: Study) -> List<Slot> {
 }
 
 fn entry(study: Study, note: Note, depth: Size) -> Text {
+  // Every location of a tie is printed.
+  claim if note.outcome is :tied(work, choices) {
+    every choice in choices { result.contains(choice_line(study.works[work], choice)) }
+  }
+
   credit = "{study.works[note.work].name}, line {note.comment.line}"
   if note.outcome is :attached(work, passage) {
     margin = "  │".repeat(depth)
@@ -80,8 +89,27 @@ fn entry(study: Study, note: Note, depth: Size) -> Text {
   }
 
   var text = "\n  ┌ Unplaced — {credit}\n"
-  for line in reason(study, note) { text.add("  ├ {line}\n") }
-  text + indented(note.comment.typed, "")
+  lines = reason(study, note)
+  for done, line in lines {
+    invariant every each in lines[..done] { text.contains(each) }
+
+    spec before = text
+    text.add("  ├ {line}\n")
+    prove appears_at(text, line, text.size - line.size - 1)
+    prove text.contains(line)
+    prove every each in lines[..done] { text.contains(each) } by {
+      still_contains(before, text, each)
+    }
+  }
+
+  whole = text + indented(note.comment.typed, "")
+  prove every each in lines { whole.contains(each) } by { still_contains(text, whole, each) }
+  whole
+}
+
+proof fn still_contains(text: [u8], longer: [u8], part: [u8]) {
+  require text.contains(part), text.is_prefix_of(longer)
+  claim longer.contains(part)
 }
 
 fn indented(text: Str, margin: Str) -> Text {
@@ -95,6 +123,10 @@ fn indented(text: Str, margin: Str) -> Text {
 
 // The lines that say why a comment is unplaced.
 fn reason(study: Study, note: Note) -> List<Text> {
+  claim if note.outcome is :tied(work, choices) {
+    every choice in choices { result.has(choice_line(study.works[work], choice)) }
+  }
+
   match note.outcome {
     :attached(_, _) => []
     :tied(work, choices) => [

@@ -28,6 +28,12 @@ pub fn narrow(
   // The order only chooses among the passages that were found.
   claim were_found(result, searches)
 
+  // It never rules them all out, which would look as if the quotation weren't there. That's checked
+  // on every call.
+  claim every index in 0..searches.size {
+    result[index].is_empty() == searches[index].passages.is_empty()
+  }
+
   // This first pass is the largest, so it reads the shared searches and copies only what it keeps.
   verdicts = order.judge(searches.map(search => search.verses[..]))
   by_verse = List.filled_by(searches.size, index => {
@@ -47,7 +53,14 @@ pub fn narrow(
 
   // If the words can't be weighed, every passage that the verses allow is reported.
   max_steps = spare + steps_per_passage * by_verse.sum(passages => passages.size)
-  readings.best_passages(comments, reaches.size, max_steps) catch _ { copy by_verse }
+  best = readings.best_passages(comments, reaches.size, max_steps) catch _ { copy by_verse }
+  for index, search in searches {
+    if best[index].is_empty() != search.passages.is_empty() {
+      panic("a best reading gives each comment one of its passages")
+    }
+  }
+
+  best
 }
 
 spec fn were_found(best: [List<Passage>], searches: [Frozen<Search>]) -> Bool {

@@ -81,7 +81,14 @@ fn Study.locate(self, take comments: List<Comment>) -> List<Note> {
     and every index in 0..comments.size { result[index].comment == comments[index] }
   claim every note in result { obeys_number(@works, note.comment, note.outcome) }
 
-  searches = @search_all(comments)
+  // A comment is attached or tied whenever the search finds it, and only where it was found.
+  claim every note in result {
+    if note.comment.opening is :quoted(quotation) {
+      reflects(note.outcome, @search(quotation, @concordances(comments)))
+    }
+  }
+
+  searches = @search_all(comments, @concordances(comments))
   best = narrowing.narrow(searches, @works.map(work => work.reaches[..]))
   var notes = List<Note>()
   for index, comment in comments {
@@ -90,6 +97,17 @@ fn Study.locate(self, take comments: List<Comment>) -> List<Note> {
   }
 
   notes
+}
+
+spec fn reflects(outcome: Outcome, search: Search) -> Bool {
+  match outcome {
+    :attached(work, passage) => work == search.work and search.passages.has(passage)
+    :tied(work, choices) => work == search.work
+      and choices.size > 1
+      and every choice in choices { search.passages.has(choice.passage) }
+    :not_found(_, _) | :no_such_verse(_) | :no_such_work(_) | :unreadable(_) =>
+      search.passages.is_empty()
+  }
 }
 
 // A comment that gives a verse number is neither attached nor offered anywhere else.
@@ -118,24 +136,30 @@ fn Study.quoted_work(self, quotation: Quotation) -> Size? {
   @works.find_where(work => unicode.name_key(work.name) == key)
 }
 
-// Comments that quote the same words share a search, since a common word has thousands of places.
-fn Study.search_all(self, comments: [Comment]) -> List<Frozen<Search>> {
-  claim result.size == comments.size and every index in 0..comments.size {
-    if comments[index].opening is :quoted(quotation) {
-      is_limited(@works, result[index], quotation)
-    }
-  }
-
+// Where the comments' phrases are, in each work.
+fn Study.concordances(self, comments: [Comment]) -> List<Concordance> {
   var phrases = List.filled(@works.size, List<Phrase>())
   for comment in comments {
     quotation = comment.quotation() else continue
     phrases[@quoted_work(quotation) else continue].extend(quotation.phrases)
   }
 
-  known = List.filled_by(@works.size, work => @works[work].source.concordance(phrases[work]))
+  List.filled_by(@works.size, work => @works[work].source.concordance(phrases[work]))
+}
+
+// Comments that quote the same words share a search, since a common word has thousands of places.
+fn Study.search_all(self, comments: [Comment], known: [Concordance]) -> List<Frozen<Search>> {
+  claim result.size == comments.size and every index in 0..comments.size {
+    if comments[index].opening is :quoted(quotation) {
+      is_limited(@works, result[index], quotation) and result[index] == @search(quotation, known)
+    }
+  }
+
   var done = Map<Quotation, Frozen<Search>>(), searches = List<Frozen<Search>>()
   for comment in comments {
-    invariant every quotation, search in done { is_limited(@works, search, quotation) }
+    invariant every quotation, search in done {
+      is_limited(@works, search, quotation) and search == @search(quotation, known)
+    }
 
     searches.push(match comment.opening {
       :quoted(quotation) =>
@@ -149,6 +173,13 @@ fn Study.search_all(self, comments: [Comment]) -> List<Frozen<Search>> {
 
 fn Study.search(self, quotation: Quotation, known: [Concordance]) -> Search {
   claim is_limited(@works, result, quotation)
+
+  // Nothing that is found in the quoted work is left out.
+  claim if @quoted_work(quotation) is some(work) {
+    result.work == work and result.passages == @works[work].source.find(quotation, known[work])
+  } else {
+    result.passages.is_empty()
+  }
 
   work = @quoted_work(quotation) else return Search {}
   passages = @works[work].source.find(quotation, known[work])

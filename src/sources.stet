@@ -1,4 +1,6 @@
 // A text that quotations are looked for in, and the search for them.
+part proofs/sources
+
 import extra/multi_search
 import ./numbers { VerseNumber }
 import ./quotations { Occurrence, Phrase, Quotation }
@@ -18,10 +20,57 @@ pub type Source {
   claim every number, indexes in @units_by_number {
     every index in indexes { index < @units.size and @units[index].number == number }
   }
+  claim every word in @words { word.unit < @units.size }
 
 // Whether a passage is somewhere that a quotation's verse number allows, if it has one.
 pub spec fn Source.is_in_verse(self, passage: Passage, verse: VerseNumber?) -> Bool {
   verse is none or (passage.unit < @units.size and @units[passage.unit].number == verse)
+}
+
+// Whether a passage starts with the first phrase and ends with the last, and has the others in
+// order between them. They all have to be in its unit.
+pub spec fn Source.has_words(self, passage: Passage, phrases: [Phrase]) -> Bool {
+  passage.unit < @units.size and @runs_through(phrases, passage.unit, passage.start, passage.end)
+}
+
+spec fn Source.runs_through(self, phrases: [Phrase], unit: Int, start: Int, end: Int) -> Bool {
+  last = phrases.last() else return false
+  at = end - last.keys.size
+  if not @has_phrase_at(last, unit, at) { return false }
+  if phrases.size == 1 { return at == start }
+  any reached in start..=at {
+    @runs_through(phrases[..phrases.size - 1], unit, start, reached)
+  }
+}
+
+// Unless a word is marked as cut, it has to be a whole word of the source.
+spec fn Source.has_phrase_at(self, phrase: Phrase, unit: Int, at: Int) -> Bool {
+  appears_at(@keys.bytes, phrase.keys.bytes, at)
+    and (phrase.starts_inside_word or @keys.bytes.get(at - 1) == ' ')
+    and (phrase.ends_inside_word or @keys.bytes.get(at + phrase.keys.size) == ' ')
+    and @words.get(@words.partition_point(word => word.key_start <= at) - 1)?.unit == unit
+}
+
+spec fn Source.is_place_of(self, place: Passage, phrase: Phrase) -> Bool {
+  opaque
+  place.end == place.start + phrase.keys.size and @has_phrase_at(phrase, place.unit, place.start)
+}
+
+spec fn Source.are_places_of(self, places: [Passage], phrase: Phrase) -> Bool {
+  are_in_order(places) and every place in places { @is_place_of(place, phrase) }
+}
+
+spec fn are_in_order(places: [Passage]) -> Bool {
+  every later in 0..places.size {
+    every earlier in 0..later {
+      places[earlier].unit <= places[later].unit and places[earlier].start <= places[later].start
+    }
+  }
+}
+
+// Whether each phrase really is wherever the concordance says.
+pub spec fn Source.bears_out(self, known: Concordance) -> Bool {
+  every phrase, places in known.places { @are_places_of(places, phrase) }
 }
 
 // `start` and `end` are offsets in the unit's text.
@@ -79,8 +128,12 @@ const needle_size = 48
 const needles_per_pass = 4096
 
 pub fn Source.concordance(self, phrases: [Phrase]) -> Concordance {
+  claim @bears_out(result)
+
   var places = Map<Phrase, List<Passage>>()
   for batch in Set.of(phrases).keys().chunks(needles_per_pass) {
+    invariant every phrase, each in places { @are_places_of(each, phrase) }
+
     patterns = batch.map(phrase => pattern_of(phrase))
     needles = patterns.map(pattern => pattern.bytes.first_items(needle_size))
     searcher = multi_search.compile(needles, :overlapping, ignore_case: false)
@@ -88,11 +141,12 @@ pub fn Source.concordance(self, phrases: [Phrase]) -> Concordance {
 
     var found = List.filled(batch.size, List<Passage>())
     searcher.each_end(@keys.bytes, (needle_end, index) => {
+      invariant found.size == batch.size
+        and every each in 0..batch.size { @are_places_of(found[each], batch[each]) }
+
       at = needle_end - needles[index].size
       if @keys.bytes[at..].starts_with(patterns[index]) {
-        start = if batch[index].starts_inside_word { at } else { at + 1 }
-        unit = @words[@word_at(start)].unit
-        found[index].push(Passage { unit, start, end: start + batch[index].keys.size })
+        push_in_order(edit found[index], @place_at(batch[index], at))
       }
     })
 
@@ -100,6 +154,25 @@ pub fn Source.concordance(self, phrases: [Phrase]) -> Concordance {
   }
 
   Concordance { places }
+}
+
+fn push_in_order(edit places: List<Passage>, place: Passage) {
+  claim places == old places + [place]
+  claim if are_in_order(old places) { are_in_order(places) }
+
+  if places.last() is some(last) and (place.unit < last.unit or place.start < last.start) {
+    panic("the searcher reports its matches in order")
+  }
+
+  places.push(place)
+}
+
+// The place of a phrase whose pattern is at this offset of the keys.
+fn Source.place_at(self, phrase: Phrase, at: Size) -> Passage {
+  claim if appears_at(@keys.bytes, pattern_of(phrase).bytes, at) { @is_place_of(result, phrase) }
+
+  start = if phrase.starts_inside_word { at } else { at + 1 }
+  Passage { unit: @words[@word_at(start)].unit, start, end: start + phrase.keys.size }
 }
 
 fn pattern_of(phrase: Phrase) -> Text {
@@ -111,6 +184,9 @@ fn pattern_of(phrase: Phrase) -> Text {
 // Returns every passage that a quotation could mean, in order. Its phrases must be in `known`.
 pub fn Source.find(self, quotation: Quotation, known: Concordance) -> List<Passage> {
   claim every passage in result { @is_in_verse(passage, quotation.verse) }
+  claim if @bears_out(known) {
+    every passage in result { @has_words(passage, quotation.phrases) }
+  }
 
   places = quotation.phrases.map(phrase => known.places_of(phrase))
   units = if quotation.verse is some(number) {
@@ -121,7 +197,20 @@ pub fn Source.find(self, quotation: Quotation, known: Concordance) -> List<Passa
 
   var found = List<Passage>()
   for unit in units {
-    add_passages(edit found, unit, places.map(each => within(each, unit)))
+    invariant every passage in found { @is_in_verse(passage, quotation.verse) }
+    invariant if @bears_out(known) {
+      every passage in found { @has_words(passage, quotation.phrases) }
+    }
+
+    nearby = places.map(each => within(each, unit))
+    add_passages(edit found, unit, nearby)
+    prove every passage in found {
+      if @bears_out(known) and is_threaded(nearby, passage.start, passage.end) {
+        unit < @units.size and @runs_through(quotation.phrases, unit, passage.start, passage.end)
+      }
+    } by {
+      threads_have_words(self, quotation.phrases, nearby, unit, passage.start, passage.end)
+    }
   }
 
   occurrence = quotation.occurrence else return found
@@ -157,19 +246,34 @@ fn likely_units(places: [[Passage]]) -> List<Size> {
 }
 
 fn within(passages: [Passage], unit: Size) -> [Passage] {
+  claim if are_in_order(passages) {
+    are_in_order(result)
+      and every passage in result { passage.unit == unit and passages.has(passage) }
+  }
+
   rest = passages[passages.partition_point(passage => passage.unit < unit)..]
   rest[..rest.partition_point(passage => passage.unit == unit)]
 }
 
 fn starting_from(passages: [Passage], offset: Size) -> [Passage] {
+  claim if are_in_order(passages) {
+    every passage in result { passage.start >= offset and passages.has(passage) }
+  }
+
   passages[passages.partition_point(passage => passage.start < offset)..]
 }
 
 // Adds each stretch of a unit that runs from the first phrase to the last, with the others between.
 fn add_passages(edit found: List<Passage>, unit: Size, places: [[Passage]]) {
-  claim every passage in found { passage.unit == unit or (old found).has(passage) }
+  claim every passage in found {
+    (old found).has(passage) or is_stretch(passage, unit, places)
+  }
 
   for first in places[0] {
+    invariant every passage in found {
+      (old found).has(passage) or is_stretch(passage, unit, places)
+    }
+
     if places.size == 1 {
       found.push(Passage { unit, start: first.start, end: first.end })
       continue
@@ -177,12 +281,20 @@ fn add_passages(edit found: List<Passage>, unit: Size, places: [[Passage]]) {
 
     // The earliest place for each phrase in the middle leaves the most places for the last.
     var reached = first.end
-    for middle in places[1..places.size - 1] {
+    for done, middle in places[1..places.size - 1] {
+      invariant if places.all(each => are_in_order(each)) {
+        is_threaded(places[..done + 1], first.start, reached)
+      }
+
       next = starting_from(middle, reached).first() else return
       reached = next.end
     }
 
     for last in starting_from(places[places.size - 1], reached) {
+      invariant every passage in found {
+        (old found).has(passage) or is_stretch(passage, unit, places)
+      }
+
       found.push(Passage { unit, start: first.start, end: last.end })
     }
   }

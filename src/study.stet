@@ -79,7 +79,7 @@ fn Study.locate(self, take comments: List<Comment>) -> List<Note> {
   // Every comment gets one note.
   claim result.size == comments.size
     and every index in 0..comments.size { result[index].comment == comments[index] }
-  claim every note in result { obeys_number(@works, note.comment, note.outcome) }
+  claim every note in result { is_faithful(@works, note.comment, note.outcome) }
 
   // A comment is attached or tied whenever the search finds it, and only where it was found.
   claim every note in result {
@@ -110,8 +110,9 @@ spec fn reflects(outcome: Outcome, search: Search) -> Bool {
   }
 }
 
-// A comment that gives a verse number is neither attached nor offered anywhere else.
-spec fn obeys_number(works: [Work], comment: Comment, outcome: Outcome) -> Bool {
+// A comment is only attached to, or offered, a passage that has the words that it quotes, in the
+// file that it names. If it gives a verse number, the passage is in that verse.
+spec fn is_faithful(works: [Work], comment: Comment, outcome: Outcome) -> Bool {
   :quoted(quotation) = comment.opening else return true
   match outcome {
     :attached(work, passage) => is_allowed(works, work, passage, quotation)
@@ -123,7 +124,18 @@ spec fn obeys_number(works: [Work], comment: Comment, outcome: Outcome) -> Bool 
 }
 
 spec fn is_allowed(works: [Work], work: Size, passage: Passage, quotation: Quotation) -> Bool {
-  work < works.size and works[work].source.is_in_verse(passage, quotation.verse)
+  work < works.size
+    and works[work].source.is_in_verse(passage, quotation.verse)
+    and works[work].source.has_words(passage, quotation.phrases)
+    and if quotation.work_name() is some(name) {
+      unicode.name_key(works[work].name) == unicode.name_key(name)
+    } else {
+      work == base_work
+    }
+}
+
+spec fn bear_out(works: [Work], known: [Concordance]) -> Bool {
+  known.size == works.size and every index, work in works { work.source.bears_out(known[index]) }
 }
 
 spec fn is_limited(works: [Work], search: Search, quotation: Quotation) -> Bool {
@@ -138,6 +150,8 @@ fn Study.quoted_work(self, quotation: Quotation) -> Size? {
 
 // Where the comments' phrases are, in each work.
 fn Study.concordances(self, comments: [Comment]) -> List<Concordance> {
+  claim bear_out(@works, result)
+
   var phrases = List.filled(@works.size, List<Phrase>())
   for comment in comments {
     quotation = comment.quotation() else continue
@@ -149,6 +163,7 @@ fn Study.concordances(self, comments: [Comment]) -> List<Concordance> {
 
 // Comments that quote the same words share a search, since a common word has thousands of places.
 fn Study.search_all(self, comments: [Comment], known: [Concordance]) -> List<Frozen<Search>> {
+  proved require bear_out(@works, known)
   claim result.size == comments.size and every index in 0..comments.size {
     if comments[index].opening is :quoted(quotation) {
       is_limited(@works, result[index], quotation) and result[index] == @search(quotation, known)
@@ -172,6 +187,7 @@ fn Study.search_all(self, comments: [Comment], known: [Concordance]) -> List<Fro
 }
 
 fn Study.search(self, quotation: Quotation, known: [Concordance]) -> Search {
+  proved require bear_out(@works, known)
   claim is_limited(@works, result, quotation)
 
   // Nothing that is found in the quoted work is left out.

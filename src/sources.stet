@@ -81,6 +81,8 @@ type IndexedWord { unit: Size, line: Int, start: Size, end: Size, key_start: Siz
 pub data Passage { unit: Size, start: Size, end: Size }
 
 pub fn Source.new(take units: List<Unit>) -> Source {
+  claim result.units == units
+
   var keys = "", indexed = List<IndexedWord>(), units_by_number = Map<VerseNumber, List<Size>>()
   for index, unit in units {
     if unit.number is some(number) { units_by_number.get_or_insert(number, []).push(index) }

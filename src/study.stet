@@ -14,6 +14,50 @@ pub type Study {
   pub readonly works: List<Work>,  // The base text, and then the commentaries.
   pub readonly notes: List<Note>,  // Every comment, in the order of the files.
 }
+  // What is searched as the base text is its verses, each under its own number.
+  claim @works.size > 0 and are_verses(@works[base_work].source.units, @verses)
+  // What is searched as a commentary is its explanations, each under a number that is certain.
+  claim every work in 1..@works.size { are_explanations(@works, work, @notes) }
+  claim every note in @notes { is_faithful(@works, note.comment, note.outcome) }
+
+pub spec fn are_verses(units: [Unit], verses: [Verse]) -> Bool {
+  units.size == verses.size and every index, unit in units {
+    unit.text == verses[index].text and unit.number == verses[index].number
+  }
+}
+
+pub spec fn are_explanations(works: [Work], work: Int, notes: [Note]) -> Bool {
+  quoted = works.get(work) else return false
+  every index, unit in quoted.source.units {
+    notes.get(quoted.first_note + index) is some(note)
+      and note.work == work
+      and unit.text == note.comment.explanation
+      and may_be_under(works, note, unit.number)
+  }
+}
+
+// An unplaced comment is only under a number that it gives, or that all of its locations have.
+pub spec fn may_be_under(works: [Work], note: Note, number: VerseNumber?) -> Bool {
+  match note.outcome {
+    :attached(work, passage) => is_under(works, work, passage, number)
+    :tied(work, choices) => number is none
+      or every choice in choices { is_under(works, work, choice.passage, number) }
+    :not_found(_, _)
+      | :no_such_verse(_)
+      | :no_such_work(_)
+      | :unreadable(_) => if note.comment.opening is :quoted(quotation) {
+        number == quotation.verse
+      } else {
+        number is none
+      }
+  }
+}
+
+pub spec fn is_under(works: [Work], work: Size, passage: Passage, number: VerseNumber?) -> Bool {
+  work < works.size
+    and works[work].source.units.get(passage.unit) is some(unit)
+    and unit.number == number
+}
 
 pub const base_work: Size = 0
 
@@ -79,6 +123,7 @@ fn Study.locate(self, take comments: List<Comment>) -> List<Note> {
   // Every comment gets one note.
   claim result.size == comments.size
     and every index in 0..comments.size { result[index].comment == comments[index] }
+  claim every note in result { note.work == @works.size }
   claim every note in result { is_faithful(@works, note.comment, note.outcome) }
 
   // A comment is attached or tied whenever the search finds it, and only where it was found.
@@ -249,6 +294,8 @@ fn Study.choice(self, quotation: Quotation, search: Search, passage: Passage) ->
 
 // The number of the verse that a note is about, if that is certain.
 fn Study.verse_number(self, note: Note) -> VerseNumber? {
+  claim may_be_under(@works, note, result)
+
   match note.outcome {
     :attached(work, passage) => @works[work].source.number_of(passage)
     :tied(work, choices) => {

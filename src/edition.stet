@@ -1,8 +1,10 @@
 // Writes the study edition: the base text, with each comment beneath its verse and each remark
 // beneath its comment, and then the list of unplaced comments.
+part proofs/edition
+
 import unicode
 import ./quotations { Quotation }
-import ./study { Choice, Note, Study, Work, base_work }
+import ./study { Choice, Note, Study, Work, base_work, is_under }
 import ./weaving { Piece, Slot }
 
 pub fn write(study: Study) -> List<u8> {
@@ -20,7 +22,7 @@ pub fn write(study: Study) -> List<u8> {
 }
 
 fn layout(study: Study, slots: [Slot]) -> List<Piece> {
-  proved require slots.size == study.notes.size, every i in 0..slots.size { slots[i].note == i }
+  proved require are_slots_for(study, slots)
 
   // The base text is all there, in order, and nothing else passes for it.
   claim weaving.base_text(result) == study.base.bytes
@@ -28,7 +30,76 @@ fn layout(study: Study, slots: [Slot]) -> List<Piece> {
   // No comment is lost, and none is printed twice.
   claim every note in 0..study.notes.size { weaving.appearances(result, note) == 1 }
 
-  weaving.weave(study.base.bytes, slots)
+  // A remark is beneath the comment that it quotes.
+  claim are_remarks_beneath(study, slots, result)
+
+  // A note follows the last line of its verse, which has any number that the note gives. One that
+  // is unplaced, or is beneath one that is, follows the whole text.
+  claim every at, piece in result {
+    if piece is :note(note) {
+      follows_its_verse(study, note, weaving.base_text(result[..at]).size)
+    }
+  }
+
+  pieces = weaving.weave(study.base.bytes, slots)
+  proof remarks_are_beneath(study, slots, pieces)
+  pieces
+}
+
+spec fn are_remarks_beneath(study: Study, slots: [Slot], pieces: [Piece]) -> Bool {
+  every at in 0..pieces.size {
+    every above in 0..pieces.size {
+      if is_remark_on(study, pieces[at], pieces[above]) { is_beneath(pieces, slots, above, at) }
+    }
+  }
+}
+
+spec fn is_remark_on(study: Study, piece: Piece, other: Piece) -> Bool {
+  :note(index) = piece else return false
+  :note(parent) = other else return false
+  study.notes.get(index) is some(note) and parent_of(study, note) == parent
+}
+
+// The index of the note whose explanation this one is attached to, if it's a remark.
+spec fn parent_of(study: Study, note: Note) -> Int? {
+  :attached(work, passage) = note.outcome else return none
+  if work == base_work { none } else { (try study.works.get(work)).first_note + passage.unit }
+}
+
+// Whether the note at `at` comes after the one at `above`, one level further in. Only notes that
+// are also further in come between them, and none of the base text.
+spec fn is_beneath(pieces: [Piece], slots: [Slot], above: Int, at: Int) -> Bool {
+  depth = depth_at(pieces, slots, above) else return false
+  above < at
+    and depth_at(pieces, slots, at) == depth + 1
+    and weaving.base_text(pieces[..above]).size == weaving.base_text(pieces[..at]).size
+    and every between in above + 1..at {
+      if depth_at(pieces, slots, between) is some(other) { other > depth }
+    }
+}
+
+spec fn depth_at(pieces: [Piece], slots: [Slot], at: Int) -> Int? {
+  some(:note(note)) = pieces.get(at) else return none
+  (try slots.get(note)).depth
+}
+
+// The index of the verse that a note is attached to, itself or through the notes above it.
+spec fn verse_above(study: Study, index: Int) -> Int? {
+  decreases max(index, 0)
+
+  note = try study.notes.get(index)
+  :attached(_, passage) = note.outcome else return none
+  parent = parent_of(study, note) else return Int(passage.unit)
+  if 0 <= parent < index { verse_above(study, parent) } else { none }
+}
+
+// `offset` is how much of the base text is printed before the note.
+spec fn follows_its_verse(study: Study, index: Int, offset: Int) -> Bool {
+  note = study.notes.get(index) else return false
+  at = verse_above(study, index) else return offset == study.base.size
+  verse = study.verses.get(at) else return false
+  :quoted(quotation) = note.comment.opening else return false
+  offset == verse.line_end and (quotation.verse is none or quotation.verse == verse.number)
 }
 
 fn entries_for(study: Study, slots: [Slot]) -> List<Text> {
@@ -47,10 +118,12 @@ fn entries_for(study: Study, slots: [Slot]) -> List<Text> {
 // A note's address is that of its verse or its parent, and then its own place there. Notes are in
 // the order of their passages, with the longer of two first.
 fn slots_for(study: Study) -> List<Slot> {
-  claim result.size == study.notes.size and every i in 0..result.size { result[i].note == i }
+  claim are_slots_for(study, result)
 
   var slots = List<Slot>()
   for index, note in study.notes {
+    invariant slots.size == index and every each in 0..index { is_slot_for(study, slots, each) }
+
     :attached(work, passage) = note.outcome else {
       address: List<Int> = [study.verses.size, index]
       slots.push(Slot { note: index, address, offset: study.base.size, depth: 0 })
@@ -105,11 +178,6 @@ fn entry(study: Study, note: Note, depth: Size) -> Text {
   whole = text + indented(note.comment.typed, "")
   prove every each in lines { whole.contains(each) } by { still_contains(text, whole, each) }
   whole
-}
-
-proof fn still_contains(text: [u8], longer: [u8], part: [u8]) {
-  require text.contains(part), text.is_prefix_of(longer)
-  claim longer.contains(part)
 }
 
 fn indented(text: Str, margin: Str) -> Text {

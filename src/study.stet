@@ -158,7 +158,7 @@ spec fn reflects(outcome: Outcome, search: Search) -> Bool {
 // A comment is only attached to, or offered, a passage that has the words that it quotes, in the
 // file that it names. If it gives a verse number, the passage is in that verse.
 spec fn is_faithful(works: [Work], comment: Comment, outcome: Outcome) -> Bool {
-  :quoted(quotation) = comment.opening else return true
+  :quoted(quotation) = comment.opening else return outcome is :unreadable(_)
   match outcome {
     :attached(work, passage) => is_allowed(works, work, passage, quotation)
     :tied(work, choices) => every choice in choices {
@@ -256,6 +256,8 @@ fn Study.search(self, quotation: Quotation, known: [Concordance]) -> Search {
 }
 
 fn Study.outcome(self, comment: Comment, search: Search, best: [Passage]) -> Outcome {
+  claim comment.opening is :quoted(_) or result is :unreadable(_)
+
   // Nothing is picked from several best locations, and none of them goes unreported.
   claim if comment.opening is :quoted(_) {
     match result {

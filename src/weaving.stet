@@ -30,6 +30,35 @@ pub spec fn printed(pieces: [Piece], entries: [Text]) -> [u8] {
   })
 }
 
+pub spec fn is_indexed(slots: [Slot]) -> Bool {
+  every index, slot in slots { slot.note == index }
+}
+
+// Each comment comes after just as much of the base text as its slot says.
+pub spec fn are_at_offsets(pieces: [Piece], slots: [Slot]) -> Bool {
+  every index, piece in pieces {
+    if piece is :note(note) {
+      note < slots.size and base_text(pieces[..index]).size == slots[note].offset
+    }
+  }
+}
+
+pub spec fn are_in_order(pieces: [Piece], slots: [Slot]) -> Bool {
+  every later in 0..pieces.size {
+    every earlier in 0..later {
+      if pieces[earlier] is :note(a) and pieces[later] is :note(b) {
+        a < slots.size and b < slots.size and slots[a].address <= slots[b].address
+      }
+    }
+  }
+}
+
+spec fn are_up_to(pieces: [Piece], slots: [Slot], address: [Int]) -> Bool {
+  every piece in pieces {
+    if piece is :note(note) { note < slots.size and slots[note].address <= address }
+  }
+}
+
 // The offsets have to be within the base text, and to rise with the addresses.
 pub fn weave(base: [u8], slots: [Slot]) -> List<Piece> {
   claim base_text(result) == base
@@ -37,7 +66,15 @@ pub fn weave(base: [u8], slots: [Slot]) -> List<Piece> {
     appearances(result, note) == slots.count(slot => slot.note == note)
   }
 
+  claim if is_indexed(slots) {
+    are_at_offsets(result, slots) and are_in_order(result, slots)
+  }
+
   in_order = slots.sorted_by(slot => slot.address[..])
+  prove if is_indexed(slots) {
+    every slot in in_order { slots.get(slot.note) == slot }
+  }
+
   var pieces = List<Piece>(), at = 0
   for done, slot in in_order {
     invariant 0 <= at <= base.size and base_text(pieces) == base[..at]
@@ -45,6 +82,14 @@ pub fn weave(base: [u8], slots: [Slot]) -> List<Piece> {
       appearances(pieces, note) == in_order[..done].count(each => each.note == note)
     }
 
+    invariant if is_indexed(slots) { are_at_offsets(pieces, slots) }
+    invariant if is_indexed(slots) { are_in_order(pieces, slots) }
+    invariant if is_indexed(slots) and done < in_order.size {
+      are_up_to(pieces, slots, in_order[done].address)
+    }
+
+    prove if is_indexed(slots) { slots.get(slot.note) == slot }
+    prove if done + 1 < in_order.size { slot.address <= in_order[done + 1].address }
     if slot.offset != at {
       pieces.push(:base(base[at..slot.offset]))
       at = slot.offset
@@ -52,6 +97,7 @@ pub fn weave(base: [u8], slots: [Slot]) -> List<Piece> {
     }
 
     pieces.push(:note(slot.note))
+    prove if is_indexed(slots) { are_up_to(pieces, slots, slot.address) }
   }
 
   if at < base.size { pieces.push(:base(base[at..])) }

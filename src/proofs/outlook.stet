@@ -1,0 +1,111 @@
+// Why an outlook never says less than a chain can really do.
+part of outlook
+
+// What `longest_after` gave when only the first `count` comments had been added.
+pub spec fn Outlook.bound(self, count: Int, last: Spot?) -> Int {
+  opaque
+
+  claim result >= 0
+
+  if 0 <= count < @history.size { room(@history[count], last, @repeats) } else { 0 }
+}
+
+// A comment never lowers the bound, and raises it by one if it has a spot that can come next.
+pub proof fn bound_rises(outlook: Outlook, count: Int, last: Spot?, next: Spot?) {
+  require 0 <= count < outlook.choices.size
+  claim outlook.bound(count + 1, last) >= outlook.bound(count, last)
+  claim if next is some(spot)
+      and outlook.choices[count].has(spot)
+      and may_follow(last, spot, outlook.repeats) {
+    outlook.bound(count + 1, last) > outlook.bound(count, spot)
+  }
+
+  spec before = outlook.history[count]
+  spec after = outlook.history[count + 1]
+  prove has_grown(before, after, outlook.choices[count], outlook.repeats)
+  room_grows(before, after, last, outlook.repeats)
+  if next is some(spot) {
+    room_admits(after, room(before, spot, outlook.repeats), last, spot, outlook.repeats)
+  }
+}
+
+pub spec fn may_follow(last: Spot?, spot: Spot, repeats: Repeats) -> Bool {
+  before = last else return true
+  before.start <= spot.start and (repeats is :allowed or before != spot)
+}
+
+spec fn room(heads: [Head], last: Spot?, repeats: Repeats) -> Int {
+  claim 0 <= result <= heads.size
+
+  spot = last else return heads.size
+  length = heads.find_where(head => head.start < spot.start) else heads.size
+  is_repeat =
+    length > 0 and heads[length - 1].start == spot.start and heads[length - 1].end == spot.end
+  if is_repeat and repeats is :refused { length - 1 } else { length }
+}
+
+spec fn are_sorted(heads: [Head]) -> Bool {
+  every longer in 0..heads.size {
+    every shorter in 0..longer { heads[shorter].start >= heads[longer].start }
+  }
+}
+
+spec fn are_no_earlier(heads: [Head], before: [Head]) -> Bool {
+  heads.size >= before.size and every index, head in before {
+    heads[index].start > head.start
+      or (heads[index].start == head.start
+        and (heads[index].end is none or heads[index].end == head.end))
+  }
+}
+
+// Whether the head at this index starts at the spot, or later.
+spec fn admits(heads: [Head], index: Int, spot: Spot) -> Bool {
+  head = heads.get(index) else return false
+  head.start > spot.start
+    or (head.start == spot.start and (head.end is none or head.end == spot.end))
+}
+
+spec fn has_grown(before: [Head], after: [Head], spots: [Spot], repeats: Repeats) -> Bool {
+  are_no_earlier(after, before)
+    and every spot in spots { admits(after, room(before, spot, repeats), spot) }
+}
+
+spec fn undone(heads: [Head], replaced: [(Size, Head)], size: Size) -> [Head] {
+  (index, head) = replaced.last() else return heads.first_items(size)
+  undone(
+    if index < heads.size { heads.with_item_at(index, head) } else { heads },
+    replaced[..replaced.size - 1],
+    size,
+  )
+}
+
+// Heads that are added at the end are cut off again.
+proof fn undone_after_push(heads: [Head], added: Head, replaced: [(Size, Head)], size: Size) {
+  require size <= heads.size
+  claim undone(heads + [added], replaced, size) == undone(heads, replaced, size)
+
+  if replaced.last() is some((index, head)) {
+    spec rest = replaced[..replaced.size - 1]
+    if index < heads.size {
+      undone_after_push(heads.with_item_at(index, head), added, rest, size)
+      prove (heads + [added]).with_item_at(index, head) == heads.with_item_at(index, head) + [added]
+    } else if index == heads.size {
+      undone_after_push(heads, head, rest, size)
+      prove (heads + [added]).with_item_at(index, head) == heads + [head]
+    } else {
+      undone_after_push(heads, added, rest, size)
+    }
+  }
+}
+
+proof fn room_grows(before: [Head], after: [Head], last: Spot?, repeats: Repeats) {
+  require are_sorted(before), are_sorted(after), are_no_earlier(after, before)
+  claim room(after, last, repeats) >= room(before, last, repeats)
+}
+
+proof fn room_admits(heads: [Head], index: Int, last: Spot?, spot: Spot, repeats: Repeats) {
+  require are_sorted(heads)
+  claim if admits(heads, index, spot) and may_follow(last, spot, repeats) {
+    room(heads, last, repeats) > index
+  }
+}

@@ -34,22 +34,14 @@ pub fn narrow(
     result[index].is_empty() == searches[index].passages.is_empty()
   }
 
-  // This first pass is the largest, so it reads the shared searches and copies only what it keeps.
-  verdicts = order.judge(searches.map(search => search.verses[..]))
-  by_verse = List.filled_by(searches.size, index => {
-    search = searches[index]
-    search.passages.filter(passage => fits(verdicts[index], reaches[search.work][passage.unit]))
-  })
+  // Of the passages that the pass by verse leaves, it keeps each one that is in any best reading.
+  claim readings.keeps_best_readings(
+    result,
+    candidates(searches, reaches, best_by_verse(searches, reaches)),
+  )
 
-  comments = List.filled_by(searches.size, index => {
-    search = searches[index]
-    Candidates {
-      work: search.work,
-      passages: by_verse[index],
-      reaches: reaches[search.work],
-      verses: search.verses,
-    }
-  })
+  by_verse = best_by_verse(searches, reaches)
+  comments = candidates(searches, reaches, by_verse)
 
   // If the words can't be weighed, every passage that the verses allow is reported.
   max_steps = spare + steps_per_passage * by_verse.sum(passages => passages.size)
@@ -61,6 +53,31 @@ pub fn narrow(
   }
 
   best
+}
+
+// This first pass is the largest, so it reads the shared searches and copies only what it keeps.
+fn best_by_verse(searches: [Frozen<Search>], reaches: [[Reach]]) -> List<List<Passage>> {
+  verdicts = order.judge(searches.map(search => search.verses[..]))
+  List.filled_by(searches.size, index => {
+    search = searches[index]
+    search.passages.filter(passage => fits(verdicts[index], reaches[search.work][passage.unit]))
+  })
+}
+
+fn candidates(
+  searches: [Frozen<Search>],
+  reaches: [[Reach]],
+  passages: [List<Passage>],
+) -> List<Candidates> {
+  List.filled_by(searches.size, index => {
+    search = searches[index]
+    Candidates {
+      work: search.work,
+      passages: passages[index],
+      reaches: reaches[search.work],
+      verses: search.verses,
+    }
+  })
 }
 
 spec fn were_found(best: [List<Passage>], searches: [Frozen<Search>]) -> Bool {

@@ -18,14 +18,33 @@ pub fn Reach.joined(self, other: Reach) -> Reach {
 
 // A spot for each verse that is in any of the reaches.
 pub fn verse_spots(take reaches: List<Reach>) -> List<Spot> {
+  claim every reach in old reaches { has_verses(result, reach.first, reach.last + 1) }
+
   reaches.sort_by_int(reach => reach.first)
   var spots = List<Spot>(), next = 0
-  for reach in reaches {
-    for verse in max(next, reach.first)..=reach.last { spots.push(verse_spot(verse)) }
+  for index, reach in reaches {
+    invariant every done in reaches[..index] {
+      done.last < next and has_verses(spots, done.first, done.last + 1)
+    }
+
+    invariant index == reaches.size or has_verses(spots, reaches[index].first, next)
+
+    spec before = spots
+    for verse in max(next, reach.first)..reach.last + 1 {
+      invariant has_verses(spots, reach.first, verse) and every spot in before { spots.has(spot) }
+
+      spots.push(verse_spot(verse))
+    }
+
+    prove has_verses(spots, reach.first, max(next, reach.last + 1))
     next = max(next, reach.last + 1)
   }
 
   spots
+}
+
+pub spec fn has_verses(spots: [Spot], first: Size, end: Int) -> Bool {
+  every verse in first..min(end, (1 << 56) + 1) { spots.has(Spot { start: verse, end: verse }) }
 }
 
 pub fn verse_spot(verse: Size) -> Spot { Spot { start: verse, end: verse } }

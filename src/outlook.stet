@@ -15,6 +15,7 @@ pub type Outlook {
   history: ProofOnly<List<List<Head>>> = proof_only([[]]),  // The heads before and after each.
 }
   claim @undos.size == @choices.size and @history.size == @choices.size + 1
+  claim @history[0].is_empty()
   claim @heads == @history[@choices.size] and every heads in @history { are_sorted(heads) }
   claim every index in 0..@choices.size {
     undone(@history[index + 1], @undos[index].replaced, @undos[index].size) == @history[index]
@@ -95,7 +96,7 @@ fn add_heads(edit heads: List<Head>, spots: [Spot], repeats: Repeats) -> Undo {
 }
 
 pub fn Outlook.remove_first(edit self) {
-  claim @repeats == old @repeats and @choices == (old @choices)[..(old @choices).size - 1]
+  claim @is_rest_of(old self)
 
   undo = @undos.pop() else panic("only a comment that was added is removed")
   restore(edit @heads, undo)

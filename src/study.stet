@@ -133,15 +133,35 @@ fn Study.locate(self, take comments: List<Comment>) -> List<Note> {
     }
   }
 
+  // Its note has all the passages that the order leaves it, so it's attached only if that's one.
+  claim every index, best in @best_of(@search_all(comments, @concordances(comments))) {
+    locations(result[index].outcome) == best
+  }
+
   searches = @search_all(comments, @concordances(comments))
-  best = narrowing.narrow(searches, @works.map(work => work.reaches[..]))
+  best = @best_of(searches)
   var notes = List<Note>()
   for index, comment in comments {
+    invariant notes.size == index
+      and every done in 0..index { locations(notes[done].outcome) == best[done] }
+
     outcome = @outcome(comment, searches[index], best[index])
     notes.push(Note { work: @works.size, comment, outcome })
   }
 
   notes
+}
+
+fn Study.best_of(self, searches: [Frozen<Search>]) -> List<List<Passage>> {
+  narrowing.narrow(searches, @works.map(work => work.reaches[..]))
+}
+
+spec fn locations(outcome: Outcome) -> [Passage] {
+  match outcome {
+    :attached(_, passage) => [passage]
+    :tied(_, choices) => choices.map(choice => choice.passage)
+    :not_found(_, _) | :no_such_verse(_) | :no_such_work(_) | :unreadable(_) => []
+  }
 }
 
 spec fn reflects(outcome: Outcome, search: Search) -> Bool {
@@ -212,6 +232,8 @@ fn Study.search_all(self, comments: [Comment], known: [Concordance]) -> List<Fro
   claim result.size == comments.size and every index in 0..comments.size {
     if comments[index].opening is :quoted(quotation) {
       is_limited(@works, result[index], quotation) and result[index] == @search(quotation, known)
+    } else {
+      result[index].passages.is_empty()
     }
   }
 

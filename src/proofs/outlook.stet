@@ -10,6 +10,17 @@ pub spec fn Outlook.bound(self, count: Int, last: Spot?) -> Int {
   if 0 <= count < @history.size { room(@history[count], last, @repeats) } else { 0 }
 }
 
+pub spec fn Outlook.is_rest_of(self, whole: Outlook) -> Bool {
+  @repeats == whole.repeats
+    and @choices.size == whole.choices.size - 1
+    and @choices.is_prefix_of(whole.choices)
+}
+
+// With no comments, there's no chain.
+pub proof fn bound_starts_at_zero(outlook: Outlook, last: Spot?) {
+  claim outlook.bound(0, last) == 0
+}
+
 // A comment never lowers the bound, and raises it by one if it has a spot that can come next.
 pub proof fn bound_rises(outlook: Outlook, count: Int, last: Spot?, next: Spot?) {
   require 0 <= count < outlook.choices.size

@@ -166,18 +166,11 @@ fn entry(study: Study, note: Note, depth: Size) -> Text {
   for done, line in lines {
     invariant every each in lines[..done] { text.contains(each) }
 
-    spec before = text
     text.add("  ├ {line}\n")
     prove appears_at(text, line, text.size - line.size - 1)
-    prove text.contains(line)
-    prove every each in lines[..done] { text.contains(each) } by {
-      still_contains(before, text, each)
-    }
   }
 
-  whole = text + indented(note.comment.typed, "")
-  prove every each in lines { whole.contains(each) } by { still_contains(text, whole, each) }
-  whole
+  text + indented(note.comment.typed, "")
 }
 
 fn indented(text: Str, margin: Str) -> Text {

@@ -36,7 +36,6 @@ pub fn verse_spots(take reaches: List<Reach>) -> List<Spot> {
       spots.push(verse_spot(verse))
     }
 
-    prove has_verses(spots, reach.first, max(next, reach.last + 1))
     next = max(next, reach.last + 1)
   }
 

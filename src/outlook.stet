@@ -69,12 +69,9 @@ fn add_heads(edit heads: List<Head>, spots: [Spot], repeats: Repeats) -> Undo {
   var undo = Undo { size: heads.size }
   for index, spot in reverse spots {
     invariant are_sorted(heads) and are_no_earlier(heads, old heads)
-    invariant undo.size == (old heads).size and undone(heads, undo.replaced, undo.size) == old heads
     invariant every done in index..spots.size { admits(heads, lengths[done], spots[done]) }
 
     length = lengths[index]
-    prove length == room(old heads, spot, repeats)
-    prove length == 0 or heads[length - 1].start >= spot.start
     if length == heads.size {
       proof undone_after_push(
         heads,
@@ -107,12 +104,7 @@ pub fn Outlook.remove_first(edit self) {
 fn restore(edit heads: List<Head>, undo: Undo) {
   claim heads == undone(old heads, undo.replaced, undo.size)
 
-  for at, (index, head) in reverse undo.replaced {
-    invariant undone(heads, undo.replaced[..at], undo.size)
-      == undone(old heads, undo.replaced, undo.size)
-
-    heads[index] = head
-  }
+  for (index, head) in reverse undo.replaced { heads[index] = head }
 
   heads.truncate(undo.size)
 }

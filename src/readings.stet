@@ -77,9 +77,8 @@ pub fn best_passages(comments: [Candidates], works: Size, max_steps: Int) -> Lis
       prove every moves: List<Move> {
         if is_best(comments, moves) { keeps(used, comments, moves) }
       } by {
+        // No reading beats `most` by verse, and `best` is a real reading, so a best one meets both.
         reading_is_bounded(prospects, comments, moves, 0, first)
-        prove best.is_real(comments, comments.size, works)
-        prove scores(comments, moves, best.score) and scores(comments, moves, goal)
       }
 
       return used
@@ -106,7 +105,6 @@ fn Prospects.new(comments: [Candidates], works: Size) -> Prospects {
     verses.add_first(order.verse_spots(places.map(place => place.reach)))
     spots = places.filter_map(place => place.spot)
     for work in 0..works {
-      invariant words.size == works
       invariant every each in 0..works {
         foresees_words(words[each], each, comments, if each < work { index } else { index + 1 })
       }
@@ -135,11 +133,7 @@ fn Prospects.most_after(self, draft: Draft) -> Score {
   claim result.by_word == draft.score.by_word + words_bound(@words, draft.spots, @words.size, 0)
 
   var by_word = draft.score.by_word
-  for work, each in @words {
-    invariant by_word == draft.score.by_word + words_bound(@words, draft.spots, work, 0)
-
-    by_word += each.longest_after(draft.spots[work])
-  }
+  for work, each in @words { by_word += each.longest_after(draft.spots[work]) }
 
   by_verse = draft.score.by_verse + @verses.longest_after(order.verse_spot(draft.verse))
   Score { by_verse, by_word }
@@ -174,10 +168,6 @@ fn drafts_toward(
     invariant all.size == index + 1
       and prospects.words.size == works
       and prospects.are_for(comments, index)
-    invariant are_real(all[index], comments, index, works)
-    invariant index < comments.size
-      or index == 0
-      or every draft in all[index] { draft.score.meets(goal) }
     invariant every moves: List<Move> {
       if scores(comments, moves, goal) { are_traced(all, moves, works) }
     }
@@ -246,7 +236,6 @@ fn used_passages(
   var used = List.filled(comments.size, List<Passage>())
   var endings: List<Draft> = [first_draft(works)]
   for index, comment in reverse comments {
-    invariant are_among(used, comments)
     invariant every moves: List<Move> {
       if scores(comments, moves, best) and are_traced(drafts, moves, works) {
         trace_rest(endings, moves, index, works)
@@ -325,10 +314,7 @@ fn successors(drafts: [Draft], work: Size, places: [Place], edit steps_left: Int
 
   spend(edit steps_left, drafts.size * (drafts.size + places.size))
   var all = List<Draft>()
-  for index, draft in drafts {
-    invariant are_successors(all, drafts, work, places)
-    invariant every each in drafts[..index] { outdo_moves(all, each, work, places) }
-
+  for draft in drafts {
     moves = draft.moves(work, places)
     next = moves.map(move => draft.after(move))
     proof moves_give_successors(next, draft, moves, work, places)
@@ -359,15 +345,9 @@ fn Draft.moves(self, work: Size, places: [Place]) -> List<Move> {
   claim are_best_moves(result, self, work, places)
 
   var moves: List<Move> = [Move { work }]
-  for index, place in places {
-    invariant are_best_moves(moves, self, work, places[..index])
-
-    verse: Size? = if @verse <= place.reach.last and place.reach.first <= place.reach.last {
-      max(@verse, place.reach.first)
-    } else {
-      none
-    }
-
+  for place in places {
+    earliest = max(@verse, place.reach.first)
+    verse: Size? = if earliest <= place.reach.last { earliest } else { none }
     spot: Spot? = if are_in_order(@spots[work], place.spot) { place.spot } else { none }
     add_move(edit moves, Move { work, verse })
     add_move(edit moves, Move { work, spot })

@@ -293,10 +293,6 @@ fn add_passages(edit found: List<Passage>, unit: Size, places: [[Passage]]) {
     }
 
     for last in starting_from(places[places.size - 1], reached) {
-      invariant every passage in found {
-        (old found).has(passage) or is_stretch(passage, unit, places)
-      }
-
       found.push(Passage { unit, start: first.start, end: last.end })
     }
   }

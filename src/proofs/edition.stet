@@ -69,19 +69,10 @@ proof fn remark_is_beneath(
   require is_remark_on(study, pieces[at], pieces[above])
   claim is_beneath(pieces, slots, above, at)
 
-  prove is_slot_for(study, slots, note) and is_slot_for(study, slots, parent)
-  prove is_child(slots[note], slots[parent])
-  prove slots[parent].address < slots[note].address
-  prove above < at
   prove every between in above + 1..at {
     if pieces[between] is :note(other) { slots[other].depth > slots[parent].depth }
   } by {
-    if pieces[between] is :note(other) {
-      appears_twice(pieces, above, between, parent)
-      prove other != parent
-      prove is_slot_for(study, slots, other)
-      shares_prefix(slots[parent].address, slots[other].address, slots[note].address)
-    }
+    if pieces[between] is :note(other) { appears_twice(pieces, above, between, parent) }
   }
 }
 
@@ -90,14 +81,4 @@ proof fn appears_twice(pieces: [Piece], first: Int, second: Int, note: Int) {
   claim if pieces[first] is :note(a) and pieces[second] is :note(b) and a == note and b == note {
     weaving.appearances(pieces, note) > 1
   }
-}
-
-proof fn shares_prefix(first: [Int], middle: [Int], last: [Int]) {
-  require first <= middle, middle <= last, first.is_prefix_of(last)
-  claim first.is_prefix_of(middle)
-}
-
-proof fn still_contains(text: [u8], longer: [u8], part: [u8]) {
-  require text.contains(part), text.is_prefix_of(longer)
-  claim longer.contains(part)
 }

@@ -30,14 +30,6 @@ pub proof fn bound_rises(outlook: Outlook, count: Int, last: Spot?, next: Spot?)
       and may_follow(last, spot, outlook.repeats) {
     outlook.bound(count + 1, last) > outlook.bound(count, spot)
   }
-
-  spec before = outlook.history[count]
-  spec after = outlook.history[count + 1]
-  prove has_grown(before, after, outlook.choices[count], outlook.repeats)
-  room_grows(before, after, last, outlook.repeats)
-  if next is some(spot) {
-    room_admits(after, room(before, spot, outlook.repeats), last, spot, outlook.repeats)
-  }
 }
 
 pub spec fn may_follow(last: Spot?, spot: Spot, repeats: Repeats) -> Bool {
@@ -99,24 +91,10 @@ proof fn undone_after_push(heads: [Head], added: Head, replaced: [(Size, Head)],
     spec rest = replaced[..replaced.size - 1]
     if index < heads.size {
       undone_after_push(heads.with_item_at(index, head), added, rest, size)
-      prove (heads + [added]).with_item_at(index, head) == heads.with_item_at(index, head) + [added]
     } else if index == heads.size {
       undone_after_push(heads, head, rest, size)
-      prove (heads + [added]).with_item_at(index, head) == heads + [head]
     } else {
       undone_after_push(heads, added, rest, size)
     }
-  }
-}
-
-proof fn room_grows(before: [Head], after: [Head], last: Spot?, repeats: Repeats) {
-  require are_sorted(before), are_sorted(after), are_no_earlier(after, before)
-  claim room(after, last, repeats) >= room(before, last, repeats)
-}
-
-proof fn room_admits(heads: [Head], index: Int, last: Spot?, spot: Spot, repeats: Repeats) {
-  require are_sorted(heads)
-  claim if admits(heads, index, spot) and may_follow(last, spot, repeats) {
-    room(heads, last, repeats) > index
   }
 }

@@ -219,7 +219,6 @@ proof fn successors_are_real(
           }
         } by {
           prove (moves + [move])[..index] == moves
-          prove is_reading(comments, moves + [move]) and each.is_made_by(moves + [move], works)
         }
       }
     }
@@ -260,7 +259,6 @@ proof fn verses_are_bounded(
   if index < moves.size {
     move_is_valid(comments, moves, index)
     spec next = moves[index].verse else verse
-    prove moves[..index + 1][..index] == moves[..index]
     verses_are_bounded(verses, comments, first, moves, index + 1, next)
     outlook.bound_rises(
       verses,
@@ -268,9 +266,6 @@ proof fn verses_are_bounded(
       Spot { start: verse, end: verse },
       Spot { start: next, end: next },
     )
-    prove has_verses(verses.choices[comments.size - 1 - index], comments[index].possible_places())
-    prove moves[index].verse is none
-      or verses.choices[moves.size - 1 - index].has(Spot { start: next, end: next })
   }
 }
 
@@ -302,12 +297,8 @@ proof fn one_work_is_bounded(
     move_is_valid(comments, moves, index)
     spec counts = moves[index].work == work and moves[index].spot is not none
     spec next = if counts { moves[index].spot } else { spot }
-    prove moves[..index + 1][..index] == moves[..index]
     one_work_is_bounded(words, work, comments, first, moves, index + 1, next)
     outlook.bound_rises(words, moves.size - index - 1, spot, next)
-    prove if counts {
-      has_spots(words.choices[comments.size - 1 - index], comments[index].possible_places())
-    }
   }
 }
 
@@ -339,8 +330,6 @@ proof fn words_are_bounded(
       index,
       draft.spots[works - 1],
     )
-    prove words_below(moves[index..], works)
-      == words_below(moves[index..], works - 1) + words_in(moves[index..], works - 1)
   }
 }
 
@@ -504,17 +493,7 @@ proof fn halves_are_in_order(comments: [Candidates], moves: [Move], index: Int, 
 
   if index < moves.size {
     move_is_valid(comments, moves, index)
-    prove moves[..index + 1][..index] == moves[..index]
     halves_are_in_order(comments, moves, index + 1, work)
-  }
-}
-
-// Whatever leaves as much room as two spots that are in order is in order too.
-proof fn room_keeps_order(ours: Spot?, earlier: Spot?, later: Spot?, mirror: Spot?) {
-  claim if leaves_as_much_room(ours, earlier)
-      and are_in_order(earlier, later)
-      and leaves_as_much_room(mirror, mirrored_spot(later)) {
-    are_in_order(ours, mirrored_spot(mirror))
   }
 }
 
@@ -536,33 +515,13 @@ proof fn halves_bridge(
 
   spec work = comments[index].work
   move_is_valid(comments, moves, index)
-  prove moves[..index + 1][..index] == moves[..index]
   halves_are_in_order(comments, moves, index + 1, work)
   prove every each in 0..works {
     (each == work and moves[index].spot is not none)
       or are_in_order(draft.spots[each], mirrored_spot(ending.spots[each]))
   } by {
     halves_are_in_order(comments, moves, index + 1, each)
-    room_keeps_order(
-      draft.spots[each],
-      last_spot(moves[..index], each),
-      first_spot(moves, index + 1, each),
-      ending.spots[each],
-    )
   }
-
-  prove draft.can_join(ending, work)
-  prove verse_count(moves)
-    == verse_count(moves[..index])
-      + (if moves[index].verse is none { 0 } else { 1 })
-      + verse_count(moves[index + 1..])
-  prove word_count(moves)
-    == word_count(moves[..index])
-      + (if moves[index].spot is none { 0 } else { 1 })
-      + word_count(moves[index + 1..])
-  prove moves[index].spot is none or are_in_order(draft.spots[work], place.spot)
-  room_keeps_order(place.spot, place.spot, first_spot(moves, index + 1, work), ending.spots[work])
-  prove moves[index].spot is none or are_in_order(place.spot, mirrored_spot(ending.spots[work]))
 }
 
 proof fn passage_is_bridged(
@@ -622,13 +581,8 @@ proof fn ending_takes_move(
     if after.outdoes(ending, moves[index].mirrored()) { after.matches_rest(moves, index, works) }
   }
 
-  spec places = comments[index].possible_places()
   move_is_valid(comments, moves, index)
-  prove moves[..index + 1][..index] == moves[..index]
   halves_are_in_order(comments, moves, index + 1, moves[index].work)
-  if places.find_where(place => place.offers(moves[index])) is some(at) {
-    prove places.map(place => place.mirrored())[at].offers(moves[index].mirrored())
-  }
 }
 
 proof fn halves_complete(
@@ -651,12 +605,6 @@ proof fn halves_complete(
     are_in_order(draft.spots[each], mirrored_spot(ending.spots[each]))
   } by {
     halves_are_in_order(comments, moves, index, each)
-    room_keeps_order(
-      draft.spots[each],
-      last_spot(moves[..index], each),
-      first_spot(moves, index, each),
-      ending.spots[each],
-    )
   }
 }
 
@@ -711,12 +659,5 @@ proof fn nothing_is_left(prospects: Prospects, comments: [Candidates], draft: Dr
   claim words_bound(prospects.words, draft.spots, works, 0) == 0
   decreases works
 
-  outlook.bound_starts_at_zero(prospects.verses, Spot { start: draft.verse, end: draft.verse })
-  if works > 0 {
-    nothing_is_left(prospects, comments, draft, works - 1)
-    outlook.bound_starts_at_zero(
-      prospects.words[works - 1],
-      if works <= draft.spots.size { draft.spots[works - 1] } else { none },
-    )
-  }
+  if works > 0 { nothing_is_left(prospects, comments, draft, works - 1) }
 }

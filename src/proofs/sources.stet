@@ -46,9 +46,4 @@ proof fn threads_have_words(
   } by {
     threads_have_words(source, phrases[..count], places[..count], unit, start, reached)
   }
-
-  prove every last in places[count] {
-    last.end == last.start + phrases[count].keys.size
-      and source.has_phrase_at(phrases[count], unit, last.start)
-  }
 }

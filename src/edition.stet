@@ -154,6 +154,13 @@ fn entry(study: Study, note: Note, depth: Size) -> Text {
     every choice in choices { result.contains(choice_line(study.works[work], choice)) }
   }
 
+  // So is every line of the comment. One that is attached is headed by its passage instead of its
+  // quotation.
+  claim has_lines(
+    result,
+    if note.outcome is :attached(_, _) { note.comment.explanation } else { note.comment.typed },
+  )
+
   credit = "{study.works[note.work].name}, line {note.comment.line}"
   if note.outcome is :attached(work, passage) {
     margin = "  │".repeat(depth)
@@ -173,10 +180,21 @@ fn entry(study: Study, note: Note, depth: Size) -> Text {
   text + indented(note.comment.typed, "")
 }
 
+spec fn has_lines(printed: Str, text: Str) -> Bool {
+  every line in text.lines() { unicode.trim(line).is_empty() or printed.contains(line) }
+}
+
 fn indented(text: Str, margin: Str) -> Text {
+  claim has_lines(result, text)
+
   var lines = ""
-  for line in text.lines() {
+  for done, line in text.lines() {
+    invariant every each in text.lines()[..done] {
+      unicode.trim(each).is_empty() or lines.contains(each)
+    }
+
     lines.add(if unicode.trim(line).is_empty() { "{margin}  │\n" } else { "{margin}  │ {line}\n" })
+    prove unicode.trim(line).is_empty() or appears_at(lines, line, lines.size - line.size - 1)
   }
 
   lines

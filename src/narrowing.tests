@@ -137,6 +137,34 @@ test "every file of five comments on two verses of two words agrees with the mod
   }
 }
 
+// Each copy is the verses "1 d" and "2 d a", with the comments a, d, d and d @ 1. The two orders
+// pull against each other there.
+fn tangle(copies: Int, base: [Reach]) -> List<Frozen<Search>> {
+  List.filled_by(copies, index => 2 * index).flat_map(verse => {
+    first_d = Passage { unit: verse, start: 10 * verse, end: 10 * verse + 1 }
+    second_d = Passage { unit: verse + 1, start: 10 * verse + 2, end: 10 * verse + 3 }
+    a = Passage { unit: verse + 1, start: 10 * verse + 4, end: 10 * verse + 5 }
+    found: List<List<Passage>> = [[a], [first_d, second_d], [first_d, second_d], [first_d]]
+    found.map(passages => search_of(0, passages, [base]))
+  })
+}
+
+test "a long file with many conflicts is weighed in full, unless the steps run out" {
+  base = List.filled_by(202, verse => Reach.of(verse))
+  words = List.filled_by(2, at => Passage { unit: 201, start: 3000 + at, end: 3001 + at })
+  searches = tangle(100, base) + List.filled(2, search_of(0, words, [base]))
+  tied = [1, 2, 2, 1].repeat(100)
+  expect narrow(searches, [base]).map(kept => kept.size) == tied + [1, 1]
+  expect narrow(searches, [base], spare: 0).map(kept => kept.size) == tied + [2, 2]
+}
+
+test "a file that is in order needs no spare steps, however many passages it has" {
+  base = List.filled_by(50, verse => Reach.of(verse))
+  refrain = List.filled_by(50, unit => Passage { unit, start: unit, end: unit + 1 })
+  searches = List.filled(50, search_of(0, refrain, [base]))
+  expect narrow(searches, [base], spare: 0).flat_map(kept => kept) == refrain
+}
+
 test "if the search runs out of steps, all that is best by verse is kept" (seed: u64) {
   var rng = random.new(seed)
   world = some_reaches(edit rng)

@@ -126,6 +126,25 @@ test "an unplaced comment is ordered by its neighbors, but has only a verse numb
   expect places_among("", ["s", "[[s @ b]]"]) == "b1"
 }
 
+test "an unplaced comment lies anywhere between its nearest attached neighbors, and no further" {
+  // The remark's neighbors put it in `verse`. It matches a comment there, and the unplaced one.
+  base = "1 a\n2 b\n3 c\n4 d\n5 e"
+  words = ["a", "b", "c", "d", "e"]
+  (before, after, verse) = (each(0..5), each(0..=5), each(0..5))
+  next = if after < 5 { "[[{words[after]}]]" } else { "" }
+  earlier = "[[{words[verse]}]] s\n[[{words[before]}]]\n[[x]] s\n{next}"
+  around = "[[{words[verse]}]]\n".repeat(2)
+  is_between = min(before, after) <= verse <= max(before, after)
+  found = places_among(base, [earlier, "{around}[[s @ b]]\n{around}"]).words().list()[2]
+  expect found == if is_between { "b1|b3" } else { "b1" }
+}
+
+test "a mistyped quotation guides by every verse that has its number, even in a remark" {
+  expect places("1 a\n2 r\n3 b\n1 c\n4 r", "[[b]]\n[[x @ 1]]\n[[r]]") == "3 - 5"
+  expect places("2 r\n1 a\n2 r\n1 c\n4 b", "[[r]]\n[[x @ 1]]\n[[b]]") == "1|3 - 5"
+  expect places_among(refrains, [glosses, "[[x @ b 4]]\n[[r]]"]) == "- 4"
+}
+
 test "a comment that is tied between two verses is in neither, and nor is a remark on it" {
   verse = each(1, 2, 3)
   expect places_among("1 r\n2 r", ["[[r]] s", "[[s @ b {verse}]]"]) == "-"

@@ -1,0 +1,22 @@
+#!/bin/sh
+# Runs a commentary that is in no order at all, on two files with few different words. There are too
+# many readings to weigh, so the search has to give up, and still print everything.
+set -eu
+
+awk 'function draw(limit) { seed = seed * 16807 % 2147483647; return seed % limit }
+  function words(count,  text) { while (count--) text = text " w" draw(100); return text }
+  BEGIN {
+    seed = 1
+    for (v = 1; v <= 1000; v++) {
+      printf "%d pada%d%s\n", v, v, words(5) > "sutra"
+      printf "[[pada%d]]%s\n", v, words(5) > "bhashya"
+    }
+    for (n = 1; n <= 4000; n++) {
+      printf "[[w%d @ %s]] remark\n", draw(100), (draw(2) ? "sutra" : "bhashya") > "tika"
+    }
+  }'
+
+"$PROGRAM" sutra bhashya tika > edition 2> summary
+grep -q '^beside: 5,000 comments' summary
+sed '/^══ Unplaced/,$d' edition | grep '^[0-9]' | cmp - sutra
+[ "$(grep -c ' remark$' edition)" = 4000 ]

@@ -56,6 +56,17 @@ fn subject_named(line: Str) -> Str? {
 
 // Returns none if the text is blank.
 fn parse_comment(text: Str, first_line: Int) -> Comment? {
+  // The comment keeps all of its text, and the explanation is all that follows the quotation.
+  claim (result is none) == unicode.trim(text).is_empty()
+  claim if result is some(comment) {
+    comment.typed == unicode.trim(text)
+      and if comment.opening is :quoted(_) {
+        comment.typed.strip_prefix("[[") is some(marked)
+          and marked.cut_text("]]").1 is some(rest)
+          and comment.explanation == unicode.trim(rest)
+      }
+  }
+
   typed = unicode.trim(text)
   if typed.is_empty() { return none }
 

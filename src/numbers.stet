@@ -36,6 +36,10 @@ test "a number is the same in any script, and with leading zeros" {
   expect parse("1.2") != parse("1.20")
 }
 
+test "every group of a long number counts" {
+  expect parse("10.02.3.4.123456789012345678901")?.digits == "10.2.3.4.123456789012345678901"
+}
+
 test "other text isn't a number" {
   expect parse(each("", ".", "1.", ".1", "1..2", "1a", "-1", "1 2")) is none
 }

@@ -88,6 +88,13 @@ test "a gap parts the first words from the last" {
   expect parse("A, b{gap}c.").phrases == [Phrase { keys: "a b" }, Phrase { keys: "c" }]
 }
 
+test "every word, phrase and digit of a long quotation is kept" {
+  keys = List.filled_by(100, index => "w{index}").join(" ")
+  quotation = parse("{"{keys} … ".repeat(20)} @ 12.345.678.90")
+  expect quotation.phrases == List.filled(20, Phrase { keys })
+  expect quotation.verse?.text() == "12.345.678.90"
+}
+
 test "a gap at either end adds nothing" { expect parse("… a …") == parse("a") }
 
 test "a mark that touches a word says that it's cut" {

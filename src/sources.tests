@@ -125,3 +125,10 @@ test "an occurrence is counted within the verse number, if there is one" {
   expect search(base, "a @ #2") == ["2:a"] and search(base, "a @ 2 #2") == ["3:a"]
   expect search(base, "a @ 1 #2") == []
 }
+
+test "every match in a long verse is found, and each can be asked for" {
+  base = "1 {"a\n".repeat(60)}"
+  lines = List.filled_by(60, index => "{index + 1}:a")
+  expect search(base, "a") == lines and search(base, "a … a").size == 60 * 59 / 2
+  for index, line in lines { expect search(base, "a @ 1 #{index + 1}") == [line] }
+}

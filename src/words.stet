@@ -48,6 +48,11 @@ test "diacritics count, but not how they were typed" {
   expect key("मोक्\u{200d}ष") == "मोक्ष"
 }
 
+test "a long compound is compared to its end" {
+  stem = "ज्ञान".repeat(200)
+  expect key("{stem}म्") == "{stem}म्"
+}
+
 test "a word's key is never empty, and has no space" (text: Text) {
   expect keys_of(text).all(word => not word.is_empty() and not word.has(' '))
 }

@@ -85,6 +85,20 @@ fn main() -> u8 {
     any cli.read<Options>(_, _, _, _, _) returned options { was_read(options.text, study.base) }
   }
 
+  // It has the comments of every COMMENTARY.
+  claim before read_documents(files) {
+    any cli.read<Options>(_, _, _, _, _) returned options {
+      files == [options.text] + options.commentaries
+    }
+  }
+
+  claim before print_edition(study) {
+    any read_documents(_) returned documents {
+      study.notes.map(note => note.comment)
+        == documents[1..].flat_map(document => commentary.parse(document.text))
+    }
+  }
+
   // Unless it only gave help, a run that succeeds has printed that edition and nothing else.
   claim result != 0 or print_edition returned _ or cli.report called
   claim print_edition.calls.size <= 1

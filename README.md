@@ -77,19 +77,26 @@ A comment starts on a line that begins with `[[`, and runs until the next such l
 A quotation is from the base text, unless it names a file, or the commentary's first line does, as in `on: bhashya`. Diacritics have to match. Case, punctuation and line breaks don't.
 
 ## How a location is chosen
-A quotation that matches in one place is attached there. If it matches in several, the order of the file decides. The program finds the ways to locate all of its comments that leave the fewest out of order, first by verse and then by word. If those all agree about a comment, it's attached. If not, every location that they give it is reported.
+A quotation that matches in one place is attached there. If it matches in several, the order of the file decides. A reading is one way to locate all of its comments, and the best readings leave the fewest out of order, first by verse and then by word. If those all agree about a comment, it's attached. If not, every location that they give it is reported.
 
 The two counts are taken separately, so a comment that is out of order by verse can still be in order by word. Words are only compared among comments that quote the same file.
 
-A long file that is far out of order can have too many ways to weigh. After a few seconds' work, the program then uses only the order of the verses for that file, and reports more ties. It still doesn't guess.
+A long file that is far out of order can have too many readings to weigh. After a few seconds' work, the program then uses only the order of the verses for that file, and reports more ties. It still doesn't guess.
 
 ## What's proved and what's tested
-Proved, for every input:
-- The edition's layout has every byte of the base text, in order.
-- Every comment that is read from a file is kept, and has exactly one place in that layout.
-- A comment with a verse number is only attached to, or offered, text that is recorded under that number. Reading the numbers, and passing them from a verse to its comments, is only tested.
-- A comment is attached only if one best location is left, and if several are left, all of them are kept for the report. Which locations are best is only tested.
+These are proved for every input. They cover runs that end with exit code 0. That a run does end that way, and doesn't panic, is only tested.
 
-Tested: splitting the files into verses and comments, the search and the rule of order (each against a slow model), nesting, the printed text, and that what a tie suggests does settle it. Generated files check the rules in NOTES.md, and test/large.sh runs 20,000 verses.
+| Rule | Proved | Only tested |
+|-|-|-|
+| The base text is exact | What's printed is every byte that was read from the file, in order, with only the comments' entries and line breaks put in. | That those go between its lines. |
+| Every comment appears once | Each comment of each file has exactly one entry. That has every line of its explanation that isn't blank, or if it's unplaced, of the whole comment. | Splitting a file into comments, and the headings. |
+| A verse number limits the search | A comment that gives one is only attached to, or offered, text under that number, and is printed after such a verse or after the whole text. A comment passes a number on to its remarks only if it's attached there, all of its tied locations have it, or it has no location and gives that number. | Reading the numbers, and splitting the base text into verses. |
+| Nothing is guessed | After a first pass by verse alone, every location in any best reading is kept. A comment is attached only if one is left, and if several are, each has its line in the entry. | The first pass, and which verses a comment could be in. That a tie has no more than the best locations. What each of its lines says, and that typing its `@` settles the tie. |
+| The passage has the quoted words | A location is in the file that the comment names, and has its phrases in order, within one verse or explanation, as whole words unless they're marked as cut. | Reading the quotation, and indexing the words of the text without their case or punctuation. That the search finds every match, and counts `#` rightly. |
+| A remark is beneath its comment | It comes after the comment whose explanation it quotes, one level further in. Only other remarks that are further in come between them. | Drawing the margin for that level. |
 
-Time and memory grow with the number of matches. 100,000 comments (30 MB) with no verse numbers took 11 seconds and 800 MB. A bad case, of 10,000 unnumbered comments that each match all of 10,000 verses, took 20 seconds and 8 GB.
+Two rules are checked on every run, which panics if they fail: the order never rules out all of a comment's locations, and the string searcher reports its matches in order. Given the first, it's proved that a quotation that the search found is never reported as missing.
+
+src/rule_of_order.stet says exactly what a best reading is. The search for quotations, the first pass and the rule of order as a whole are each tested against a slow model that tries everything. Generated files check the rules in NOTES.md on the printed text. test/large.sh runs 20,000 verses, and test/tangled.sh a commentary that is in no order.
+
+Time and memory grow with the number of matches. 100,000 comments (7 MB) that quote single words, with no verse numbers, took 9 seconds and 660 MB. A bad case, of 10,000 unnumbered comments that each match all of 10,000 verses, took 17 seconds and 8 GB.

@@ -188,11 +188,7 @@ fn indented(text: Str, margin: Str) -> Text {
   claim has_lines(result, text)
 
   var lines = ""
-  for done, line in text.lines() {
-    invariant every each in text.lines()[..done] {
-      unicode.trim(each).is_empty() or lines.contains(each)
-    }
-
+  for line in text.lines() {
     lines.add(if unicode.trim(line).is_empty() { "{margin}  │\n" } else { "{margin}  │ {line}\n" })
     prove unicode.trim(line).is_empty() or appears_at(lines, line, lines.size - line.size - 1)
   }

@@ -92,7 +92,7 @@ These are proved for every input. They cover runs that end with exit code 0. Tha
 | Every comment appears once | Each comment of each file has exactly one entry. That has every line of its explanation that isn't blank, or if it's unplaced, of the whole comment. | Splitting a file into comments, and the headings. |
 | A verse number limits the search | A comment that gives one is only attached to, or offered, text under that number, and is printed after such a verse or after the whole text. A comment passes a number on to its remarks only if it's attached there, all of its tied locations have it, or it has no location and gives that number. | Reading the numbers, and splitting the base text into verses. |
 | Nothing is guessed | After a first pass by verse alone, every location in any best reading is kept. A comment is attached only if one is left, and if several are, each has its line in the entry. | The first pass, and which verses a comment could be in. That a tie has no more than the best locations. What each of its lines says, and that typing its `@` settles the tie. |
-| The passage has the quoted words | A location is in the file that the comment names, and has its phrases in order, within one verse or explanation, as whole words unless they're marked as cut. | Reading the quotation, and indexing the words of the text without their case or punctuation. That the search finds every match, and counts `#` rightly. |
+| The passage has the quoted words | A location is in the file that the comment names, and has its phrases in order, as whole words unless they're marked as cut. They all start in the same verse or explanation. | Reading the quotation, and indexing the words of the text without their case or punctuation. That the search finds every match, and counts `#` rightly. |
 | A remark is beneath its comment | It comes after the comment whose explanation it quotes, one level further in. Only other remarks that are further in come between them. | Drawing the margin for that level. |
 
 Two rules are checked on every run, which panics if they fail: the order never rules out all of a comment's locations, and the string searcher reports its matches in order. Given the first, it's proved that a quotation that the search found is never reported as missing.

@@ -38,3 +38,8 @@ test "the comments have all of the file but the space between them" (tokens: Lis
   kept = parse(file).map(comment => comment.typed).join("")
   expect kept.words().list().join("") == file.words().list().join("")
 }
+
+test "the byte order mark of a file that was joined on doesn't hide its first comment" {
+  expect parse("\u{feff}[[a]] One.\n\u{feff}[[b]] Two.\n").map(comment => comment.explanation)
+    == ["One.", "Two."]
+}

@@ -35,6 +35,10 @@ test "a byte order mark and CR LF are skipped" {
   expect outline("\u{feff}1 a\r\n\r\n2 b\r\n") == ["1@1:a", "2@3:b"]
 }
 
+test "a joiner doesn't hide a verse's number" {
+  expect outline("b ॥२\u{200d}॥\nc ॥३॥") == ["2@1:b", "3@2:c"]
+}
+
 expect outline("") == []
 
 table Token | text: Str {

@@ -220,3 +220,29 @@ test "a commentary that is in order is never attached to the wrong place" (
   expect offered.size == meant.size
   for index, lines in offered { expect lines.split('|').has(meant[index]) }
 }
+
+// Puts invisible characters anywhere, except inside a doubled mark such as [[ or ||.
+fn with_invisibles(edit rng: random.Rng, text: Str) -> Text {
+  invisibles: List<Text> = ["\u{feff}", "\u{200b}", "\u{200c}", "\u{200d}", "\u{200e}", "\u{ad}"]
+  var mixed = "", previous = ' '
+  for c in text.chars {
+    if (c != previous or c == '\n') and rng.below(8) == 0 {
+      mixed.add(invisibles[rng.below(invisibles.size)])
+    }
+
+    mixed.push_char(c)
+    previous = c
+  }
+
+  mixed
+}
+
+test "files that look the same are read the same" (seed: u64) {
+  var rng = random.new(seed)
+  base = "t\n\nr ॥१.२॥\nr || 3 ||\n(4) r\n5. abc r\n\nr\n"
+  earlier = "\n[[r @ 1.2]] s\n [[r @ a 3]] s\n[[t @ 1.2]] u\n[[-b- . . . r @ 5]] s\ns\n"
+  remarks = "\non: b\n\n[[s @ ३]]\n[[s @ b 5 #2]]\n[[a॰ … ॰c @ a]]\n[[r @ a 4]]\n[[r @ a 5]]\n"
+  files = [base, earlier, remarks].map(file => with_invisibles(edit rng, file))
+  expect places(files[0], files[1]) == "3 4 - 6"
+  expect places_among(files[0], [files[1], files[2]]) == "b3 b6 6 5 6"
+}

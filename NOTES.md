@@ -17,6 +17,7 @@
 
 ## Other rules
 - A file is known by its name without the folder or the extension, in either case. Two files with one name are refused.
+- Invisible characters, such as joiners and byte order marks, don't change how a file or a name is read, unless one is inside a doubled mark such as `[[` or `||`. Any that come before a comment aren't printed.
 - Any line of the base text that opens with a number starts a verse. If a verse has a closing number too, that one counts.
 - A verse number is matched whole, so `@ 1` doesn't mean 1.2. If several verses have it, all of them are searched.
 - Text after an `@` that isn't understood leaves the comment unplaced. It's never ignored.

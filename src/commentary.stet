@@ -1,6 +1,7 @@
 // Splits a commentary into its comments. Each starts at a line that begins with [[.
 import unicode
 import ./quotations { Defect, Quotation }
+import ./words
 
 pub data Comment {
   line: Int,
@@ -21,23 +22,22 @@ pub fn Comment.quotation(self) -> Quotation? {
 
 // No text is dropped. Any that comes before the first quotation is returned as a comment too,
 // apart from an opening line such as "on: bhashya", which names the file that the comments quote.
-pub fn parse(file: Str) -> List<Comment> {
-  text = file.trim_prefix("\u{feff}")
+pub fn parse(text: Str) -> List<Comment> {
   var comments = List<Comment>(), start = 0, first_line = 1, at = 0
-  var subject: Str? = none, is_at_top = true
+  var subject: Text? = none, is_at_top = true
   for index, line in text.split_inclusive('\n') {
     if is_at_top and subject_named(line) is some(name) {
       subject = name
       start = at + line.size
       first_line = index + 2
-    } else if unicode.trim(line).starts_with("[[") {
+    } else if words.after_blanks(line).starts_with("[[") {
       if parse_comment(text[start..at], first_line) is some(comment) { comments.push(comment) }
       start = at
       first_line = index + 1
     }
 
     at += line.size
-    is_at_top = is_at_top and unicode.trim(line).is_empty()
+    is_at_top = is_at_top and words.is_blank(line)
   }
 
   if parse_comment(text[start..], first_line) is some(comment) { comments.push(comment) }
@@ -49,17 +49,18 @@ pub fn parse(file: Str) -> List<Comment> {
   comments
 }
 
-fn subject_named(line: Str) -> Str? {
-  (label, name) = line.cut(':')
+fn subject_named(line: Str) -> Text? {
+  seen = words.visible(line)
+  (label, name) = seen.cut(':')
   if unicode.trim(label).equals_no_case_ascii("on") { unicode.trim(try name) } else { none }
 }
 
 // Returns none if the text is blank.
 fn parse_comment(text: Str, first_line: Int) -> Comment? {
   // The comment keeps all of its text, and the explanation is all that follows the quotation.
-  claim (result is none) == unicode.trim(text).is_empty()
+  claim (result is none) == unicode.trim(words.after_blanks(text)).is_empty()
   claim if result is some(comment) {
-    comment.typed == unicode.trim(text)
+    comment.typed == unicode.trim(words.after_blanks(text))
       and if comment.opening is :quoted(_) {
         comment.typed.strip_prefix("[[") is some(marked)
           and marked.cut_text("]]").1 is some(rest)
@@ -67,10 +68,11 @@ fn parse_comment(text: Str, first_line: Int) -> Comment? {
       }
   }
 
-  typed = unicode.trim(text)
+  (blanks, shown) = words.split_blanks(text)
+  typed = unicode.trim(shown)
   if typed.is_empty() { return none }
 
-  line = first_line + unicode.split_prefix_where(text, c => c.is_space()).0.count("\n")
+  line = first_line + blanks.count("\n")
   marked = typed.strip_prefix("[[") else return unreadable(typed, line, :unmarked)
   (inside, some(rest)) = marked.cut_text("]]") else return unreadable(typed, line, :unclosed)
   explanation = unicode.trim(rest)

@@ -43,3 +43,7 @@ test "the byte order mark of a file that was joined on doesn't hide its first co
   expect parse("\u{feff}[[a]] One.\n\u{feff}[[b]] Two.\n").map(comment => comment.explanation)
     == ["One.", "Two."]
 }
+
+test "a joiner at the end of a comment is kept, since it shapes the last letter" {
+  expect parse("[[a]] क्\u{200d}\n").map(comment => comment.explanation) == ["क्\u{200d}"]
+}

@@ -2,10 +2,10 @@
 import cli
 import io
 import system
-import unicode
 import ./commentary
 import ./edition
 import ./study { Study }
+import ./words
 
 // Prints a study edition of TEXT, with each comment beneath the passage that it quotes.
 // A comment starts a line with its quotation, as in [[first words ... last words @ 1.2]].
@@ -43,7 +43,7 @@ fn read_documents(files: [cli.File]) -> List<Document> {
   var documents = List<Document>(), taken = Set<Text>()
   for file in files {
     name = short_name(file.text())
-    if not taken.add(unicode.name_key(name)) { fail NameClash { name } }
+    if not taken.add(words.key(name)) { fail NameClash { name } }
     documents.push(Document { name, text: io.read_text(file.path()) })
   }
 

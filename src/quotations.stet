@@ -31,7 +31,8 @@ pub table Defect | message: Str {
 }
 
 pub fn parse(marked: Str) -> Quotation {
-  (quoted, limit) = marked.cut('@')
+  seen = words.visible(marked)
+  (quoted, limit) = seen.cut('@')
   phrases = split_at_gaps(quoted).filter_map(part => parse_phrase(part))
   if phrases.is_empty() { fail Defect.no_words }
 

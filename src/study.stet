@@ -1,5 +1,4 @@
 // A base text and its commentaries, with each comment located.
-import unicode
 import ./commentary { Comment }
 import ./narrowing { Search }
 import ./numbers { VerseNumber }
@@ -7,6 +6,7 @@ import ./order { Reach }
 import ./quotations { Defect, Occurrence, Phrase, Quotation }
 import ./sources { Concordance, Passage, Source, Unit }
 import ./verses { Verse }
+import ./words
 
 pub type Study {
   pub readonly base: Str,
@@ -193,7 +193,7 @@ spec fn is_allowed(works: [Work], work: Size, passage: Passage, quotation: Quota
     and works[work].source.is_in_verse(passage, quotation.verse)
     and works[work].source.has_words(passage, quotation.phrases)
     and if quotation.work_name() is some(name) {
-      unicode.name_key(works[work].name) == unicode.name_key(name)
+      words.key(works[work].name) == words.key(name)
     } else {
       work == base_work
     }
@@ -209,8 +209,8 @@ spec fn is_limited(works: [Work], search: Search, quotation: Quotation) -> Bool 
 
 fn Study.quoted_work(self, quotation: Quotation) -> Size? {
   name = quotation.work_name() else return base_work
-  key = unicode.name_key(name)
-  @works.find_where(work => unicode.name_key(work.name) == key)
+  key = words.key(name)
+  @works.find_where(work => words.key(work.name) == key)
 }
 
 // Where the comments' phrases are, in each work.

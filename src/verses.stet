@@ -1,6 +1,7 @@
 // Finds the verses of the base text. It only reads the text, and says where they are.
 import unicode
 import ./numbers { VerseNumber }
+import ./words { after_blanks, is_blank, visible }
 
 // A verse, or a paragraph with no number, such as a title or a colophon.
 pub data Verse {
@@ -24,7 +25,7 @@ pub fn split(base: Str) -> List<Verse> {
   for index, whole_line in base.split_inclusive('\n') {
     line_start = line_end
     line_end += whole_line.size
-    var rest = whole_line.trim_prefix("\u{feff}")
+    var rest = whole_line
 
     label = opening_number(rest)
     if label is not none or is_blank(rest) {
@@ -57,14 +58,11 @@ fn Opening.until(self, base: Str, end: Int, line_end: Int) -> Verse {
   Verse { number: @number, text: base[@start..end], line: @line, line_end }
 }
 
-fn is_blank(text: Str) -> Bool { unicode.trim(text).is_empty() }
-
-fn after_spaces(text: Str) -> Str { unicode.split_prefix_where(text, c => c.is_space()).1 }
-
 // Reads "1.2", "1.2.", "1.2)", "(1.2)" or "[1.2]", and returns the rest of the line too.
 fn opening_number(line: Str) -> (VerseNumber, Str)? {
-  (label, rest) = unicode.split_prefix_where(after_spaces(line), c => not c.is_space())
-  digits = unicode.trim_where(label, c => c is '(' | ')' | '[' | ']').trim_suffix(".")
+  (label, rest) = unicode.split_prefix_where(after_blanks(line), c => not c.is_space())
+  seen = visible(label)
+  digits = unicode.trim_where(seen, c => c is '(' | ')' | '[' | ']').trim_suffix(".")
   (try numbers.parse(digits), rest)
 }
 
@@ -72,9 +70,12 @@ fn opening_number(line: Str) -> (VerseNumber, Str)? {
 fn closing_number(line: Str) -> Closing? {
   for start, _ in line.bytes {
     inside = after_double_danda(line.slice(start, line.size) else continue) else continue
-    (digits, after) = unicode.split_prefix_where(after_spaces(inside), numbers.is_number_char)
-    number = numbers.parse(digits) else continue
-    rest = after_double_danda(after_spaces(after)) else continue
+    (digits, after) = unicode.split_prefix_where(after_blanks(inside), c => {
+      numbers.is_number_char(c) or unicode.is_default_ignorable(c)
+    })
+
+    number = numbers.parse(visible(digits)) else continue
+    rest = after_double_danda(after_blanks(after)) else continue
     return Closing { start, end: line.size - rest.size, number }
   }
 

@@ -25,14 +25,27 @@ fn is_separator(c: Char) -> Bool {
 
 // The spelling by which a word is compared. It keeps the diacritics, since kāla isn't kala, but not
 // case, invisible joiners, or whether an accent was typed as a character of its own.
-pub fn key(word: Str) -> Text {
-  var visible = ""
-  for c in word.chars {
-    if not unicode.is_default_ignorable(c) { visible.push_char(c) }
+pub fn key(word: Str) -> Text { unicode.name_key(visible(word)) }
+
+// Leaves out joiners, byte order marks and the like. A typist can't see them, so they mustn't
+// change how a file is read.
+pub fn visible(text: Str) -> Text {
+  var kept = ""
+  for c in text.chars {
+    if not unicode.is_default_ignorable(c) { kept.push_char(c) }
   }
 
-  unicode.name_key(visible)
+  kept
 }
+
+// Returns the spaces and invisible characters that a text starts with, and then the rest.
+pub fn split_blanks(text: Str) -> (Str, Str) {
+  unicode.split_prefix_where(text, c => c.is_space() or unicode.is_default_ignorable(c))
+}
+
+pub fn after_blanks(text: Str) -> Str { split_blanks(text).1 }
+
+pub fn is_blank(text: Str) -> Bool { after_blanks(text).is_empty() }
 
 fn keys_of(text: Str) -> List<Text> { split(text).map(word => key(text[word.start..word.end])) }
 

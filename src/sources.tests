@@ -34,6 +34,14 @@ test "a cut word is found in a compound" {
   expect search(base, each("ज्ञान॰", "॰ज्ञान", "१")) == []
 }
 
+test "a word can be cut in the middle of a quotation, with no gap beside it" {
+  base = "1 jīvasya lakṣaṇam\n2 jīva-lakṣaṇam\n3 jīvasya ca lakṣaṇam"
+  expect search(base, each("jīva° lakṣaṇam", "jīv- -ṇam"))
+    == ["1:jīvasya lakṣaṇam", "2:jīva-lakṣaṇam"]
+  expect search(base, "ca °kṣaṇam") == ["3:ca lakṣaṇam"]
+  expect search(base, "jīva-lakṣaṇam") == ["2:jīva-lakṣaṇam"]
+}
+
 test "a verse number limits the search" {
   base = "1 a\n2 a b\n\na\n\n1 a"
   expect search(base, "a @ 1") == ["1:a", "6:a"]

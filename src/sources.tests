@@ -70,10 +70,22 @@ table Word | text: Str {
   aab      | "aab"
 }
 
-type Piece { first: Word, second: Word?, is_cut_before: Bool, is_cut_after: Bool }
+type Piece {
+  first: Word,
+  second: Word?,
+  is_cut_before: Bool,
+  is_cut_after: Bool,
+  has_gap_after: Bool,
+}
 
 fn Piece.text(self) -> Text {
   if @second is some(second) { "{@first.text} {second.text}" } else { @first.text }
+}
+
+fn Piece.typed(self) -> Text {
+  before = if @is_cut_before { "-" } else { "" }
+  after = if @is_cut_after { "-" } else { "" }
+  "{before}{@text()}{after}{if @has_gap_after { " …" } else { "" }}"
 }
 
 // Every offset at which the pieces could end, if the first of them starts at `start`.
@@ -87,7 +99,13 @@ fn model_ends(verse: Str, pieces: [Piece], start: Int) -> Set<Int> {
   if pieces.size == 1 { return Set.of([end]) }
 
   var ends = Set<Int>()
-  for next in end..verse.size { ends.add_all(model_ends(verse, pieces[1..], next)) }
+  for next in end..verse.size {
+    skips_a_word = verse[end..next].count(" ") > 1
+    if piece.has_gap_after or not skips_a_word {
+      ends.add_all(model_ends(verse, pieces[1..], next))
+    }
+  }
+
   ends
 }
 
@@ -115,11 +133,7 @@ test "the search agrees with trying every offset" (
     offset += verse.size + 3
   }
 
-  var typed = pieces
-    .map(piece => {
-      "{if piece.is_cut_before { "-" } else { "" }}{piece.text()}{if piece.is_cut_after { "-" } else { "" }}"
-    })
-    .join(" … ")
+  var typed = pieces.map(piece => piece.typed()).join(" ")
   if wanted is some(number) { typed.add(" @ {number}") }
 
   source = source_of(base)

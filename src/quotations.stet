@@ -4,8 +4,8 @@ import ./numbers { VerseNumber }
 import ./words
 
 pub data Quotation {
-  phrases: List<Phrase>,  // Any words may come between one phrase and the next.
-  work: Text? = none,     // The name of the file that is quoted, if the comment gives it.
+  phrases: List<Phrase>,
+  work: Text? = none,  // The name of the file that is quoted, if the comment gives it.
   verse: VerseNumber? = none,
   occurrence: Occurrence? = none,  // Which of the passages that match the rest is meant.
   usual_work: Text? = none,        // The name that the commentary gives at its top.
@@ -21,6 +21,7 @@ pub data Phrase {
   keys: Text,  // The words' keys, with a space between each and the next.
   starts_inside_word: Bool = false,
   ends_inside_word: Bool = false,
+  adjoins: Bool = false,  // No gap comes before it, so no word may be skipped to reach it.
 }
 
 // Why a comment has no quotation to look for.
@@ -33,7 +34,7 @@ pub table Defect | message: Str {
 pub fn parse(marked: Str) -> Quotation {
   seen = words.visible(marked)
   (quoted, limit) = seen.cut('@')
-  phrases = split_at_gaps(quoted).filter_map(part => parse_phrase(part))
+  phrases = split_at_gaps(quoted).flat_map(part => parse_phrases(part))
   if phrases.is_empty() { fail Defect.no_words }
 
   // Whatever isn't understood is taken for a file's name, so a mistyped number is never ignored.
@@ -73,16 +74,40 @@ fn split_at_gaps(quoted: Str) -> List<Text> {
 
 const cut_marks: List<Text> = ["-", "°", "॰"]
 
-fn parse_phrase(text: Str) -> Phrase? {
+// Reads the words between two gaps. A phrase ends wherever one of them is cut.
+fn parse_phrases(text: Str) -> List<Phrase> {
+  var phrases = List<Phrase>()
   found = words.split(text)
-  before = text[..(try found.first()).start]
-  after = text[(try found.last()).end..]
-  Phrase {
-    keys: found.map(word => words.key(text[word.start..word.end])).join(" "),
-    starts_inside_word: cut_marks.any(mark => before.ends_with(mark)),
-    ends_inside_word: cut_marks.any(mark => after.starts_with(mark)),
+  for index, word in found {
+    is_first = index == 0
+    is_last = index == found.size - 1
+    before = text[(if is_first { 0 } else { found[index - 1].end })..word.start]
+    after = text[word.end..(if is_last { text.size } else { found[index + 1].start })]
+
+    // With no space beside it, a mark between two words is only the hyphen of a compound.
+    starts_inside_word =
+      (is_first or has_space(before)) and cut_marks.any(mark => before.ends_with(mark))
+    ends_inside_word =
+      (is_last or has_space(after)) and cut_marks.any(mark => after.starts_with(mark))
+
+    key = words.key(text[word.start..word.end])
+    if edit phrases.last() is some(open) and not open.ends_inside_word and not starts_inside_word {
+      open.keys.add(" {key}")
+      open.ends_inside_word = ends_inside_word
+    } else {
+      phrases.push(Phrase {
+        keys: key,
+        starts_inside_word,
+        ends_inside_word,
+        adjoins: not is_first,
+      })
+    }
   }
+
+  phrases
 }
+
+fn has_space(text: Str) -> Bool { text.chars.any(c => c.is_space()) }
 
 test "a gap parts the first words from the last" {
   gap = each("…", " ... ", "..", " . . . ", " ..... ")
@@ -104,7 +129,12 @@ test "a mark that touches a word says that it's cut" {
     Phrase { keys: "a", ends_inside_word: true },
     Phrase { keys: "b", starts_inside_word: true },
   ]
-  expect parse("- a-b -").phrases == [Phrase { keys: "a b" }]
+  expect parse("a b{mark} c {mark}d").phrases == [
+    Phrase { keys: "a b", ends_inside_word: true },
+    Phrase { keys: "c", adjoins: true },
+    Phrase { keys: "d", starts_inside_word: true, adjoins: true },
+  ]
+  expect parse("- a-b - c -").phrases == [Phrase { keys: "a b c" }]
 }
 
 test "a file's name and a verse number follow an @" {

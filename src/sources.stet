@@ -1,6 +1,4 @@
 // A text that quotations are looked for in, and the search for them.
-part proofs/sources
-
 import extra/multi_search
 import ./numbers { VerseNumber }
 import ./quotations { Occurrence, Phrase, Quotation }
@@ -28,7 +26,7 @@ pub spec fn Source.is_in_verse(self, passage: Passage, verse: VerseNumber?) -> B
 }
 
 // Whether a passage starts with the first phrase and ends with the last, and has the others in
-// order between them. They all have to be in its unit.
+// order between them. They all have to be in its unit, and words are only skipped at a gap.
 pub spec fn Source.has_words(self, passage: Passage, phrases: [Phrase]) -> Bool {
   passage.unit < @units.size and @runs_through(phrases, passage.unit, passage.start, passage.end)
 }
@@ -40,6 +38,7 @@ spec fn Source.runs_through(self, phrases: [Phrase], unit: Int, start: Int, end:
   if phrases.size == 1 { return at == start }
   any reached in start..=at {
     @runs_through(phrases[..phrases.size - 1], unit, start, reached)
+      and not (last.adjoins and @skips_word(reached, at))
   }
 }
 
@@ -58,6 +57,14 @@ spec fn Source.is_place_of(self, place: Passage, phrase: Phrase) -> Bool {
 
 spec fn Source.are_places_of(self, places: [Passage], phrase: Phrase) -> Bool {
   are_in_order(places) and every place in places { @is_place_of(place, phrase) }
+}
+
+// Whether these are places of each of the phrases, and are all in one unit.
+spec fn Source.are_places_in(self, places: [[Passage]], phrases: [Phrase], unit: Int) -> Bool {
+  places.size == phrases.size and every index in 0..places.size {
+    @are_places_of(places[index], phrases[index])
+      and every place in places[index] { place.unit == unit }
+  }
 }
 
 spec fn are_in_order(places: [Passage]) -> Bool {
@@ -204,15 +211,7 @@ pub fn Source.find(self, quotation: Quotation, known: Concordance) -> List<Passa
       every passage in found { @has_words(passage, quotation.phrases) }
     }
 
-    nearby = places.map(each => within(each, unit))
-    add_passages(edit found, unit, nearby)
-    prove every passage in found {
-      if @bears_out(known) and is_threaded(nearby, passage.start, passage.end) {
-        unit < @units.size and @runs_through(quotation.phrases, unit, passage.start, passage.end)
-      }
-    } by {
-      threads_have_words(self, quotation.phrases, nearby, unit, passage.start, passage.end)
-    }
+    found.append(@stretches(quotation.phrases, unit, places.map(each => within(each, unit))))
   }
 
   occurrence = quotation.occurrence else return found
@@ -265,38 +264,70 @@ fn starting_from(passages: [Passage], offset: Size) -> [Passage] {
   passages[passages.partition_point(passage => passage.start < offset)..]
 }
 
-// Adds each stretch of a unit that runs from the first phrase to the last, with the others between.
-fn add_passages(edit found: List<Passage>, unit: Size, places: [[Passage]]) {
-  claim every passage in found {
-    (old found).has(passage) or is_stretch(passage, unit, places)
+// Returns each stretch of a unit that runs from the first phrase to the last, with the others
+// between. `places` has each phrase's places in that unit.
+fn Source.stretches(self, phrases: [Phrase], unit: Size, places: [[Passage]]) -> List<Passage> {
+  claim every passage in result { passage.unit == unit }
+  claim if @are_places_in(places, phrases, unit) {
+    every passage in result { @has_words(passage, phrases) }
   }
 
+  var found = List<Passage>()
   for first in places[0] {
-    invariant every passage in found {
-      (old found).has(passage) or is_stretch(passage, unit, places)
+    invariant if @are_places_in(places, phrases, unit) {
+      every passage in found { @has_words(passage, phrases) }
     }
 
-    if places.size == 1 {
-      found.push(Passage { unit, start: first.start, end: first.end })
-      continue
-    }
-
-    // The earliest place for each phrase in the middle leaves the most places for the last.
-    var reached = first.end
-    for done, middle in places[1..places.size - 1] {
-      invariant if places.all(each => are_in_order(each)) {
-        is_threaded(places[..done + 1], first.start, reached)
+    // The places of the latest phrase that can be reached from this start.
+    var reached: List<Passage> = [first]
+    for index in 1..phrases.size {
+      invariant if @are_places_in(places, phrases, unit) {
+        every place in reached {
+          first.start <= place.end and @runs_through(phrases[..index], unit, first.start, place.end)
+        }
       }
 
-      next = starting_from(middle, reached).first() else return
-      reached = next.end
+      earliest = reached.first() else break
+      later = starting_from(places[index], earliest.end)
+      reached = if phrases[index].adjoins { @adjoining(reached, later) } else { copy later }
     }
 
-    for last in starting_from(places[places.size - 1], reached) {
+    for last in reached {
       found.push(Passage { unit, start: first.start, end: last.end })
     }
   }
+
+  found
 }
+
+// Those of the places that come after one of the earlier ones, with no word in between. Both lists
+// are in order, so one pass finds them.
+fn Source.adjoining(self, earlier: [Passage], places: [Passage]) -> List<Passage> {
+  claim every place in result { places.has(place) and @adjoins_any(place, earlier) }
+
+  var found = List<Passage>(), next = 0
+  for previous in earlier {
+    invariant every each in found { places.has(each) and @adjoins_any(each, earlier) }
+
+    while places.get(next) is some(place) and not @skips_word(previous.end, place.start) {
+      invariant every each in found { places.has(each) and @adjoins_any(each, earlier) }
+
+      if previous.end <= place.start { found.push(place) }
+      next += 1
+    }
+  }
+
+  found
+}
+
+spec fn Source.adjoins_any(self, place: Passage, earlier: [Passage]) -> Bool {
+  any previous in earlier {
+    previous.end <= place.start and not @skips_word(previous.end, place.start)
+  }
+}
+
+// Whether there's a whole word between the end of one phrase and the start of another.
+fn Source.skips_word(self, end: Int, start: Int) -> Bool { @word_at(start) > @word_at(end - 1) + 1 }
 
 pub fn Source.number_of(self, passage: Passage) -> VerseNumber? { @units[passage.unit].number }
 

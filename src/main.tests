@@ -68,6 +68,21 @@ test "nothing is printed unless every file can be read and named" with scenarios
   })
 }
 
+test "a file whose name ends with a number can be quoted" with scenarios {
+  with_tool(() => {
+    write_file("tika 2.txt", "[[b]] One.")
+    write_file("notes.txt", "[[one @ tika 2]] Two.")
+    expect run_command("sutra.txt 'tika 2.txt' notes.txt").stdout == """
+      1 a b
+        ┌ «b» — tika 2, line 1
+        │ One.
+        │  ┌ «One» — notes, line 1
+        │  │ Two.
+
+      """
+  })
+}
+
 test "a reader that goes away ends the tool with 141" with scenarios {
   with_tool(() => {
     process = start_command("sutra.txt Tika.md")

@@ -83,6 +83,38 @@ test "a file whose name ends with a number can be quoted" with scenarios {
   })
 }
 
+// What may follow "tika" in a file's name, and whether an @ could have that after a name too.
+table Suffix     | text: Str   | is_limit: Bool {
+  verse          | " 2"        | true
+  long_verse     | " १.२"      | true
+  occurrence     | " #2"       | true
+  both           | " 2 #1"     | true
+  no_break_space | "\u{a0}2"   | true
+  digit          | "2"         | false
+  word           | " 2 old"    | false
+  two_spaces     | "  old"     | false
+  joiner         | "\u{200d}s" | false
+}
+
+test "an @ finds the file that it names, unless the names are refused as alike" with scenarios {
+  suffix = each(Suffix.all)
+  other = each("tika", "bhashya")
+  name = "tika{suffix.text}"
+  with_tool(() => {
+    write_file("{other}.txt", "[[b]] One.")
+    write_file("{name}.txt", "[[a]] One.")
+    for limit in ["", " 1", " #1", " 1 #1"] {
+      write_file("notes.txt", "[[one @ {name}{limit}]] Two.")
+      run = run_command("sutra.txt {other}.txt '{name}.txt' notes.txt")
+      if suffix.is_limit and other == "tika" {
+        expect run.exit_code == 2 and run.stdout.is_empty()
+      } else {
+        expect run.stdout.contains("— {name}, line 1\n  │ One.\n  │  ┌ «One» — notes")
+      }
+    }
+  })
+}
+
 test "a reader that goes away ends the tool with 141" with scenarios {
   with_tool(() => {
     process = start_command("sutra.txt Tika.md")

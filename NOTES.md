@@ -16,7 +16,7 @@
 6. A remark on another comment is printed beneath that comment, wherever that one is.
 
 ## Other rules
-- A file is known by its name without the folder or the extension, in either case. Two files with one name are refused.
+- A file is known by its name without the folder or the extension, in either case. Two files with one name are refused, and so are two like `tika` and `tika 2`, since `@ tika 2` could mean either. A number alone after an `@` is always a verse, so a file called `2.txt` needs `on: 2`, or a verse after its name.
 - Invisible characters, such as joiners and byte order marks, don't change how a file or a name is read, unless one is inside a doubled mark such as `[[` or `||`. Any that come before a comment aren't printed.
 - Any line of the base text that opens with a number starts a verse. If a verse has a closing number too, that one counts.
 - A verse number is matched whole, so `@ 1` doesn't mean 1.2. If several verses have it, all of them are searched.

@@ -22,7 +22,10 @@ pub fn Comment.quotation(self) -> Quotation? {
 
 // No text is dropped. Any that comes before the first quotation is returned as a comment too,
 // apart from an opening line such as "on: bhashya", which names the file that the comments quote.
-pub fn parse(text: Str) -> List<Comment> {
+// `names` are those of all the files.
+pub fn parse(text: Str, names: [Str] = []) -> List<Comment> {
+  from text
+
   var comments = List<Comment>(), start = 0, first_line = 1, at = 0
   var subject: Text? = none, is_at_top = true
   for index, line in text.split_inclusive('\n') {
@@ -31,7 +34,10 @@ pub fn parse(text: Str) -> List<Comment> {
       start = at + line.size
       first_line = index + 2
     } else if words.after_blanks(line).starts_with("[[") {
-      if parse_comment(text[start..at], first_line) is some(comment) { comments.push(comment) }
+      if parse_comment(text[start..at], first_line, names) is some(comment) {
+        comments.push(comment)
+      }
+
       start = at
       first_line = index + 1
     }
@@ -40,7 +46,7 @@ pub fn parse(text: Str) -> List<Comment> {
     is_at_top = is_at_top and words.is_blank(line)
   }
 
-  if parse_comment(text[start..], first_line) is some(comment) { comments.push(comment) }
+  if parse_comment(text[start..], first_line, names) is some(comment) { comments.push(comment) }
   for edit comment in comments {
     :quoted(quotation) = edit comment.opening else continue
     quotation.usual_work = subject
@@ -56,7 +62,9 @@ fn subject_named(line: Str) -> Text? {
 }
 
 // Returns none if the text is blank.
-fn parse_comment(text: Str, first_line: Int) -> Comment? {
+fn parse_comment(text: Str, first_line: Int, names: [Str]) -> Comment? {
+  from text
+
   // The comment keeps all of its text, and the explanation is all that follows the quotation.
   claim (result is none) == unicode.trim(words.after_blanks(text)).is_empty()
   claim if result is some(comment) {
@@ -76,7 +84,7 @@ fn parse_comment(text: Str, first_line: Int) -> Comment? {
   marked = typed.strip_prefix("[[") else return unreadable(typed, line, :unmarked)
   (inside, some(rest)) = marked.cut_text("]]") else return unreadable(typed, line, :unclosed)
   explanation = unicode.trim(rest)
-  quotation = quotations.parse(inside) catch defect {
+  quotation = quotations.parse(inside, names) catch defect {
     return Comment { line, typed, opening: :unreadable(defect), explanation }
   }
 

@@ -1,11 +1,15 @@
 import random
+import ./commentary
 import ./samples
 
 // The files are named a, b, c and so on, starting with the base text.
 fn edition_of(files: [Str]) -> Text {
   names = ["a", "b", "c", "d"]
   var study = Study(names[0], files[0])
-  for index in 1..files.size { study.add_commentary(names[index], files[index]) }
+  for index in 1..files.size {
+    study.add_commentary(names[index], commentary.parse(files[index]))
+  }
+
   write(study).into_text() else panic("the edition isn't UTF-8")
 }
 

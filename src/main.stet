@@ -4,8 +4,8 @@ import io
 import system
 import ./commentary
 import ./edition
+import ./quotations
 import ./study { Study }
-import ./words
 
 // Prints a study edition of TEXT, with each comment beneath the passage that it quotes.
 // A comment starts a line with its quotation, as in [[first words ... last words @ 1.2]].
@@ -19,7 +19,7 @@ type Commentaries = List<cli.File> where it.size > 0
 Options is cli.Cli { text as "TEXT", commentaries as "COMMENTARY" }
 
 type Document { name: Text, text: Text }
-type NameClash { name: Text }
+type NameClash = same(name: Text) | alike(name: Text, other: Text)
 
 // A file's name without its folder or extension.
 fn short_name(path: Str) -> Str {
@@ -32,7 +32,13 @@ spec fn was_read(file: cli.File, text: Str) -> Bool {
   any io.read_text(path, _) returned contents { path == file.path() and contents == text }
 }
 
-// The edition tells files apart by their names, so no two may have the same one.
+// The edition and the comments tell files apart by their names, so no two may be confused.
+fn check_names(first: Str, second: Str) {
+  if quotations.name_key(first) == quotations.name_key(second) { fail NameClash.same(second) }
+  if quotations.could_mean(first, second) { fail NameClash.alike(first, second) }
+  if quotations.could_mean(second, first) { fail NameClash.alike(second, first) }
+}
+
 fn read_documents(files: [cli.File]) -> List<Document> {
   // Each document is exactly what its file held.
   claim if succeeds {
@@ -40,15 +46,17 @@ fn read_documents(files: [cli.File]) -> List<Document> {
       and every index in 0..files.size { was_read(files[index], result[index].text) }
   }
 
-  var documents = List<Document>(), taken = Set<Text>()
+  var documents = List<Document>()
   for file in files {
     name = short_name(file.text())
-    if not taken.add(words.key(name)) { fail NameClash { name } }
+    for earlier in documents { check_names(earlier.name, name) }
     documents.push(Document { name, text: io.read_text(file.path()) })
   }
 
   documents
 }
+
+fn names_of(documents: [Document]) -> List<Str> { documents.map(document => document.name[..]) }
 
 fn study_of(documents: [Document]) -> Study {
   from documents
@@ -56,10 +64,13 @@ fn study_of(documents: [Document]) -> Study {
   // The first document is the base text, and every comment of the others is there once.
   claim result.base == documents[0].text
   claim result.notes.map(note => note.comment)
-    == documents[1..].flat_map(document => commentary.parse(document.text))
+    == documents[1..].flat_map(document => commentary.parse(document.text, names_of(documents)))
 
   var study = Study(documents[0].name, documents[0].text)
-  for document in documents[1..] { study.add_commentary(document.name, document.text) }
+  for document in documents[1..] {
+    study.add_commentary(document.name, commentary.parse(document.text, names_of(documents)))
+  }
+
   study
 }
 
@@ -95,7 +106,7 @@ fn main() -> u8 {
   claim before print_edition(study) {
     any read_documents(_) returned documents {
       study.notes.map(note => note.comment)
-        == documents[1..].flat_map(document => commentary.parse(document.text))
+        == documents[1..].flat_map(document => commentary.parse(document.text, names_of(documents)))
     }
   }
 
@@ -107,7 +118,11 @@ fn main() -> u8 {
   options = cli.read<Options>("beside") catch e { return cli.report(e) }
   documents = read_documents([options.text] + options.commentaries) catch e {
     return match e {
-      NameClash(clash) => report(2, "two files are named \"{clash.name}\", so rename one")
+      NameClash(:same(name)) => report(2, "two files are named \"{name}\", so rename one")
+      NameClash(:alike(name, other)) => report(
+        2,
+        "\"@ {name}\" could also mean a place in \"{other}\", so rename one of those files",
+      )
       io.Error(error) => report(2, "{error}")
     }
   }

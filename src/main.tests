@@ -107,7 +107,9 @@ test "an @ finds the file that it names, unless the names are refused as alike" 
       write_file("notes.txt", "[[one @ {name}{limit}]] Two.")
       run = run_command("sutra.txt {other}.txt '{name}.txt' notes.txt")
       if suffix.is_limit and other == "tika" {
-        expect run.exit_code == 2 and run.stdout.is_empty()
+        expect run == refusal(
+          "\"@ {name}\" could also mean a place in \"tika\", so rename one of those files"
+        )
       } else {
         expect run.stdout.contains("— {name}, line 1\n  │ One.\n  │  ┌ «One» — notes")
       }

@@ -31,19 +31,48 @@ pub table Defect | message: Str {
   no_words       | "The quotation has no words."
 }
 
-pub fn parse(marked: Str) -> Quotation {
+// `names` are those of the files, which may end with what looks like a verse number.
+pub fn parse(marked: Str, names: [Str] = []) -> Quotation {
   seen = words.visible(marked)
-  (quoted, limit) = seen.cut('@')
+  (quoted, typed_limit) = seen.cut('@')
   phrases = split_at_gaps(quoted).flat_map(part => parse_phrases(part))
   if phrases.is_empty() { fail Defect.no_words }
 
   // Whatever isn't understood is taken for a file's name, so a mistyped number is never ignored.
-  (place, occurrence) = split_occurrence(limit else "")
+  limits = ways_to_read(typed_limit else "")
+  limit = limits.first_where(each => each.work is none or names.any(name => each.is_in(name)))
+    else limits[0]
+  Quotation { phrases, work: limit.work, verse: limit.verse, occurrence: limit.occurrence }
+}
+
+// What follows an @.
+type Limit { work: Text?, verse: VerseNumber? = none, occurrence: Occurrence? = none }
+
+fn Limit.is_in(self, name: Str) -> Bool { @work is some(work) and name_key(work) == name_key(name) }
+
+// The spelling by which a file's name is compared.
+pub fn name_key(name: Str) -> Text { unicode.words(words.key(name)).join(" ") }
+
+// Whether "@ name" could be taken to mean the other file, as "@ tika 2" could mean tika.
+pub fn could_mean(name: Str, other: Str) -> Bool {
+  ways_to_read(words.visible(name)).any(limit => limit.is_in(other))
+}
+
+// The first way takes as little as it can for the name, and the last takes everything.
+fn ways_to_read(limit: Str) -> List<Limit> {
+  (place, occurrence) = split_occurrence(limit)
   var terms = unicode.words(place)
   verse = numbers.parse(terms.last() else "")
   if verse is not none { _ = terms.pop() }
-  work: Text? = if terms.is_empty() { none } else { terms.join(" ") }
-  Quotation { phrases, work, verse, occurrence }
+  [
+    Limit { work: name_of(terms), verse, occurrence },
+    Limit { work: name_of(unicode.words(place)), occurrence },
+    Limit { work: name_of(unicode.words(limit)) },
+  ]
+}
+
+fn name_of(terms: [Str]) -> Text? {
+  if terms.is_empty() { none } else { terms.join(" ") }
 }
 
 fn split_occurrence(limit: Str) -> (Str, Occurrence?) {
@@ -143,6 +172,14 @@ test "a file's name and a verse number follow an @" {
   expect parse("a @ old tika 3") == Quotation { ..parse("a @ 3"), work: "old tika" }
   expect parse("a @ 1-2") == Quotation { ..parse("a"), work: "1-2" }
   expect parse(" … @ 1") fails Defect.no_words
+}
+
+test "a number is part of a file's name if it has to be, but one that stands alone is a verse" {
+  names = ["tika 2", "2"]
+  expect parse("a @ tika 2", names) == Quotation { ..parse("a"), work: "tika 2" }
+  expect parse("a @ tika 3", names) == Quotation { ..parse("a @ 3"), work: "tika" }
+  expect parse("a @ 2", names) == parse("a @ 2")
+  expect parse("a @ 2 3", names) == Quotation { ..parse("a @ 3"), work: "2" }
 }
 
 test "an occurrence comes last, and counts from 1" {

@@ -6,7 +6,6 @@ import ./order { Reach }
 import ./quotations { Defect, Occurrence, Phrase, Quotation }
 import ./sources { Concordance, Passage, Source, Unit }
 import ./verses { Verse }
-import ./words
 
 pub type Study {
   pub readonly base: Str,
@@ -91,16 +90,15 @@ pub fn Study.new(name: Str, base: Str) -> Study {
 }
 
 // Locates a commentary's comments in the files that have been added so far.
-pub fn Study.add_commentary(edit self, name: Str, text: Str) {
-  from name, text
+pub fn Study.add_commentary(edit self, name: Str, take comments: List<Comment>) {
+  from name, comments
 
   claim @base == old @base
 
   // The earlier notes are kept, and each of the file's comments is added once.
-  claim @notes.map(note => note.comment)
-    == (old @notes).map(note => note.comment) + commentary.parse(text)
+  claim @notes.map(note => note.comment) == (old @notes).map(note => note.comment) + old comments
 
-  notes = @locate(commentary.parse(text))
+  notes = @locate(comments)
   units = notes.map(note => Unit {
     text: note.comment.explanation,
     line: note.comment.explanation_line(),
@@ -193,7 +191,7 @@ spec fn is_allowed(works: [Work], work: Size, passage: Passage, quotation: Quota
     and works[work].source.is_in_verse(passage, quotation.verse)
     and works[work].source.has_words(passage, quotation.phrases)
     and if quotation.work_name() is some(name) {
-      words.key(works[work].name) == words.key(name)
+      quotations.name_key(works[work].name) == quotations.name_key(name)
     } else {
       work == base_work
     }
@@ -209,8 +207,8 @@ spec fn is_limited(works: [Work], search: Search, quotation: Quotation) -> Bool 
 
 fn Study.quoted_work(self, quotation: Quotation) -> Size? {
   name = quotation.work_name() else return base_work
-  key = words.key(name)
-  @works.find_where(work => words.key(work.name) == key)
+  key = quotations.name_key(name)
+  @works.find_where(work => quotations.name_key(work.name) == key)
 }
 
 // Where the comments' phrases are, in each work.

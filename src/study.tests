@@ -6,7 +6,7 @@ import ./samples
 fn places_among(base: Str, commentaries: [Str]) -> Text {
   names = ["b", "c", "d"]
   var study = Study("a", base)
-  for index, text in commentaries { study.add_commentary(names[index], text) }
+  for index, text in commentaries { study.add_commentary(names[index], commentary.parse(text)) }
 
   notes = study.notes.filter(note => note.work == commentaries.size)
   notes
@@ -160,9 +160,9 @@ test "typing what a tie suggests attaches the comment to that location" (seed: u
   comments = samples.comments(edit rng, 2)
   file = samples.file_of(comments)
   var before = Study("a", base)
-  before.add_commentary("b", earlier)
+  before.add_commentary("b", commentary.parse(earlier))
   var study = copy before
-  study.add_commentary("c", file)
+  study.add_commentary("c", commentary.parse(file))
 
   for index, note in study.notes[before.notes.size..] {
     :tied(work, choices) = note.outcome else continue
@@ -170,7 +170,7 @@ test "typing what a tie suggests attaches the comment to that location" (seed: u
       sample = comments[index]
       mended = file.replace(sample.typed(), "[[{sample.quoted} {choice.limit}]]\n")
       var settled = copy before
-      settled.add_commentary("c", mended)
+      settled.add_commentary("c", commentary.parse(mended))
       expect settled.notes[before.notes.size + index].outcome == :attached(work, choice.passage)
     }
   }

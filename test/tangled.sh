@@ -14,9 +14,16 @@ awk 'function draw(limit) { seed = seed * 16807 % 2147483647; return seed % limi
     for (n = 1; n <= 4000; n++) {
       printf "[[w%d @ %s]] remark\n", draw(100), (draw(2) ? "sutra" : "bhashya") > "tika"
     }
+    # The order of the words would give one of these comments to each word.
+    print "1001 last last" > "sutra"
+    print "[[last]] first\n[[last]] second" > "tika"
   }'
 
 "$PROGRAM" sutra bhashya tika > edition 2> summary
-grep -q '^beside: 5,000 comments' summary
+grep -q '^beside: 5,002 comments' summary
 sed '/^══ Unplaced/,$d' edition | grep '^[0-9]' | cmp - sutra
 [ "$(grep -c ' remark$' edition)" = 4000 ]
+
+# Their locations aren't equally good, so the tie has to say that they weren't fully compared.
+grep -B3 -F '[[last]] second' edition > tie
+grep -q 'only compared by verse' tie || { cat tie; exit 1; }

@@ -14,29 +14,34 @@ pub data Search {
   verses: List<Spot> = [],              // The verses that it could be about, from `verse_spots`.
 }
 
+// The best of each comment's passages, and the orders by which they're the best.
+pub data Narrowed { best: List<List<Passage>>, basis: Basis }
+
+pub type Basis = verses_and_words | verses_alone
+
 // A file that is anywhere near in order takes two or three steps for each passage. One that is far
 // out of order can take billions in all, so it's given a few seconds' worth.
 const steps_per_passage = 16
 const spare_steps = 1_000_000_000
 
-// Returns the best of each comment's passages. `reaches` has one for each unit of each file.
+// `reaches` has one for each unit of each file.
 pub fn narrow(
   searches: [Frozen<Search>],
   reaches: [[Reach]],
   spare: Int = spare_steps,
-) -> List<List<Passage>> {
+) -> Narrowed {
   // The order only chooses among the passages that were found.
-  claim were_found(result, searches)
+  claim were_found(result.best, searches)
 
   // It never rules them all out, which would look as if the quotation weren't there. That's checked
   // on every call.
   claim every index in 0..searches.size {
-    result[index].is_empty() == searches[index].passages.is_empty()
+    result.best[index].is_empty() == searches[index].passages.is_empty()
   }
 
   // Of the passages that the pass by verse leaves, it keeps each one that is in any best reading.
   claim readings.keeps_best_readings(
-    result,
+    result.best,
     candidates(searches, reaches, best_by_verse(searches, reaches)),
   )
 
@@ -52,7 +57,7 @@ pub fn narrow(
     }
   }
 
-  best
+  Narrowed { best, basis: :verses_and_words }
 }
 
 // This first pass is the largest, so it reads the shared searches and copies only what it keeps.

@@ -73,7 +73,9 @@ fn kept_digits(comments: Str) -> Text {
     search_of(0, digits.bytes.map(byte => Passage { unit: 0, start: byte - '0', end: 9 }), [base])
   })
 
-  narrow(searches, [base]).map(kept => kept.map(passage => "{passage.start}").join("")).join(" ")
+  narrow(searches, [base]).best
+    .map(kept => kept.map(passage => "{passage.start}").join(""))
+    .join(" ")
 }
 
 test "within a verse, a comment is put between its neighbors, and a repeated one moves on" {
@@ -121,7 +123,7 @@ test "the passages that are kept are those of the best readings" (seed: u64) {
     world = some_reaches(edit rng)
     reaches = world.map(each => each[..])
     searches = List.filled_by(rng.below(8), _ => some_search(edit rng, reaches))
-    expect narrow(searches, reaches) == model(searches, reaches, use_words: true)
+    expect narrow(searches, reaches).best == model(searches, reaches, use_words: true)
   }
 }
 
@@ -133,7 +135,7 @@ test "every file of five comments on two verses of two words agrees with the mod
   first = each(0..8)
   for rest in 0..8 * 8 * 8 * 8 {
     searches = [first, rest % 8, rest / 8 % 8, rest / 64 % 8, rest / 512].map(at => choices[at])
-    expect narrow(searches, [base]) == model(searches, [base], use_words: true)
+    expect narrow(searches, [base]).best == model(searches, [base], use_words: true)
   }
 }
 
@@ -154,15 +156,15 @@ test "a long file with many conflicts is weighed in full, unless the steps run o
   words = List.filled_by(2, at => Passage { unit: 201, start: 3000 + at, end: 3001 + at })
   searches = tangle(100, base) + List.filled(2, search_of(0, words, [base]))
   tied = [1, 2, 2, 1].repeat(100)
-  expect narrow(searches, [base]).map(kept => kept.size) == tied + [1, 1]
-  expect narrow(searches, [base], spare: 0).map(kept => kept.size) == tied + [2, 2]
+  expect narrow(searches, [base]).best.map(kept => kept.size) == tied + [1, 1]
+  expect narrow(searches, [base], spare: 0).best.map(kept => kept.size) == tied + [2, 2]
 }
 
 test "a file that is in order needs no spare steps, however many passages it has" {
   base = List.filled_by(50, verse => Reach.of(verse))
   refrain = List.filled_by(50, unit => Passage { unit, start: unit, end: unit + 1 })
   searches = List.filled(50, search_of(0, refrain, [base]))
-  expect narrow(searches, [base], spare: 0).flat_map(kept => kept) == refrain
+  expect narrow(searches, [base], spare: 0).best.flat_map(kept => kept) == refrain
 }
 
 test "if the search runs out of steps, all that is best by verse is kept" (seed: u64) {
@@ -170,5 +172,14 @@ test "if the search runs out of steps, all that is best by verse is kept" (seed:
   world = some_reaches(edit rng)
   reaches = world.map(each => each[..])
   searches = List.filled_by(rng.below(7), _ => some_search(edit rng, reaches))
-  expect narrow(searches, reaches, spare: -1000) == model(searches, reaches, use_words: false)
+  expect narrow(searches, reaches, spare: -1000).best == model(searches, reaches, use_words: false)
+}
+
+test "however many steps there are, the answer says by which orders it's the best" (seed: u64) {
+  var rng = random.new(seed)
+  world = some_reaches(edit rng)
+  reaches = world.map(each => each[..])
+  searches = List.filled_by(rng.below(7), _ => some_search(edit rng, reaches))
+  narrowed = narrow(searches, reaches, spare: -rng.below(200))
+  expect narrowed.best == model(searches, reaches, use_words: narrowed.basis is :verses_and_words)
 }

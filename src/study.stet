@@ -151,7 +151,7 @@ fn Study.locate(self, take comments: List<Comment>) -> List<Note> {
 }
 
 fn Study.best_of(self, searches: [Frozen<Search>]) -> List<List<Passage>> {
-  narrowing.narrow(searches, @works.map(work => work.reaches[..]))
+  narrowing.narrow(searches, @works.map(work => work.reaches[..])).best
 }
 
 spec fn locations(outcome: Outcome) -> [Passage] {

@@ -5,7 +5,7 @@
 - **Should a quotation match part of a word?** Sanskrit and Prakrit join words, but `ca` shouldn't be found in `vacana`. For now it matches whole words, unless the typist marks a word as cut. Sandhi isn't undone.
 - **Can one comment cover several verses?** For now a quotation lies within one verse, or within one earlier comment.
 - **Should a remark on another commentary have to say so?** For now it does. A commentary repeats the words of its verses, so searching every file would make most quotations ambiguous.
-- **What should happen when a commentary is too far out of order to weigh?** For now the order of the words is ignored for that whole file, and its ties list all that is best by verse, though they still say "equally good". The reader isn't told. It took thousands of shuffled comments, or a text with only a few dozen different words, to reach this.
+- **What should happen when a commentary is too far out of order to weigh?** For now the order of the words is ignored for that whole file, and its ties say so, and list all that is best by verse. It takes thousands of comments to reach this. Their chapters may be out of order, or they may mix remarks on four or five files within each verse.
 
 ## Rules that must always hold
 1. The base text comes out exactly as it was typed, byte for byte, with every diacritic.

@@ -81,7 +81,7 @@ A quotation that matches in one place is attached there. If it matches in severa
 
 The two counts are taken separately, so a comment that is out of order by verse can still be in order by word. Words are only compared among comments that quote the same file.
 
-A long file that is far out of order can have too many readings to weigh. After a few seconds' work, the program then uses only the order of the verses for that file, and reports more ties. It still doesn't guess.
+A long file that is far out of order can have too many readings to weigh. After a few seconds' work, the program then uses only the order of the verses for that file. It reports more ties, and each of them says that its locations were only compared by verse. It still doesn't guess.
 
 ## What's proved and what's tested
 These are proved for every input. They cover runs that end with exit code 0. That a run does end that way, and doesn't panic, is only tested.

@@ -3,6 +3,7 @@
 part proofs/edition
 
 import unicode
+import ./narrowing { Basis }
 import ./quotations { Quotation }
 import ./study { Choice, Note, Study, Work, base_work, is_under }
 import ./weaving { Piece, Slot }
@@ -205,13 +206,18 @@ fn reason(study: Study, note: Note) -> List<Text> {
   match note.outcome {
     :attached(_, _) => []
     :tied(work, choices) => [
-      "These locations are equally good. To choose one, end the quotation with its @.",
+      "{tie_heading(note.basis)} To choose one, end the quotation with its @.",
     ] + choices.map(choice => choice_line(study.works[work], choice))
     :not_found(work, quotation) => [absence(study.works[work], quotation)]
     :no_such_verse(verse) => ["There is no verse {verse} in {study.works[base_work].name}."]
     :no_such_work(name) => ["\"{name}\" is neither a verse number nor the name of an earlier file."]
     :unreadable(defect) => [defect.message]
   }
+}
+
+table tie_heading(basis: Basis) -> Str {
+  :verses_and_words => "These locations are equally good."
+  :verses_alone     => "This file is too far out of order, so these were only compared by verse."
 }
 
 fn choice_line(work: Work, choice: Choice) -> Text {

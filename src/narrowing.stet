@@ -50,14 +50,16 @@ pub fn narrow(
 
   // If the words can't be weighed, every passage that the verses allow is reported.
   max_steps = spare + steps_per_passage * by_verse.sum(passages => passages.size)
-  best = readings.best_passages(comments, reaches.size, max_steps) catch _ { copy by_verse }
+  weighed = some(readings.best_passages(comments, reaches.size, max_steps)) catch _ { none }
+  basis: Basis = if weighed is none { :verses_alone } else { :verses_and_words }
+  best = weighed else copy by_verse
   for index, search in searches {
     if best[index].is_empty() != search.passages.is_empty() {
       panic("a best reading gives each comment one of its passages")
     }
   }
 
-  Narrowed { best, basis: :verses_and_words }
+  Narrowed { best, basis }
 }
 
 // This first pass is the largest, so it reads the shared searches and copies only what it keeps.

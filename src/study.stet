@@ -1,6 +1,6 @@
 // A base text and its commentaries, with each comment located.
 import ./commentary { Comment }
-import ./narrowing { Search }
+import ./narrowing { Basis, Narrowed, Search }
 import ./numbers { VerseNumber }
 import ./order { Reach }
 import ./quotations { Defect, Occurrence, Phrase, Quotation }
@@ -64,8 +64,8 @@ pub const base_work: Size = 0
 // explanations of its notes, starting with `first_note`.
 pub data Work { name: Str, source: Source, reaches: List<Reach>, first_note: Size }
 
-// A comment, the work that it's from, and what became of it.
-pub data Note { work: Size, comment: Comment, outcome: Outcome }
+// A comment, the work that it's from, what became of it, and which orders decided that.
+pub data Note { work: Size, comment: Comment, outcome: Outcome, basis: Basis }
 
 // `work` is the one that is quoted.
 pub type Outcome =
@@ -132,26 +132,26 @@ fn Study.locate(self, take comments: List<Comment>) -> List<Note> {
   }
 
   // Its note has all the passages that the order leaves it, so it's attached only if that's one.
-  claim every index, best in @best_of(@search_all(comments, @concordances(comments))) {
+  claim every index, best in @best_of(@search_all(comments, @concordances(comments))).best {
     locations(result[index].outcome) == best
   }
 
   searches = @search_all(comments, @concordances(comments))
-  best = @best_of(searches)
+  Narrowed { best, basis } = @best_of(searches)
   var notes = List<Note>()
   for index, comment in comments {
     invariant notes.size == index
       and every done in 0..index { locations(notes[done].outcome) == best[done] }
 
     outcome = @outcome(comment, searches[index], best[index])
-    notes.push(Note { work: @works.size, comment, outcome })
+    notes.push(Note { work: @works.size, comment, outcome, basis })
   }
 
   notes
 }
 
-fn Study.best_of(self, searches: [Frozen<Search>]) -> List<List<Passage>> {
-  narrowing.narrow(searches, @works.map(work => work.reaches[..])).best
+fn Study.best_of(self, searches: [Frozen<Search>]) -> Narrowed {
+  narrowing.narrow(searches, @works.map(work => work.reaches[..]))
 }
 
 spec fn locations(outcome: Outcome) -> [Passage] {

@@ -42,6 +42,11 @@ test "a word can be cut in the middle of a quotation, with no gap beside it" {
   expect search(base, "jīva-lakṣaṇam") == ["2:jīva-lakṣaṇam"]
 }
 
+test "a cut doesn't part a letter from its diacritic" {
+  expect search("1 pitre\n2 pitr̥bhiḥ", "pitr-") == ["1:pitre"]
+  expect search("1 जरा\n2 ज\u{93c}रा", "ज॰") == ["1:जरा"]
+}
+
 test "a verse number limits the search" {
   base = "1 a\n2 a b\n\na\n\n1 a"
   expect search(base, "a @ 1") == ["1:a", "6:a"]

@@ -42,11 +42,13 @@ spec fn Source.runs_through(self, phrases: [Phrase], unit: Int, start: Int, end:
   }
 }
 
-// Unless a word is marked as cut, it has to be a whole word of the source.
+// Unless a word is marked as cut, it has to be a whole word of the source. Even then, its last
+// letter has to be whole.
 spec fn Source.has_phrase_at(self, phrase: Phrase, unit: Int, at: Int) -> Bool {
   appears_at(@keys.bytes, phrase.keys.bytes, at)
     and (phrase.starts_inside_word or @keys.bytes.get(at - 1) == ' ')
     and (phrase.ends_inside_word or @keys.bytes.get(at + phrase.keys.size) == ' ')
+    and not @has_diacritic_at(at + phrase.keys.size)
     and @words.get(@words.partition_point(word => word.key_start <= at) - 1)?.unit == unit
 }
 
@@ -126,6 +128,10 @@ pub fn Source.numbered(self, number: VerseNumber) -> [Size] {
 // The index of the word that has this offset of the keys.
 fn Source.word_at(self, offset: Int) -> Int {
   @words.partition_point(word => word.key_start <= offset) - 1
+}
+
+fn Source.has_diacritic_at(self, offset: Int) -> Bool {
+  @keys.bytes.decode_char(offset) is some((c, _)) and words.is_diacritic(c)
 }
 
 // Where each of some phrases is in a source, in order.

@@ -47,6 +47,22 @@ test "a cut doesn't part a letter from its diacritic" {
   expect search("1 जरा\n2 ज\u{93c}रा", "ज॰") == ["1:जरा"]
 }
 
+// Unicode has a single character for some of these pairs, and not for others.
+test "a letter with a diacritic is another letter, wherever a word is cut" {
+  letter = each("a", "ā", "r", "ṛ", "m", "न", "ज", "જ")
+  for mark in "\u{301}\u{304}\u{306}\u{310}\u{323}\u{325}\u{331}\u{951}\u{93c}\u{abc}".chars {
+    word = "x{letter}{mark}y"
+    for cut in ["x#-", "-#-", "x#- … z", "x#- z", "w … -#- … z"] {
+      expect search("1 w {word} z", cut.replace("#", letter)) == []
+      expect search("1 w {word} z", cut.replace("#", "{letter}{mark}")).size == 1
+    }
+  }
+}
+
+test "a word can be cut before a vowel sign, which is a letter of its own in other scripts" {
+  expect search("1 तत्त्वार्थ", each("तत्त्व॰", "तत्त्॰", "तत्त॰")) == ["1:तत्त्वार्थ"]
+}
+
 test "a verse number limits the search" {
   base = "1 a\n2 a b\n\na\n\n1 a"
   expect search(base, "a @ 1") == ["1:a", "6:a"]

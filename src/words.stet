@@ -27,6 +27,14 @@ fn is_separator(c: Char) -> Bool {
 // case, invisible joiners, or whether an accent was typed as a character of its own.
 pub fn key(word: Str) -> Text { unicode.name_key(visible(word)) }
 
+// The nuktas of Devanagari, Bengali, Gurmukhi, Gujarati, Oriya, Telugu and Kannada.
+const nuktas: List<Char> = [
+  '\u{93c}', '\u{9bc}', '\u{a3c}', '\u{abc}', '\u{b3c}', '\u{c3c}', '\u{cbc}',
+]
+
+// Whether `c` makes the letter before it another one, as in r̥ or ज़. A vowel sign doesn't.
+pub fn is_diacritic(c: Char) -> Bool { unicode.script(c) is :inherited or nuktas.has(c) }
+
 // Leaves out joiners, byte order marks and the like. A typist can't see them, so they mustn't
 // change how a file is read.
 pub fn visible(text: Str) -> Text {

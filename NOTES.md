@@ -26,6 +26,7 @@
 - The search by word order gets a billion steps for each file, and 16 more for each passage. If it runs out, a tie lists every location that is best by verse. The limit counts steps and not time, so the edition is the same on every machine.
 - A comment's verse number guides its neighbors even if its own words aren't found.
 - Any word of a quotation can be cut, and words are only skipped at a `...`. So `a- b` is a word that starts with `a` and then the word `b`, and `a- -b` may be one word or two. A mark that touches two words, as in `a-b`, cuts neither.
+- A cut can't part a letter from an accent or a nukta, so `pitr-` isn't in `pitr̥bhiḥ`. It can come before a vowel sign, a virama or an anusvara, so `तत्त्व॰` is in `तत्त्वार्थ`.
 - If a quotation's last words occur twice after its first, those are two locations.
 - A remark can quote an earlier comment's explanation, but not its opening quotation.
 - A remark with a verse number finds an unplaced comment only if that one gives the number, or all of its tied locations have it.

@@ -160,8 +160,9 @@ pub fn Source.concordance(self, phrases: [Phrase]) -> Concordance {
         and every each in 0..batch.size { @are_places_of(found[each], batch[each]) }
 
       at = needle_end - needles[index].size
-      if @keys.bytes[at..].starts_with(patterns[index]) {
-        push_in_order(edit found[index], @place_at(batch[index], at))
+      if @keys.bytes[at..].starts_with(patterns[index])
+          and @place_at(batch[index], at) is some(place) {
+        push_in_order(edit found[index], place)
       }
     })
 
@@ -182,12 +183,17 @@ fn push_in_order(edit places: List<Passage>, place: Passage) {
   places.push(place)
 }
 
-// The place of a phrase whose pattern is at this offset of the keys.
-fn Source.place_at(self, phrase: Phrase, at: Size) -> Passage {
-  claim if appears_at(@keys.bytes, pattern_of(phrase).bytes, at) { @is_place_of(result, phrase) }
+// The place of a phrase whose pattern is at this offset of the keys. It's none if the source has a
+// diacritic on the phrase's last letter.
+fn Source.place_at(self, phrase: Phrase, at: Size) -> Passage? {
+  claim if appears_at(@keys.bytes, pattern_of(phrase).bytes, at) and result is some(place) {
+    @is_place_of(place, phrase)
+  }
 
   start = if phrase.starts_inside_word { at } else { at + 1 }
-  Passage { unit: @words[@word_at(start)].unit, start, end: start + phrase.keys.size }
+  end = start + phrase.keys.size
+  if @has_diacritic_at(end) { return none }
+  Passage { unit: @words[@word_at(start)].unit, start, end }
 }
 
 fn pattern_of(phrase: Phrase) -> Text {

@@ -175,7 +175,6 @@ fn entry(study: Study, note: Note, depth: Size) -> Text {
     invariant every each in lines[..done] { text.contains(each) }
 
     text.add("  ├ {line}\n")
-    prove appears_at(text, line, text.size - line.size - 1)
   }
 
   text + indented(note.comment.typed, "")

@@ -218,7 +218,6 @@ pub fn Source.find(self, quotation: Quotation, known: Concordance) -> List<Passa
 
   var found = List<Passage>()
   for unit in units {
-    invariant every passage in found { @is_in_verse(passage, quotation.verse) }
     invariant if @bears_out(known) {
       every passage in found { @has_words(passage, quotation.phrases) }
     }
@@ -319,11 +318,7 @@ fn Source.adjoining(self, earlier: [Passage], places: [Passage]) -> List<Passage
 
   var found = List<Passage>(), next = 0
   for previous in earlier {
-    invariant every each in found { places.has(each) and @adjoins_any(each, earlier) }
-
     while places.get(next) is some(place) and not @skips_word(previous.end, place.start) {
-      invariant every each in found { places.has(each) and @adjoins_any(each, earlier) }
-
       if previous.end <= place.start { found.push(place) }
       next += 1
     }

@@ -59,7 +59,7 @@ jīvājīvāsravabandhasaṃvaranirjarāmokṣās tattvam ॥ 1.4 ॥
 To settle that tie, change the quotation to `[[tattv- @ sutra 1.4]]` and run it again. Settle the earliest commentary first, since that can settle the remarks on it, or change what their `#` counts.
 
 ## Typing the base text
-A verse's number can open it, as in `1.2 text`, `1.2. text` or `(1.2) text`, or close it, as in `text ॥ १.२ ॥`, `text || 1.2 ||` or `text // 1.2 //`. The digits can be in any script. A blank line also ends a verse, so leave none inside one. A paragraph with no number can still be quoted.
+A verse's number can open it, as in `1.2 text`, `1.2. text` or `(1.2) text`, or close it, as in `text ॥ १.२ ॥`, `text || 1.2 ||` or `text // 1.2 //`. The digits can be in any script. A blank line also ends a verse, so leave none inside one. A paragraph with no number can still be quoted. A number in any other form, such as `॥ 2-3 ॥`, is ordinary text, so that verse runs into the next unless a blank line follows it.
 
 ## Typing a commentary
 A comment starts on a line that begins with `[[`, and runs until the next such line.
@@ -89,14 +89,14 @@ These are proved for every input. They cover runs that end with exit code 0. Tha
 | Rule | Proved | Only tested |
 |-|-|-|
 | The base text is exact | What's printed is every byte that was read from the file, in order, with only the comments' entries and line breaks put in. | That those go between its lines. |
-| Every comment appears once | Each comment of each file has exactly one entry. That has every line of its explanation that isn't blank, or if it's unplaced, of the whole comment. | Splitting a file into comments, and the headings. |
+| Every comment appears once | Each comment of each file has exactly one entry. The entry has every line of the explanation that isn't blank, or of the whole comment if it's unplaced. | Splitting a file into comments, the headings, and that an entry has its lines in order and once each. |
 | A verse number limits the search | A comment that gives one is only attached to, or offered, text under that number, and is printed after such a verse or after the whole text. A comment passes a number on to its remarks only if it's attached there, all of its tied locations have it, or it has no location and gives that number. | Reading the numbers, and splitting the base text into verses. |
-| Nothing is guessed | After a first pass by verse alone, every location in any best reading is kept. A comment is attached only if one is left, and if several are, each has its line in the entry. | The first pass, and which verses a comment could be in. That a tie has no more than the best locations. What each of its lines says, and that typing its `@` settles the tie. |
-| The passage has the quoted words | A location is in the file that the comment names, and has its phrases in order, as whole words unless they're marked as cut. They all start in the same verse or explanation. | Reading the quotation, and indexing the words of the text without their case or punctuation. That the search finds every match, and counts `#` rightly. |
+| Nothing is guessed | After a first pass by verse alone, every location in any best reading is kept. A comment is attached only if one is left, and if several are, each has its line in the entry. | The first pass, and which verses a comment could be in. That a tie has no more than the best locations, and says if they were only compared by verse. What each of its lines says, and that typing its `@` settles the tie. |
+| The passage has the quoted words | A location is in the file that the comment names, and has its phrases in order, with words skipped only at a `...`. They're whole words unless they're marked as cut, and no cut drops a letter's diacritic. They all start in the same verse or explanation. | Reading the quotation and the file's name. Indexing the words of the text without their case or punctuation, and which marks are diacritics. That the search finds every match, and counts `#` rightly. |
 | A remark is beneath its comment | It comes after the comment whose explanation it quotes, one level further in. Only other remarks that are further in come between them. | Drawing the margin for that level. |
 
 Two rules are checked on every run, which panics if they fail: the order never rules out all of a comment's locations, and the string searcher reports its matches in order. Given the first, it's proved that a quotation that the search found is never reported as missing.
 
 src/rule_of_order.stet says exactly what a best reading is. The search for quotations, the first pass and the rule of order as a whole are each tested against a slow model that tries everything. Generated files check the rules in NOTES.md on the printed text. test/large.sh runs 20,000 verses, and test/tangled.sh a commentary that is in no order.
 
-Time and memory grow with the number of matches. 100,000 comments (7 MB) that quote single words, with no verse numbers, took 9 seconds and 660 MB. A bad case, of 10,000 unnumbered comments that each match all of 10,000 verses, took 17 seconds and 8 GB.
+Time and memory grow with the number of matches. 100,000 comments (7 MB) that quote single words, with no verse numbers, took 9 seconds and 660 MB. A bad case, of 10,000 unnumbered comments that each match all of 10,000 verses, took 17 seconds and 8 GB. A remark on an unplaced comment costs as much as a match in every verse that the comment could be in. So 12,000 remarks on a commentary that was all unplaced, with 5,000 verses, took 9 seconds and 5 GB.

@@ -4,6 +4,8 @@
 I read the code and its claims, and ran the built program on odd marks, numbers, line endings and file names, on joined files, pipes and links, and on 6,000 sets of files of random marks. I also ran generated commentaries of up to 135,000 comments that were in order, reversed, shuffled, repeated or all unplaced. Nothing panicked, no base text changed, and no comment's words were lost.
 
 ### Bugs, worst first
+All five are fixed.
+
 1. **An invisible character hides a comment or a verse number.** Join two commentary files that each start with a byte order mark, so that one comes before `[[b]] two`. That comment should be beneath `b`. It was printed as part of the comment before it, beneath another verse, and wasn't counted. With a zero-width joiner in `b ॥२॥`, verse 2 became part of verse 3, and `[[b @ 3]]` was attached to it.
 2. **A word that's marked as cut is only treated so at either end of a phrase.** On the verses `1 jīvasya lakṣaṇam` and `2 jīva-lakṣaṇam`, `[[jīva° lakṣaṇam]]` matches both, by README.md's table. It was attached to verse 2. `[[tattv° samyag°]]` was said not to be in the example's text, though it's verse 1.2.
 3. **A file whose name ends with a number can't be named after an `@`.** With `tika 2.txt`, `[[q @ tika 2]]` should be looked for in that file. It was left unplaced, or if there was a `tika.txt` too, attached to that file's comment on verse 2.
@@ -11,6 +13,8 @@ I read the code and its claims, and ran the built program on odd marks, numbers,
 5. **A cut can part a letter from its diacritic.** `[[pitr-]]` isn't in `pitr̥bhiḥ`, nor `[[ज॰]]` in `ज़रा`, since diacritics have to match. Both were attached. It happens wherever Unicode has no single character for the pair.
 
 ### For the owner to decide
+- **Is it acceptable that a long, tangled file is only ordered by verse?** Its ties now say so, but the reader still has more of them to settle.
+- **Files named like `tika` and `tika 2` are now refused together,** since `@ tika 2` could mean either. The alternative is to accept them, and leave just those comments unplaced.
 - **A closing number in another form isn't noticed,** such as `॥ 2-3 ॥`, `॥ 5. ॥`, `। 7 ।` or `(7)`. Unless a blank line follows, that verse becomes part of the next, with no warning, so `@ 4` can attach a comment to the words of verse 3. If no number is recognized and there are no blank lines, the whole text is one verse. With 700 verses and 2,800 comments like `[[a ... b]]`, that took 200 seconds and 20 GB, and listed 43 million locations. Which forms do the group's files use, and should a very long tie be cut short?
 - **Only LF and CR LF end a line.** A commentary with CR alone is read as one comment.
 - **`on:` only counts on a file's first line.** After a title, or in the middle of two joined files, it's ordinary text, and the quotations are looked for as if it weren't there. A title such as `On: the soul` is taken for a file's name, and isn't printed.

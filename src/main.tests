@@ -10,6 +10,14 @@ fn with_tool(scene: fn()) {
   )
 }
 
+const file_names: List<Text> = ["sutra.txt", "bhashya.txt", "tika.txt"]
+
+// Runs the tool on a base text and up to two commentaries.
+fn run_on(texts: [Str]) -> CommandResult {
+  for index, text in texts { write_file(file_names[index], text) }
+  run_command(file_names[..texts.size].join(" "))
+}
+
 fn refusal(message: Str) -> CommandResult {
   CommandResult { exit_code: 2, stderr: "beside: {message}\n" }
 }
@@ -139,5 +147,162 @@ test "the example in README.md" with scenarios {
   scenarios.run(main, autostart: false, files: files, () => {
     run = run_command("sutra.txt bhashya.txt tika.txt")
     expect run.exit_code == 0 and run.stdout.bytes == example_edition
+  })
+}
+
+test "a closing mark that isn't a number still parts two verses" with scenarios {
+  base = """
+    jīvo uvaogamao ॥ 1 ॥
+    amutti kattā ॥ 2-3 ॥
+    bhottā saṃsārattho ॥ 4 ॥
+
+    """
+  comments = """
+    [[amutti]] Without form.
+    [[kattā @ 4]] The doer.
+    [[kattā @ 2]] The agent.
+    [[bhottā @ 4]] The enjoyer.
+
+    """
+  with_tool(() => {
+    run = run_on([base, comments])
+    expect run.exit_code == 0 and run.stdout == """
+      jīvo uvaogamao ॥ 1 ॥
+      amutti kattā ॥ 2-3 ॥
+        ┌ «amutti» — bhashya, line 1
+        │ Without form.
+      bhottā saṃsārattho ॥ 4 ॥
+        ┌ «bhottā» — bhashya, line 4
+        │ The enjoyer.
+
+      ══ Unplaced comments ══
+
+        ┌ Unplaced — bhashya, line 2
+        ├ The quotation isn't in sutra at verse 4.
+        │ [[kattā @ 4]] The doer.
+
+        ┌ Unplaced — bhashya, line 3
+        ├ There is no verse 2 in sutra.
+        │ [[kattā @ 2]] The agent.
+
+      """
+  })
+}
+
+test "a closing number may have a full stop, single dandas or brackets" with scenarios {
+  base = """
+    jīva ca ॥ 5. ॥
+    ajīva ca । ६ ।
+    āsrava ca (7)
+    bandha (2) ca | 8 |
+    mokṣa ca ॥ 9 ॥
+
+    """
+  comments = """
+    [[ca @ 5]] Five.
+    [[ca @ 6]] Six.
+    [[ca @ 7]] Seven.
+    [[bandha ... ca @ 8]] Eight.
+    [[ca @ 9]] Nine.
+
+    """
+  with_tool(() => {
+    run = run_on([base, comments])
+    expect run.exit_code == 0 and run.stdout == """
+      jīva ca ॥ 5. ॥
+        ┌ «ca» — bhashya, line 1
+        │ Five.
+      ajīva ca । ६ ।
+        ┌ «ca» — bhashya, line 2
+        │ Six.
+      āsrava ca (7)
+        ┌ «ca» — bhashya, line 3
+        │ Seven.
+      bandha (2) ca | 8 |
+        ┌ «bandha (2) ca» — bhashya, line 4
+        │ Eight.
+      mokṣa ca ॥ 9 ॥
+        ┌ «ca» — bhashya, line 5
+        │ Nine.
+
+      """
+  })
+}
+
+test "an opening mark that isn't a number starts a verse, and can't be quoted" with scenarios {
+  base = """
+    1 jīva tattvam
+    2-3 ajīva tattvam
+    (4a) āsrava
+    5 bandha
+
+    """
+  comments = """
+    [[tattvam @ 1]] Only the first.
+    [[ajīva]] Not soul.
+    [[āsrava @ 1]] Inflow.
+    [[4a]] A mark.
+
+    """
+  with_tool(() => {
+    run = run_on([base, comments])
+    expect run.exit_code == 0 and run.stdout == """
+      1 jīva tattvam
+        ┌ «tattvam» — bhashya, line 1
+        │ Only the first.
+      2-3 ajīva tattvam
+        ┌ «ajīva» — bhashya, line 2
+        │ Not soul.
+      (4a) āsrava
+      5 bandha
+
+      ══ Unplaced comments ══
+
+        ┌ Unplaced — bhashya, line 3
+        ├ The quotation isn't in sutra at verse 1.
+        │ [[āsrava @ 1]] Inflow.
+
+        ┌ Unplaced — bhashya, line 4
+        ├ The quotation isn't in sutra.
+        │ [[4a]] A mark.
+
+      """
+  })
+}
+
+test "a verse keeps its opening number, and a long stretch between dandas is text" with scenarios {
+  base = """
+    1 jīva || TS_1.1 ||
+    2 ajīva (9)
+    āsrava ॥ bandha saṃvara nirjarā 2 mokṣa ॥ tattvam ॥ 3 ॥
+
+    """
+  comments = """
+    [[jīva @ 1]] Soul.
+    [[ajīva @ 2]] Not soul.
+    [[ajīva @ 9]] Nine.
+    [[āsrava ... tattvam @ 3]] The rest.
+
+    """
+  with_tool(() => {
+    run = run_on([base, comments])
+    expect run.exit_code == 0 and run.stdout == """
+      1 jīva || TS_1.1 ||
+        ┌ «jīva» — bhashya, line 1
+        │ Soul.
+      2 ajīva (9)
+        ┌ «ajīva» — bhashya, line 2
+        │ Not soul.
+      āsrava ॥ bandha saṃvara nirjarā 2 mokṣa ॥ tattvam ॥ 3 ॥
+        ┌ «āsrava ॥ bandha saṃvara nirjarā 2 mokṣa ॥ tattvam» — bhashya, line 4
+        │ The rest.
+
+      ══ Unplaced comments ══
+
+        ┌ Unplaced — bhashya, line 3
+        ├ There is no verse 9 in sutra.
+        │ [[ajīva @ 9]] Nine.
+
+      """
   })
 }

@@ -246,3 +246,78 @@ test "files that look the same are read the same" (seed: u64) {
   expect places(files[0], files[1]) == "3 4 - 6"
   expect places_among(files[0], [files[1], files[2]]) == "b3 b6 6 5 6"
 }
+
+// Ways to type a verse's number, which takes the place of N.
+table Opener | typed: Str | is_read: Bool {
+  absent     | ""         | false
+  bare       | "N"        | true
+  full_stop  | " N."      | true
+  round      | "(N)"      | true
+  square     | "[N.]"     | true
+  range      | "N-N"      | false
+  half       | "Na"       | false
+  bracketed  | "[(Nb)]"   | false
+  joined     | "N.ka"     | false
+}
+
+table Closer | typed: Str   | is_read: Bool | is_doubled: Bool {
+  absent     | ""           | false         | false
+  dandas     | "॥ N ॥"      | true          | true
+  full_stop  | "।।N.।।"     | true          | true
+  mixed      | "|| N //"    | true          | true
+  range      | "॥ N-N ॥"    | false         | true
+  labeled    | "// TS_N //" | false         | true
+  two        | "|| N N ||"  | false         | true
+  round      | "(N)"        | true          | false
+  spaced     | "( N. ) "    | true          | false
+  single     | "। N ।"      | true          | false
+  bars       | "|N|\r"      | true          | false
+}
+
+// What has a digit or dandas, but is only text in the middle of a line.
+table Aside | typed: Str {
+  absent    | ""
+  digits    | "99"
+  round     | "(99)"
+  single    | "| 99 |"
+  no_digit  | "॥ iti ॥"
+  too_long  | "॥ bandha saṃvara 99 mokṣa ॥"
+}
+
+type Shape { opener: Opener, aside: Aside, has_two_lines: Bool, closer: Closer, runs_on: Bool }
+type Shapes = List<Shape> where it.size <= 6
+
+// What is typed between two verses. Only those with no mark between them get a blank line.
+fn Shape.gap_before(self, next: Shape?) -> Str {
+  if next?.opener != :absent { return "\n" }
+  if @closer == :absent { "\n\n" } else if @closer.is_doubled and @runs_on { " " } else { "\n" }
+}
+
+test "however verses are marked, each has just its own words and its own number" (shapes: Shapes) {
+  var base = "", comments = "", expected = List<Text>()
+  for index, shape in shapes {
+    (letter, next_letter) = ("abcdefg"[index..index + 1], "abcdefg"[index + 1..index + 2])
+    (first, last) = ("prathama{letter}", "antima{letter}")
+    (opening, closing) = (10 + index, 20 + index)
+    line = "{base.count("\n") + 1}"
+    base.add("{shape.opener.typed.replace("N", "{opening}")} {first} {shape.aside.typed} madhyama")
+    base.add(if shape.has_two_lines { " |\n" } else { " " })
+    base.add("{last} {shape.closer.typed.replace("N", "{closing}")}")
+    base.add(shape.gap_before(shapes.get(index + 1)))
+
+    has_closing = shape.closer.is_read and (shape.closer.is_doubled or not shape.opener.is_read)
+    for (quoted, is_found) in [
+      ("{first} … {last}", true),
+      ("{first} @ {opening}", shape.opener.is_read and not has_closing),
+      ("{first} @ {closing}", has_closing),
+      ("{last} … prathama{next_letter}", false),
+      ("-{opening}-", false),
+      ("-{closing}-", false),
+    ] {
+      comments.add("[[{quoted}]]\n")
+      expected.push(if is_found { line } else { "-" })
+    }
+  }
+
+  expect places(base, comments) == expected.join(" ")
+}

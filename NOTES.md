@@ -1,24 +1,28 @@
 # Notes
 
 ## Open questions
-- **How are the files typed?** The spec gives no format, so this program has its own, which README.md describes. It hasn't been tried on the study group's files. A closing number in another form, a line that ends with CR alone, and an `on:` below the first line all go unnoticed. REVIEWS.md says what happens then, and has other questions for the owner.
+- **How are the files typed?** The spec gives no format, so this program has its own, which README.md describes. It hasn't been tried on the study group's files. A line that ends with CR alone and an `on:` below the first line go unnoticed. REVIEWS.md says what happens then, and has other questions for the owner.
 - **Should a quotation match part of a word?** Sanskrit and Prakrit join words, but `ca` shouldn't be found in `vacana`. For now it matches whole words, unless the typist marks a word as cut. Sandhi isn't undone.
 - **Can one comment cover several verses?** For now a quotation lies within one verse, or within one earlier comment.
 - **Should a remark on another commentary have to say so?** For now it does. A commentary repeats the words of its verses, so searching every file would make most quotations ambiguous.
 - **What should happen when a commentary is too far out of order to weigh?** For now the order of the words is ignored for that whole file, and its ties say so, and list all that is best by verse. It takes thousands of comments to reach this. Their chapters may be out of order, or they may mix remarks on four or five files within each verse.
 
 ## Rules that must always hold
-1. The base text comes out exactly as it was typed, byte for byte, with every diacritic.
+1. The base text comes out exactly as it was typed, byte for byte, with every diacritic and every mark.
 2. Every comment appears once, either attached or in the unplaced list.
 3. A comment that gives a verse number is never attached to, or offered, a place in any other verse.
 4. The program never guesses. If several locations are equally good, the comment is left unplaced and all of them are reported.
 5. A comment is only attached to a passage that has the words that it quotes.
 6. A remark on another comment is printed beneath that comment, wherever that one is.
+7. No location spans a mark, read or unread, and an unread mark never gives a verse a number.
 
 ## Other rules
 - A file is known by its name without the folder or the extension, in either case. Two files with one name are refused, and so are two like `tika` and `tika 2`, since `@ tika 2` could mean either. A number alone after an `@` is always a verse, so a file called `2.txt` needs `on: 2`, or a verse after its name.
 - Invisible characters, such as joiners and byte order marks, don't change how a file or a name is read, unless one is inside a doubled mark such as `[[` or `||`. Any that come before a comment aren't printed.
-- Any line of the base text that opens with a number starts a verse. If a verse has a closing number too, that one counts.
+- If a verse opens with a number and closes with one between double dandas, the closing one counts. If the closing one is in brackets or single dandas, the opening one counts.
+- A line of just `(7)` opens verse 7, and doesn't close the one before.
+- One double danda can end a mark and begin another, so `॥ 1 ॥ 25 ॥` closes verse 1 and then an empty verse 25.
+- The 20 characters of an unread mark include its inner spaces, and each vowel sign or separately typed accent. A number can be longer.
 - A verse number is matched whole, so `@ 1` doesn't mean 1.2. If several verses have it, all of them are searched.
 - Text after an `@` that isn't understood leaves the comment unplaced. It's never ignored.
 - A comment is in order if it starts no earlier than the one before, and isn't on exactly the same passage. So a refrain that is quoted three times goes to three verses, if they're there.

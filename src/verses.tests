@@ -39,6 +39,35 @@ test "a joiner doesn't hide a verse's number" {
   expect outline("b ॥२\u{200d}॥\nc ॥३॥") == ["2@1:b", "3@2:c"]
 }
 
+test "an unread mark has a digit, and at most 20 characters that can be seen" {
+  mark = "{"ā".repeat(17)} \u{200d}1ā"
+  expect outline("a ॥ \u{200d} {mark} ॥ b") == ["@1:a", "@1:b"]
+  text = each("a ॥ {mark}ā ॥ b", "a ॥ iti ॥ b", "a ॥ 1a\n॥ b")
+  expect outline(text) == ["@1:{text}"]
+}
+
+test "a number between double dandas may be of any length, and a third danda doesn't hide it" {
+  number = "1.".repeat(20)
+  expect outline("a ॥ {number}2 ॥") == ["{number}2@1:a"]
+  expect outline("a ||| 1 ||") == ["1@1:a |"]
+}
+
+test "only a number closes a verse in brackets or single dandas, and only at a line's end" {
+  text = each("(2-3)", "| 4a |", "(7) b", "(7).", "[7]", "(7 |", "|| 7 |", "| 7 ||", "()", "(7..)")
+  expect outline("a {text}\nc") == ["@1:a {text}\nc"]
+  expect outline("a {each("। 7 |", "| 7 ।", "(\u{200d}७)\u{200d} ")}\nc") == ["7@1:a", "@2:c"]
+}
+
+test "a line of just a number in brackets opens a verse, and one in dandas closes it" {
+  expect outline("a\n(7)\nb") == ["@1:a", "7@2:b"]
+  expect outline("a\n| 7 |\nb") == ["7@1:a", "@3:b"]
+}
+
+test "marks that overlap each count, and none of their text is in a verse" {
+  expect outline("a ॥ 1 ॥ 25 ॥\nb ॥ 2 ॥") == ["1@1:a", "25@1:", "2@2:b"]
+  expect outline("1a{each("॥ 1 ॥", "॥1॥x", "( 1 )")}\nb") == ["1@1:", "@2:b"]
+}
+
 expect outline("") == []
 
 table Token | text: Str {
@@ -50,14 +79,58 @@ table Token | text: Str {
   mark      | "\u{feff}"
 }
 
-test "every word is in one verse, and verses end in order at the ends of lines" (
+fn typed(tokens: [Token]) -> Text { tokens.map(token => token.text).join("") }
+
+// Whether the word at this index is part of a mark.
+fn is_in_mark(tokens: [Token], at: Int) -> Bool {
+  before = typed(tokens[..at]).replace("\u{feff}", "")
+  after = typed(tokens[at..]).replace("\u{feff}", "")
+  (left, right) = (before.cut_last('\n').1 else before, after.cut('\n').0)
+  if left.trim_start().starts_with("१") and not left.trim_start().has(' ') { return true }
+  if not left.contains("॥") or not right.contains("॥") { return false }
+
+  inside = "{left.split_text("॥").last() else ""}{right.cut_text("॥").0}"
+  inside.contains("१") and inside.trim().char_count() <= 20
+}
+
+test "every word is in one verse or a mark, and verses end in order at the ends of lines" (
   tokens: List<Token>,
 ) {
-  base = tokens.map(token => token.text).join("")
+  base = typed(tokens)
   verses = split(base)
-  expect verses.sum(verse => verse.text.count("jīva")) == base.count("jīva")
+  unmarked = List.filled_by(tokens.size, at => tokens[at] == :word and not is_in_mark(tokens, at))
+  expect verses.sum(verse => verse.text.count("jīva")) == unmarked.count(each => each)
   expect verses.map(verse => verse.line_end).is_sorted()
   for verse in verses {
     expect verse.line_end == base.size or base[verse.line_end - 1] == '\n'
+  }
+}
+
+// These make marks of every kind, which may touch or overlap.
+table Scrap | text: Str {
+  digit     | "7"
+  letter    | "a"
+  stop      | "."
+  dandas    | "॥"
+  danda     | "।"
+  bar       | "|"
+  left      | "("
+  right     | ")"
+  space     | " "
+  newline   | "\n"
+}
+
+test "a verse never has a mark between double dandas, or a number that wasn't typed" (
+  scraps: List<Scrap>,
+) {
+  base = scraps.map(scrap => scrap.text).join("")
+  for verse in split(base) {
+    if verse.number is some(number) { expect base.contains(number.text()) }
+    for line in verse.text.lines() {
+      stretches = line.replace("||", "॥").replace("।।", "॥").split_text("॥").list()
+      for index in 1..stretches.size - 1 {
+        expect not stretches[index].has('7') or stretches[index].trim().char_count() > 20
+      }
+    }
   }
 }

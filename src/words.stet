@@ -46,9 +46,11 @@ pub fn visible(text: Str) -> Text {
   kept
 }
 
+pub fn is_blank_char(c: Char) -> Bool { c.is_space() or unicode.is_default_ignorable(c) }
+
 // Returns the spaces and invisible characters that a text starts with, and then the rest.
 pub fn split_blanks(text: Str) -> (Str, Str) {
-  unicode.split_prefix_where(text, c => c.is_space() or unicode.is_default_ignorable(c))
+  unicode.split_prefix_where(text, c => is_blank_char(c))
 }
 
 pub fn after_blanks(text: Str) -> Str { split_blanks(text).1 }

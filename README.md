@@ -65,6 +65,8 @@ Two other kinds of mark part the verses, but are *unread*, so they give no numbe
 - A line's first run of non-spaces opens a verse if it begins with a digit, after any round or square brackets, as `4a` and `(2-3)` do.
 - Anything between two neighboring double dandas on a line closes a verse if it has a digit and at most 20 characters, as `॥ 2-3 ॥` and `|| TS_1.1 ||` do.
 
+If there are any, the run still succeeds, and standard error says how many, and the first one's line.
+
 Every mark is printed, but none can be quoted. Mind these limits:
 - A footnote mark like `(3)` at a line's end is taken for a number, and closes the verse.
 - Text after a closing mark begins the next verse, even on the same line.

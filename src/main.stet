@@ -4,6 +4,7 @@ import io
 import system
 import ./commentary
 import ./edition
+import ./marks
 import ./quotations
 import ./study { Study }
 
@@ -86,6 +87,12 @@ fn summary(study: Study) -> Text {
   "{total.with_noun("comment", "comments")}: {attached.with_commas()} attached, {(total - attached).with_commas()} unplaced"
 }
 
+fn unread_warning(base: Document) -> Text? {
+  lines = marks.unread_lines(base.text)
+  first = try lines.first()
+  "{lines.size.with_noun("unread verse mark", "unread verse marks")} in {base.name}, starting on line {first}"
+}
+
 fn report(exit_code: u8, message: Str) -> u8 {
   io.report(exit_code, "beside: {system.unquoted_line(message)}")
 }
@@ -130,5 +137,6 @@ fn main() -> u8 {
   study = study_of(documents)
   print_edition(study) catch e { return report(3, "the edition is incomplete: {e.text()}") }
 
+  if unread_warning(documents[0]) is some(warning) { _ = report(0, warning) }
   report(0, summary(study))
 }

@@ -306,3 +306,18 @@ test "a verse keeps its opening number, and a long stretch between dandas is tex
       """
   })
 }
+
+test "unread marks are counted, and the first one's line is given" with scenarios {
+  (base, warning) = each(
+    ("a ॥ 1 ॥\nb ॥ 2-3 ॥\nc ॥ 4 ॥\n", "1 unread verse mark in sutra, starting on line 2"),
+    ("1 a\n2-3 b\n(4a) c\n5 d\n", "2 unread verse marks in sutra, starting on line 2"),
+    ("1 a || TS_1.1 ||\n2 b (9)\n", "1 unread verse mark in sutra, starting on line 1"),
+    ("a\r\n\r\n1a b ॥ 1a ॥ c ॥ 1b ॥", "3 unread verse marks in sutra, starting on line 3"),
+  )
+
+  with_tool(() => {
+    run = run_on([base, "[[a]] One.\n4a ॥ 2-3 ॥"])
+    expect run.exit_code == 0
+    expect run.stderr == "beside: {warning}\nbeside: 1 comment: 1 attached, 0 unplaced\n"
+  })
+}

@@ -1,4 +1,5 @@
 import random
+import ./marks
 import ./samples
 
 // Says where each comment of the last commentary went: the line that it's attached to, or "3|5" for
@@ -294,15 +295,17 @@ fn Shape.gap_before(self, next: Shape?) -> Str {
 }
 
 test "however verses are marked, each has just its own words and its own number" (shapes: Shapes) {
-  var base = "", comments = "", expected = List<Text>()
+  var base = "", comments = "", expected = List<Text>(), unread = List<Int>()
   for index, shape in shapes {
     (letter, next_letter) = ("abcdefg"[index..index + 1], "abcdefg"[index + 1..index + 2])
     (first, last) = ("prathama{letter}", "antima{letter}")
     (opening, closing) = (10 + index, 20 + index)
-    line = "{base.count("\n") + 1}"
+    line = base.count("\n") + 1
     base.add("{shape.opener.typed.replace("N", "{opening}")} {first} {shape.aside.typed} madhyama")
     base.add(if shape.has_two_lines { " |\n" } else { " " })
     base.add("{last} {shape.closer.typed.replace("N", "{closing}")}")
+    if shape.opener != :absent and not shape.opener.is_read { unread.push(line) }
+    if shape.closer != :absent and not shape.closer.is_read { unread.push(base.count("\n") + 1) }
     base.add(shape.gap_before(shapes.get(index + 1)))
 
     has_closing = shape.closer.is_read and (shape.closer.is_doubled or not shape.opener.is_read)
@@ -315,9 +318,10 @@ test "however verses are marked, each has just its own words and its own number"
       ("-{closing}-", false),
     ] {
       comments.add("[[{quoted}]]\n")
-      expected.push(if is_found { line } else { "-" })
+      expected.push(if is_found { "{line}" } else { "-" })
     }
   }
 
   expect places(base, comments) == expected.join(" ")
+  expect marks.unread_lines(base) == unread
 }

@@ -321,3 +321,73 @@ test "unread marks are counted, and the first one's line is given" with scenario
     expect run.stderr == "beside: {warning}\nbeside: 1 comment: 1 attached, 0 unplaced\n"
   })
 }
+
+test "an on: line counts after a title" with scenarios {
+  base = "1 The soul knows.\n"
+  comments = "[[knows]] The soul is aware.\n"
+  remarks = """
+    A short tika
+    on: bhashya
+    Homage.
+    [[soul]] The living one.
+
+    """
+  with_tool(() => {
+    run = run_on([base, comments, remarks])
+    expect run.exit_code == 0 and run.stdout == """
+      1 The soul knows.
+        ┌ «knows» — bhashya, line 1
+        │ The soul is aware.
+        │  ┌ «soul» — tika, line 4
+        │  │ The living one.
+
+      ══ Unplaced comments ══
+
+        ┌ Unplaced — tika, line 1
+        ├ This text comes before the file's first [[quotation]].
+        │ A short tika
+
+        ┌ Unplaced — tika, line 3
+        ├ This text comes before the file's first [[quotation]].
+        │ Homage.
+
+      """
+  })
+}
+
+test "below the first quotation, an on: line counts if it names a file" with scenarios {
+  base = "1 The soul knows.\n"
+  comments = "[[knows]] The soul is aware.\n"
+  remarks = """
+    [[soul]] What it dwells
+    on: the body.
+    on: bhashya
+    Part two
+    [[soul]] The living one.
+    On: Sutra
+    [[knows]] Always.
+
+    """
+  with_tool(() => {
+    run = run_on([base, comments, remarks])
+    expect run.exit_code == 0 and run.stdout == """
+      1 The soul knows.
+        ┌ «soul» — tika, line 1
+        │ What it dwells
+        │ on: the body.
+        ┌ «knows» — bhashya, line 1
+        │ The soul is aware.
+        │  ┌ «soul» — tika, line 5
+        │  │ The living one.
+        ┌ «knows» — tika, line 7
+        │ Always.
+
+      ══ Unplaced comments ══
+
+        ┌ Unplaced — tika, line 4
+        ├ This text has no [[quotation]].
+        │ Part two
+
+      """
+  })
+}

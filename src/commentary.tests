@@ -47,3 +47,66 @@ test "the byte order mark of a file that was joined on doesn't hide its first co
 test "a joiner at the end of a comment is kept, since it shapes the last letter" {
   expect parse("[[a]] क्\u{200d}\n").map(comment => comment.explanation) == ["क्\u{200d}"]
 }
+
+// Lines of a commentary that is given along with the files sutra and "old tika".
+table Line  | text: Str                   | subject: Str? | names_file: Bool {
+  blank     | " \r"                       | none          | false
+  prose     | "A title: old tika"         | none          | false
+  quoted    | "[[a]] on: sutra"           | none          | false
+  limited   | "[[a @ sutra]]"             | none          | false
+  unclosed  | "[[a"                       | none          | false
+  on_base   | "on:sutra"                  | "sutra"       | true
+  on_tika   | "\u{feff} ON : Old  Tika\r" | "Old  Tika"   | true
+  on_other  | "on: the sutra."            | "the sutra."  | false
+  on_no_one | "on:"                       | ""            | false
+}
+
+fn Line.is_quotation(self) -> Bool { self is :quoted | :limited | :unclosed }
+
+fn counts(lines: [Line], at: Int) -> Bool {
+  lines[at].subject is not none
+    and (lines[at].names_file or not lines[..at].any(line => line.is_quotation()))
+}
+
+// The file that a comment starting on this line quotes, or else why it's unplaced.
+fn model_opening(lines: [Line], at: Int) -> Text {
+  if lines[at] == :limited { return "sutra" }
+  if lines[at] == :unclosed { return "The quotation has no closing ]]." }
+  if lines[at] == :quoted {
+    for above in reverse 0..at {
+      if counts(lines, above) and lines[above].subject is some(name) { return name }
+    }
+
+    return "the base text"
+  }
+
+  if lines[..at].any(line => line.is_quotation()) { return "This text has no [[quotation]]." }
+  "This text comes before the file's first [[quotation]]."
+}
+
+test "a comment is on the file last named, and only an on: line that counts is left out" (
+  lines: List<Line>,
+) {
+  var expected = List<(Int, Text, Text)>(), is_open = false
+  for at, line in lines {
+    if counts(lines, at) {
+      is_open = false
+    } else if is_open and not line.is_quotation() {
+      expected[expected.size - 1].2.add("\n{line.text}")
+    } else if line != :blank {
+      expected.push((at + 1, model_opening(lines, at), copy line.text))
+      is_open = true
+    }
+  }
+
+  comments = parse(lines.map(line => line.text).join("\n"), ["sutra", "old tika"])
+  expect comments.size == expected.size
+  for index, (line, opening, typed) in expected {
+    comment = comments[index]
+    expect comment.line == line and comment.typed == typed.trim()
+    expect opening == match comment.opening {
+      :quoted(quotation) => quotation.work_name() else "the base text"
+      :unreadable(defect) => defect.message
+    }
+  }
+}

@@ -1,7 +1,7 @@
 # Notes
 
 ## Open questions
-- **How are the files typed?** The spec gives no format, so this program has its own, which README.md describes. It hasn't been tried on the study group's files. A line that ends with CR alone and an `on:` below the first line go unnoticed. REVIEWS.md says what happens then, and has other questions for the owner.
+- **How are the files typed?** The spec gives no format, so this program has its own, which README.md describes. It hasn't been tried on the study group's files. A line that ends with CR alone goes unnoticed. REVIEWS.md says what happens then, and has other questions for the owner.
 - **Should a quotation match part of a word?** Sanskrit and Prakrit join words, but `ca` shouldn't be found in `vacana`. For now it matches whole words, unless the typist marks a word as cut. Sandhi isn't undone.
 - **Can one comment cover several verses?** For now a quotation lies within one verse, or within one earlier comment.
 - **Should a remark on another commentary have to say so?** For now it does. A commentary repeats the words of its verses, so searching every file would make most quotations ambiguous.
@@ -9,7 +9,7 @@
 
 ## Rules that must always hold
 1. The base text comes out exactly as it was typed, byte for byte, with every diacritic and every mark.
-2. Every comment appears once, either attached or in the unplaced list.
+2. Every comment appears once, either attached or in the unplaced list. Apart from the `on:` lines that count, a commentary's every word is in exactly one comment.
 3. A comment that gives a verse number is never attached to, or offered, a place in any other verse.
 4. The program never guesses. If several locations are equally good, the comment is left unplaced and all of them are reported.
 5. A comment is only attached to a passage that has the words that it quotes.
@@ -34,7 +34,8 @@
 - If a quotation's last words occur twice after its first, those are two locations.
 - A remark can quote an earlier comment's explanation, but not its opening quotation.
 - A remark with a verse number finds an unplaced comment only if that one gives the number, or all of its tied locations have it.
-- Text before a commentary's first quotation is listed as an unplaced comment.
+- Text before a commentary's first quotation is listed as an unplaced comment. A line that begins with `[[` is that first quotation even if it can't be read.
+- An `on:` line that names its own file or a later one counts too, and leaves the comments that rely on it unplaced, since only an earlier file can be quoted.
 - Comments are printed after their verse's last line, in the order of their passages, with the longer first, and then in the order of the files.
 - An attached comment is headed by the passage as the source spells it, in place of the typed quotation. A passage of over 30 words is shown by its first and last 15.
 - Added lines end with LF. If the base text's last line has no ending and anything follows it, an LF is added.

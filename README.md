@@ -74,7 +74,7 @@ Every mark is printed, but none can be quoted. Mind these limits:
 - Anything else is ordinary text, such as `(2-3)` or `[7]` at a line's end. That verse runs into the next, unless a blank line or an opening mark follows it.
 
 ## Typing a commentary
-A comment starts on a line that begins with `[[`, and runs until the next such line.
+A comment starts on a line that begins with `[[`, and runs until the next such line, or an `on:` line that counts.
 
 | Type | To quote |
 |-|-|
@@ -86,7 +86,9 @@ A comment starts on a line that begins with `[[`, and runs until the next such l
 | `[[faith @ bhashya 1.2]]` | one of its explanations of verse 1.2 |
 | `[[ca @ 1.3 #2]]` | the second match in that verse, or with no verse number, in the file |
 
-A quotation is from the base text, unless it names a file, or the commentary's first line does, as in `on: bhashya`. Diacritics have to match. Case, punctuation and line breaks don't.
+A quotation is from the base text, unless it names a file, or a line above it does, as in `on: bhashya`. Above a file's first quotation, any `on:` line counts. Below that, one counts only if it names one of the files given, and otherwise stays text. One that counts isn't printed, and holds until the next. Text between it and the next quotation is an unplaced entry of its own.
+
+Diacritics have to match. Case, punctuation and line breaks don't.
 
 ## How a location is chosen
 A quotation that matches in one place is attached there. If it matches in several, the order of the file decides. A reading is one way to locate all of its comments, and the best readings leave the fewest out of order, first by verse and then by word. If those all agree about a comment, it's attached. If not, every location that they give it is reported.

@@ -1,4 +1,5 @@
-// Splits a commentary into its comments. Each starts at a line that begins with [[.
+// Splits a commentary into its comments. Each starts at a line that begins with [[, or after
+// an "on:" line.
 import unicode
 import ./quotations { Defect, Quotation }
 import ./words
@@ -20,49 +21,52 @@ pub fn Comment.quotation(self) -> Quotation? {
   if @opening is :quoted(quotation) { quotation } else { none }
 }
 
-// No text is dropped. Any that comes before the first quotation is returned as a comment too,
-// apart from an opening line such as "on: bhashya", which names the file that the comments quote.
-// `names` are those of all the files.
+// What the lines above a comment say about it.
+type Context {
+  line: Int = 1,           // The line on which its text starts.
+  subject: Text? = none,   // The name in the last "on:" line that counted.
+  is_at_top: Bool = true,  // There has been no quotation yet.
+}
+
+// No text is dropped. Any that follows no quotation is returned as a comment too, apart from a line
+// such as "on: bhashya", which names the file that the comments below it quote. `names` are those
+// of all the files.
 pub fn parse(text: Str, names: [Str] = []) -> List<Comment> {
   from text
 
-  var comments = List<Comment>(), start = 0, first_line = 1, at = 0
-  var subject: Text? = none, is_at_top = true
+  var comments = List<Comment>(), context = Context {}, start = 0, at = 0
   for index, line in text.split_inclusive('\n') {
-    if is_at_top and subject_named(line) is some(name) {
-      subject = name
-      start = at + line.size
-      first_line = index + 2
-    } else if words.after_blanks(line).starts_with("[[") {
-      if parse_comment(text[start..at], first_line, names) is some(comment) {
-        comments.push(comment)
-      }
-
+    if words.after_blanks(line).starts_with("[[") {
+      if parse_comment(text[start..at], context, names) is some(comment) { comments.push(comment) }
       start = at
-      first_line = index + 1
+      context.line = index + 1
+      context.is_at_top = false
+    } else if subject_named(line) is some(name) and (context.is_at_top or is_file(name, names)) {
+      if parse_comment(text[start..at], context, names) is some(comment) { comments.push(comment) }
+      start = at + line.size
+      context.line = index + 2
+      context.subject = name
     }
 
     at += line.size
-    is_at_top = is_at_top and words.is_blank(line)
   }
 
-  if parse_comment(text[start..], first_line, names) is some(comment) { comments.push(comment) }
-  for edit comment in comments {
-    :quoted(quotation) = edit comment.opening else continue
-    quotation.usual_work = subject
-  }
-
+  if parse_comment(text[start..], context, names) is some(comment) { comments.push(comment) }
   comments
 }
 
 fn subject_named(line: Str) -> Text? {
-  seen = words.visible(line)
-  (label, name) = seen.cut(':')
-  if unicode.trim(label).equals_no_case_ascii("on") { unicode.trim(try name) } else { none }
+  (label, some(name)) = line.cut(':') else return none
+  if not unicode.trim(words.visible(label)).equals_no_case_ascii("on") { return none }
+  unicode.trim(words.visible(name))
+}
+
+fn is_file(name: Str, names: [Str]) -> Bool {
+  names.any(each => quotations.name_key(each) == quotations.name_key(name))
 }
 
 // Returns none if the text is blank.
-fn parse_comment(text: Str, first_line: Int, names: [Str]) -> Comment? {
+fn parse_comment(text: Str, context: Context, names: [Str]) -> Comment? {
   from text
 
   // The comment keeps all of its text, and the explanation is all that follows the quotation.
@@ -80,14 +84,16 @@ fn parse_comment(text: Str, first_line: Int, names: [Str]) -> Comment? {
   typed = unicode.trim(shown)
   if typed.is_empty() { return none }
 
-  line = first_line + blanks.count("\n")
-  marked = typed.strip_prefix("[[") else return unreadable(typed, line, :unmarked)
+  line = context.line + blanks.count("\n")
+  marked = typed.strip_prefix("[[")
+    else return unreadable(typed, line, if context.is_at_top { :unmarked } else { :no_quotation })
   (inside, some(rest)) = marked.cut_text("]]") else return unreadable(typed, line, :unclosed)
   explanation = unicode.trim(rest)
-  quotation = quotations.parse(inside, names) catch defect {
+  var quotation = quotations.parse(inside, names) catch defect {
     return Comment { line, typed, opening: :unreadable(defect), explanation }
   }
 
+  quotation.usual_work = context.subject
   Comment { line, typed, opening: :quoted(quotation), explanation }
 }
 

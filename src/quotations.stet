@@ -8,7 +8,7 @@ pub data Quotation {
   work: Text? = none,  // The name of the file that is quoted, if the comment gives it.
   verse: VerseNumber? = none,
   occurrence: Occurrence? = none,  // Which of the passages that match the rest is meant.
-  usual_work: Text? = none,        // The name that the commentary gives at its top.
+  usual_work: Text? = none,        // The name in the "on:" line above the comment.
 } where not phrases.is_empty()
 
 pub type Occurrence = Int where it >= 1
@@ -27,6 +27,7 @@ pub data Phrase {
 // Why a comment has no quotation to look for.
 pub table Defect | message: Str {
   unmarked       | "This text comes before the file's first [[quotation]]."
+  no_quotation   | "This text has no [[quotation]]."
   unclosed       | "The quotation has no closing ]]."
   no_words       | "The quotation has no words."
 }

@@ -391,3 +391,24 @@ test "below the first quotation, an on: line counts if it names a file" with sce
       """
   })
 }
+
+fn cr_refusal(file: Str, line: Int) -> CommandResult {
+  refusal("\"{file}\": line {line} has text after a CR, so save it with LF or CR LF line endings")
+}
+
+test "a commentary whose lines end with CR alone is refused" with scenarios {
+  with_tool(() => {
+    expect run_on(["1 jīva\n2 ajīva\n", "[[jīva]] Soul.\r[[ajīva]] Not soul.\r"])
+      == cr_refusal("bhashya.txt", 1)
+  })
+}
+
+test "a CR with nothing after it on its line is accepted" with scenarios {
+  with_tool(() => {
+    run = run_on(["1 jīva\r\r\n2 ajīva\r\n", "[[jīva]] Soul.\r\n[[ajīva]] Not soul.\r"])
+    expect run.exit_code == 0
+    expect run.stdout
+      == "1 jīva\r\r\n  ┌ «jīva» — bhashya, line 1\n  │ Soul.\n"
+        + "2 ajīva\r\n  ┌ «ajīva» — bhashya, line 2\n  │ Not soul.\n"
+  })
+}

@@ -412,3 +412,44 @@ test "a CR with nothing after it on its line is accepted" with scenarios {
         + "2 ajīva\r\n  ┌ «ajīva» — bhashya, line 2\n  │ Not soul.\n"
   })
 }
+
+table Stroke | text: Str   | is_visible: Bool {
+  word       | "a"         | true
+  danda      | "।"         | true
+  cr         | "\r"        | false
+  lf         | "\n"        | false
+  spaces     | " \t\u{a0}" | false
+  joiner     | "\u{200d}"  | false
+}
+
+// The first line on which an editor that breaks lines at a CR would show more text after one.
+fn first_hidden_line(strokes: [Stroke]) -> Int? {
+  var line = 1, has_cr = false
+  for stroke in strokes {
+    if has_cr and stroke.is_visible { return line }
+    if stroke == :lf { line += 1 }
+    has_cr = stroke == :cr or (has_cr and stroke != :lf)
+  }
+
+  none
+}
+
+test "any file is refused just when a CR would hide a line of it" (strokes: List<Stroke>)
+    with scenarios {
+  text = strokes.map(stroke => stroke.text).join("")
+  with_tool(() => {
+    for odd in 0..file_names.size {
+      run = run_on(List.filled_by(file_names.size, index => if index == odd {
+        text[..]
+      } else {
+        ""
+      }))
+
+      if first_hidden_line(strokes) is some(line) {
+        expect run == cr_refusal(file_names[odd], line)
+      } else {
+        expect run.exit_code == 0
+      }
+    }
+  })
+}

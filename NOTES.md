@@ -1,7 +1,7 @@
 # Notes
 
 ## Open questions
-- **How are the files typed?** The spec gives no format, so this program has its own, which README.md describes. It hasn't been tried on the study group's files. A line that ends with CR alone goes unnoticed. REVIEWS.md says what happens then, and has other questions for the owner.
+- **How are the files typed?** The spec gives no format, so this program has its own, which README.md describes. It hasn't been tried on the study group's files. REVIEWS.md has other questions for the owner.
 - **Should a quotation match part of a word?** Sanskrit and Prakrit join words, but `ca` shouldn't be found in `vacana`. For now it matches whole words, unless the typist marks a word as cut. Sandhi isn't undone.
 - **Can one comment cover several verses?** For now a quotation lies within one verse, or within one earlier comment.
 - **Should a remark on another commentary have to say so?** For now it does. A commentary repeats the words of its verses, so searching every file would make most quotations ambiguous.

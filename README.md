@@ -5,7 +5,7 @@
     stet build
     tmp/main example/sutra.txt example/bhashya.txt example/tika.txt > tmp/edition.txt
 
-Name the base text first, and then the commentaries, earliest first. They must be UTF-8, and are only read. The exit code is 0 if the edition was printed, even with unplaced comments, 2 if the arguments or a file couldn't be used, and 3 if the output couldn't be written.
+Name the base text first, and then the commentaries, earliest first. They are only read. They must be UTF-8, with lines that end with LF or CR LF, so a file is refused if a CR has visible text after it on its line. The exit code is 0 if the edition was printed, even with unplaced comments, 2 if the arguments or a file couldn't be used, and 3 if the output couldn't be written.
 
 In that example, bhashya.txt comments on the base text:
 

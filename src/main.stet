@@ -7,6 +7,7 @@ import ./edition
 import ./marks
 import ./quotations
 import ./study { Study }
+import ./words
 
 // Prints a study edition of TEXT, with each comment beneath the passage that it quotes.
 // A comment starts a line with its quotation, as in [[first words ... last words @ 1.2]].
@@ -21,6 +22,7 @@ Options is cli.Cli { text as "TEXT", commentaries as "COMMENTARY" }
 
 type Document { name: Text, text: Text }
 type NameClash = same(name: Text) | alike(name: Text, other: Text)
+type LoneCr { file: Text, line: Int }
 
 // A file's name without its folder or extension.
 fn short_name(path: Str) -> Str {
@@ -40,6 +42,15 @@ fn check_names(first: Str, second: Str) {
   if quotations.could_mean(second, first) { fail NameClash.alike(second, first) }
 }
 
+// Only LF ends a line, so lines that end with CR alone would be read as one.
+fn check_line_ends(file: Str, text: Str) {
+  for index, line in text.split_inclusive('\n') {
+    if line.cut('\r').1 is some(rest) and not words.is_blank(rest) {
+      fail LoneCr { file, line: index + 1 }
+    }
+  }
+}
+
 fn read_documents(files: [cli.File]) -> List<Document> {
   // Each document is exactly what its file held.
   claim if succeeds {
@@ -51,7 +62,9 @@ fn read_documents(files: [cli.File]) -> List<Document> {
   for file in files {
     name = short_name(file.text())
     for earlier in documents { check_names(earlier.name, name) }
-    documents.push(Document { name, text: io.read_text(file.path()) })
+    text = io.read_text(file.path())
+    check_line_ends(file.text(), text)
+    documents.push(Document { name, text })
   }
 
   documents
@@ -129,6 +142,10 @@ fn main() -> u8 {
       NameClash(:alike(name, other)) => report(
         2,
         "\"@ {name}\" could also mean a place in \"{other}\", so rename one of those files",
+      )
+      LoneCr { file, line } => report(
+        2,
+        "\"{file}\": line {line} has text after a CR, so save it with LF or CR LF line endings",
       )
       io.Error(error) => report(2, "{error}")
     }

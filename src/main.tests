@@ -36,6 +36,7 @@ table Oddity      | text: Str {
   byte_order_mark | "\u{feff}"
   cr_lf           | "\r\n"
   cr              | "\r"
+  crs_then_lf     | "\r \r\n"
   lf              | "\n"
   spaces          | " \t\u{a0}"
   combining_mark  | "A\u{304}"
@@ -51,9 +52,16 @@ test "the base text is printed byte for byte, whatever it starts or ends with" w
         before = "{first.text}{last.text} a {last.text}{first.text} b ॥१॥\n"
         after = "{first.text}{last.text}"
         write_file("odd.txt", before + after)
-        expect run_command("odd.txt old/tika.txt").stdout
-          == "{before}  ┌ «b» — tika, line 1\n  │ One.\n{after}"
+        run = run_command("odd.txt old/tika.txt")
+        if first == :cr or last == :cr {
+          expect run.exit_code == 2 and run.stdout == "" and run.stderr.contains("after a CR")
+        } else {
+          expect run.stdout == "{before}  ┌ «b» — tika, line 1\n  │ One.\n{after}"
+        }
       }
+
+      ends_with_cr = "a{first.text.trim_suffix("\r")} \r"
+      expect run_on([ends_with_cr, ""]).stdout == ends_with_cr
     }
   })
 }

@@ -1,5 +1,7 @@
 // Splits a commentary into its comments. Each starts at a line that begins with [[, or after
 // an "on:" line.
+part proofs/commentary
+
 import unicode
 import ./quotations { Defect, Quotation }
 import ./words
@@ -34,8 +36,20 @@ type Context {
 pub fn parse(text: Str, names: [Str] = []) -> List<Comment> {
   from text
 
+  // All of the file is in the comments, in order and once each, apart from blanks and "on:" lines.
+  claim is_made_of(text, text.size, result)
+
   var comments = List<Comment>(), context = Context {}, start = 0, at = 0
-  for index, line in text.split_inclusive('\n') {
+  lines = text.split_inclusive('\n')
+  proof lines_make_up(text)
+  for index, line in lines {
+    invariant 0 <= at <= text.size
+      and lines[index..].flat_map(each => each.bytes) == text.bytes[at..]
+    invariant is_made_of(text, start, comments)
+
+    prove appears_at(text.bytes, line.bytes, at)
+    proof utf8_match(text.bytes, line.bytes, at)
+    prove text.slice(at, at + line.size) == line
     if words.after_blanks(line).starts_with("[[") {
       if parse_comment(text[start..at], context, names) is some(comment) { comments.push(comment) }
       start = at
@@ -43,6 +57,9 @@ pub fn parse(text: Str, names: [Str] = []) -> List<Comment> {
       context.is_at_top = false
     } else if subject_named(line) is some(name) and (context.is_at_top or is_file(name, names)) {
       if parse_comment(text[start..at], context, names) is some(comment) { comments.push(comment) }
+      prove is_made_of(text, at, comments)
+      prove may_be_left_out(line)
+      prove is_made_of(text, at + line.size, comments)
       start = at + line.size
       context.line = index + 2
       context.subject = name

@@ -4,6 +4,7 @@ import ./narrowing { Basis, Narrowed, Search }
 import ./numbers { VerseNumber }
 import ./order { Reach }
 import ./quotations { Defect, Occurrence, Phrase, Quotation }
+import ./readings
 import ./sources { Concordance, Passage, Source, Unit }
 import ./verses { Verse }
 
@@ -151,6 +152,9 @@ fn Study.locate(self, take comments: List<Comment>) -> List<Note> {
 }
 
 fn Study.best_of(self, searches: [Frozen<Search>]) -> Narrowed {
+  // The search by word order isn't given up before it has had a billion steps.
+  claim before readings.best_passages(_, _, max_steps) { max_steps >= 1_000_000_000 }
+
   narrowing.narrow(searches, @works.map(work => work.reaches[..]))
 }
 

@@ -4,9 +4,8 @@ import io
 import system
 import ./commentary
 import ./edition
-import ./marks
 import ./quotations
-import ./study { Study }
+import ./study { Study, base_work }
 import ./words
 
 // Prints a study edition of TEXT, with each comment beneath the passage that it quotes.
@@ -100,10 +99,10 @@ fn summary(study: Study) -> Text {
   "{total.with_noun("comment", "comments")}: {attached.with_commas()} attached, {(total - attached).with_commas()} unplaced"
 }
 
-fn unread_warning(base: Document) -> Text? {
-  lines = marks.unread_lines(base.text)
+fn unread_warning(study: Study) -> Text? {
+  lines = study.verses.flat_map(verse => verse.unread[..])
   first = try lines.first()
-  "{lines.size.with_noun("unread verse mark", "unread verse marks")} in {base.name}, starting on line {first}"
+  "{lines.size.with_noun("unread verse mark", "unread verse marks")} in {study.works[base_work].name}, starting on line {first}"
 }
 
 fn report(exit_code: u8, message: Str) -> u8 {
@@ -154,6 +153,6 @@ fn main() -> u8 {
   study = study_of(documents)
   print_edition(study) catch e { return report(3, "the edition is incomplete: {e.text()}") }
 
-  if unread_warning(documents[0]) is some(warning) { _ = report(0, warning) }
+  if unread_warning(study) is some(warning) { _ = report(0, warning) }
   report(0, summary(study))
 }

@@ -23,18 +23,6 @@ pub fn in_line(line: Str) -> List<Mark> {
   marks
 }
 
-// The line that each unread mark is on, counting from 1.
-pub fn unread_lines(base: Str) -> List<Int> {
-  var lines = List<Int>()
-  for index, line in base.split_inclusive('\n') {
-    for mark in in_line(line) {
-      if mark.number is none { lines.push(index + 1) }
-    }
-  }
-
-  lines
-}
-
 // Reads "1.2", "1.2.", "1.2)", "(1.2)" or "[1.2]", or anything else that begins as they do.
 fn opening(line: Str) -> Mark? {
   (blanks, shown) = split_blanks(line)

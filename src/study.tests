@@ -1,5 +1,4 @@
 import random
-import ./marks
 import ./samples
 
 // Says where each comment of the last commentary went: the line that it's attached to, or "3|5" for
@@ -323,5 +322,5 @@ test "however verses are marked, each has just its own words and its own number"
   }
 
   expect places(base, comments) == expected.join(" ")
-  expect marks.unread_lines(base) == unread
+  expect verses.split(base).flat_map(verse => verse.unread[..]) == unread
 }

@@ -6,13 +6,14 @@ import ./words { is_blank }
 // A verse, or a paragraph with no number, such as a title or a colophon.
 pub data Verse {
   number: VerseNumber?,
-  text: Str,      // It leaves out the marks.
-  line: Int,      // The line on which `text` starts, counting from 1.
-  line_end: Int,  // The offset in the base text just past the verse's last line.
+  text: Str,          // It leaves out the marks.
+  line: Int,          // The line on which `text` starts, counting from 1.
+  line_end: Int,      // The offset in the base text just past the verse's last line.
+  unread: List<Int>,  // The line of each of its marks that isn't a number.
 }
 
 // The verse that is being read.
-type Opening { start: Int, line: Int, number: VerseNumber? = none }
+type Opening { start: Int, line: Int, number: VerseNumber? = none, unread: List<Int> = [] }
 
 // A verse starts at an opening mark, and ends at any other mark or a blank line.
 pub fn split(base: Str) -> List<Verse> {
@@ -27,11 +28,21 @@ pub fn split(base: Str) -> List<Verse> {
 
     var at = line_start
     for mark in found {
+      unread: List<Int> = if mark.number is none { [index + 1] } else { [] }
       if mark.kind == :opening {
-        open = Opening { start: line_start + mark.end, line: index + 1, number: mark.number }
+        open = Opening {
+          start: line_start + mark.end,
+          line: index + 1,
+          number: mark.number,
+          unread,
+        }
       } else {
         verse = open.take() else Opening { start: at, line: index + 1 }
-        numbered = Opening { ..verse, number: number_of(verse.number, mark) }
+        numbered = Opening {
+          ..verse,
+          number: number_of(verse.number, mark),
+          unread: verse.unread + unread,
+        }
 
         // No text lies between two marks that overlap.
         verses.push(numbered.until(base, max(at, line_start + mark.start), line_end))
@@ -57,5 +68,5 @@ fn number_of(opening: VerseNumber?, last: Mark) -> VerseNumber? {
 fn Opening.until(self, base: Str, end: Int, line_end: Int) -> Verse {
   from base
 
-  Verse { number: @number, text: base[@start..end], line: @line, line_end }
+  Verse { number: @number, text: base[@start..end], line: @line, line_end, unread: @unread }
 }

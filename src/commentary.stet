@@ -72,6 +72,26 @@ pub fn parse(text: Str, names: [Str] = []) -> List<Comment> {
   comments
 }
 
+// Whether the text before `end` can be cut into these comments and pieces that may be left out.
+spec fn is_made_of(text: Str, end: Int, comments: [Comment]) -> Bool {
+  decreases max(end, 0)
+
+  if end <= 0 { return comments.is_empty() }
+  any start in 0..end {
+    text.slice(start, end) is some(piece)
+      and ((may_be_left_out(piece) and is_made_of(text, start, comments))
+        or (comments.last() is some(last)
+          and last.typed == unicode.trim(words.after_blanks(piece))
+          and is_made_of(text, start, comments[..comments.size - 1])))
+  }
+}
+
+// Only blanks may be, and a single line that names a file.
+spec fn may_be_left_out(piece: Str) -> Bool {
+  unicode.trim(words.after_blanks(piece)).is_empty()
+    or (not piece.bytes[..piece.size - 1].has('\n') and subject_named(piece) is not none)
+}
+
 fn subject_named(line: Str) -> Text? {
   (label, some(name)) = line.cut(':') else return none
   if not unicode.trim(words.visible(label)).equals_no_case_ascii("on") { return none }

@@ -1,11 +1,7 @@
 # Notes
 
 ## Open questions
-- **How are the files typed?** The spec gives no format, so this program has its own, which README.md describes. It hasn't been tried on the study group's files. REVIEWS.md has other questions for the owner.
-- **Should a quotation match part of a word?** Sanskrit and Prakrit join words, but `ca` shouldn't be found in `vacana`. For now it matches whole words, unless the typist marks a word as cut. Sandhi isn't undone.
-- **Can one comment cover several verses?** For now a quotation lies within one verse, or within one earlier comment.
-- **Should a remark on another commentary have to say so?** For now it does. A commentary repeats the words of its verses, so searching every file would make most quotations ambiguous.
-- **What should happen when a commentary is too far out of order to weigh?** For now the order of the words is ignored for that whole file, and its ties say so, and list all that is best by verse. It takes thousands of comments to reach this. Their chapters may be out of order, or they may mix remarks on four or five files within each verse.
+None.
 
 ## Rules that must always hold
 1. The base text comes out exactly as it was typed, byte for byte, with every diacritic and every mark.
@@ -25,12 +21,16 @@
 - The 20 characters of an unread mark include its inner spaces, and each vowel sign or separately typed accent. A number can be longer.
 - A verse number is matched whole, so `@ 1` doesn't mean 1.2. If several verses have it, all of them are searched.
 - Text after an `@` that isn't understood leaves the comment unplaced. It's never ignored.
+- The order decides whenever it can, and the edition doesn't show which comments it decided.
 - A comment is in order if it starts no earlier than the one before, and isn't on exactly the same passage. So a refrain that is quoted three times goes to three verses, if they're there.
 - For the order of verses, a remark on an unplaced comment can count as being in any verse between that comment's nearest attached neighbors.
 - The search by word order gets a billion steps for each file, and 16 more for each passage. If it runs out, a tie lists every location that is best by verse. The limit counts steps and not time, so the edition is the same on every machine.
 - A comment's verse number guides its neighbors even if its own words aren't found.
+- A quotation lies within one verse, or within one earlier comment.
+- A quotation matches whole words unless they're marked as cut, so `ca` isn't in `vacana`. Sandhi isn't undone. A hyphen parts two words, so `samyagdarśana` isn't in `samyag-darśana`.
 - Any word of a quotation can be cut, and words are only skipped at a `...`. So `a- b` is a word that starts with `a` and then the word `b`, and `a- -b` may be one word or two. A mark that touches two words, as in `a-b`, cuts neither.
 - A cut can't part a letter from an accent or a nukta, so `pitr-` isn't in `pitr̥bhiḥ`. It can come before a vowel sign, a virama or an anusvara, so `तत्त्व॰` is in `तत्त्वार्थ`.
+- A tie is listed in full, however long it is.
 - If a quotation's last words occur twice after its first, those are two locations.
 - A remark can quote an earlier comment's explanation, but not its opening quotation.
 - A remark with a verse number finds an unplaced comment only if that one gives the number, or all of its tied locations have it.

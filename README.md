@@ -88,7 +88,7 @@ A comment starts on a line that begins with `[[`, and runs until the next such l
 
 A quotation is from the base text, unless it names a file, or a line above it does, as in `on: bhashya`. Above a file's first quotation, any `on:` line counts. Below that, one counts only if it names one of the files given, and otherwise stays text. One that counts isn't printed, and holds until the next. Text between it and the next quotation is an unplaced entry of its own.
 
-Diacritics have to match. Case, punctuation and line breaks don't.
+Diacritics have to match. Case, punctuation and line breaks don't. So take care with Harvard-Kyoto or ITRANS, where a capital is another letter: `[[kAla]]` matches `kala` too, and may be attached to it.
 
 ## How a location is chosen
 A quotation that matches in one place is attached there. If it matches in several, the order of the file decides. A reading is one way to locate all of its comments, and the best readings leave the fewest out of order, first by verse and then by word. If those all agree about a comment, it's attached. If not, every location that they give it is reported.
@@ -103,14 +103,14 @@ These are proved for every input. They cover runs that end with exit code 0. Tha
 | Rule | Proved | Only tested |
 |-|-|-|
 | The base text is exact | What's printed is every byte that was read from the file, in order, with only the comments' entries and line breaks put in. | That those go between its lines. |
-| Every comment appears once | Each comment of each file has exactly one entry. The entry has every line of the explanation that isn't blank, or of the whole comment if it's unplaced. | Splitting a file into comments, the headings, and that an entry has its lines in order and once each. |
-| A verse number limits the search | A comment that gives one is only attached to, or offered, text under that number, and is printed after such a verse or after the whole text. A comment passes a number on to its remarks only if it's attached there, all of its tied locations have it, or it has no location and gives that number. | Reading the numbers, and splitting the base text into verses. |
-| Nothing is guessed | After a first pass by verse alone, every location in any best reading is kept. A comment is attached only if one is left, and if several are, each has its line in the entry. | The first pass, and which verses a comment could be in. That a tie has no more than the best locations, and says if they were only compared by verse. What each of its lines says, and that typing its `@` settles the tie. |
+| Every comment appears once | All of a commentary is in its comments, in order and once each, apart from blanks between them and `on:` lines. Each comment has exactly one entry. The entry has every line of the explanation that isn't blank, or of the whole comment if it's unplaced. | Where one comment ends and the next begins, and which lines are `on:` lines that count. The headings, and that an entry has its lines in order and once each. |
+| A verse number limits the search | A comment that gives one is only attached to, or offered, text under that number, and is printed after such a verse or after the whole text. A comment passes a number on to its remarks only if it's attached there, all of its tied locations have it, or it has no location and gives that number. | Finding the marks and reading their numbers, and splitting the base text into verses. So it's only tested that no location spans a mark, and that an unread mark gives no number. |
+| Nothing is guessed | After a first pass by verse alone, every location in any best reading is kept. A comment is attached only if one is left, and if several are, each has its line in the entry. The search by word order is allowed at least a billion steps. | The first pass, which verses a comment could be in, and how steps are counted. That a tie has no more than the best locations, and says if they were only compared by verse. What each of its lines says, and that typing its `@` settles the tie. |
 | The passage has the quoted words | A location is in the file that the comment names, and has its phrases in order, with words skipped only at a `...`. They're whole words unless they're marked as cut, and no cut drops a letter's diacritic. They all start in the same verse or explanation. | Reading the quotation and the file's name. Indexing the words of the text without their case or punctuation, and which marks are diacritics. That the search finds every match, and counts `#` rightly. |
 | A remark is beneath its comment | It comes after the comment whose explanation it quotes, one level further in. Only other remarks that are further in come between them. | Drawing the margin for that level. |
 
 Two rules are checked on every run, which panics if they fail: the order never rules out all of a comment's locations, and the string searcher reports its matches in order. Given the first, it's proved that a quotation that the search found is never reported as missing.
 
-src/rule_of_order.stet says exactly what a best reading is. The search for quotations, the first pass and the rule of order as a whole are each tested against a slow model that tries everything. Generated files check the rules in NOTES.md on the printed text. test/large.sh runs 20,000 verses, and test/tangled.sh a commentary that is in no order.
+src/rule_of_order.stet says exactly what a best reading is. The search for quotations, the first pass and the rule of order as a whole are each tested against a slow model that tries everything. Generated files check the rules in NOTES.md on the printed text. The marks, the `on:` lines and the refusal of a CR are each tested on generated files too. test/large.sh runs 20,000 verses, test/long.sh a commentary of 6 MB, and test/tangled.sh commentaries that are in no order.
 
 Time and memory grow with the number of matches. 100,000 comments (7 MB) that quote single words, with no verse numbers, took 9 seconds and 660 MB. A bad case, of 10,000 unnumbered comments that each match all of 10,000 verses, took 17 seconds and 8 GB. A remark on an unplaced comment costs as much as a match in every verse that the comment could be in. So 12,000 remarks on a commentary that was all unplaced, with 5,000 verses, took 9 seconds and 5 GB.

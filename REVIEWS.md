@@ -13,6 +13,8 @@ All five are fixed.
 5. **A cut can part a letter from its diacritic.** `[[pitr-]]` isn't in `pitr̥bhiḥ`, nor `[[ज॰]]` in `ज़रा`, since diacritics have to match. Both were attached. It happens wherever Unicode has no single character for the pair.
 
 ### For the owner to decide
+The owner has since answered these. README.md and NOTES.md say what holds now.
+
 - **Is it acceptable that a long, tangled file is only ordered by verse?** Its ties now say so, but the reader still has more of them to settle.
 - **Files named like `tika` and `tika 2` are now refused together,** since `@ tika 2` could mean either. The alternative is to accept them, and leave just those comments unplaced.
 - **A closing number in another form isn't noticed,** such as `॥ 2-3 ॥`, `॥ 5. ॥`, `। 7 ।` or `(7)`. Unless a blank line follows, that verse becomes part of the next, with no warning, so `@ 4` can attach a comment to the words of verse 3. If no number is recognized and there are no blank lines, the whole text is one verse. With 700 verses and 2,800 comments like `[[a ... b]]`, that took 200 seconds and 20 GB, and listed 43 million locations. Which forms do the group's files use, and should a very long tie be cut short?

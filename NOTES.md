@@ -1,16 +1,17 @@
 # Notes
 
 ## Open questions
-None.
+- Should an `iti` that is a phrase of its own be dropped, as in `[[tattva॰ iti]]` or `[[tan ... iti]]`? The ticket says that the phrase must keep two letters, so today these get no third try.
 
 ## Rules that must always hold
 1. The base text comes out exactly as it was typed, byte for byte, with every diacritic and every mark.
 2. Every comment appears once, either attached or in the unplaced list. Apart from the `on:` lines that count, a commentary's every word is in exactly one comment.
 3. A comment that gives a verse number is never attached to, or offered, a place in any other verse.
 4. The program never guesses. If several locations are equally good, the comment is left unplaced and all of them are reported.
-5. A comment is only attached to a passage that has the words that it quotes.
+5. A comment is only attached to a passage that has the words that it quotes, or with `--sandhi`, their letters by README.md's rules. A location that lacks the words as typed is always shown with `≈`.
 6. A remark on another comment is printed beneath that comment, wherever that one is.
 7. No location spans a mark, read or unread, and an unread mark never gives a verse a number.
+8. Without `--sandhi`, nothing is found by sound, and the summary doesn't mention it. With it, all of these rules hold for what is found by sound too.
 
 ## Other rules
 - A file is known by its name without the folder or the extension, in either case. Two files with one name are refused, and so are two like `tika` and `tika 2`, since `@ tika 2` could mean either. A number alone after an `@` is always a verse, so a file called `2.txt` needs `on: 2`, or a verse after its name.
@@ -27,7 +28,7 @@ None.
 - The search by word order gets a billion steps for each file, and 16 more for each passage. If it runs out, a tie lists every location that is best by verse. The limit counts steps and not time, so the edition is the same on every machine.
 - A comment's verse number guides its neighbors even if its own words aren't found.
 - A quotation lies within one verse, or within one earlier comment.
-- A quotation matches whole words unless they're marked as cut, so `ca` isn't in `vacana`. Sandhi isn't undone. A hyphen parts two words, so `samyagdarśana` isn't in `samyag-darśana`.
+- As typed, a quotation matches whole words unless they're marked as cut, so `ca` isn't in `vacana`. Sandhi isn't undone. A hyphen parts two words, so `samyagdarśana` isn't in `samyag-darśana`.
 - Any word of a quotation can be cut, and words are only skipped at a `...`. So `a- b` is a word that starts with `a` and then the word `b`, and `a- -b` may be one word or two. A mark that touches two words, as in `a-b`, cuts neither.
 - A cut can't part a letter from an accent or a nukta, so `pitr-` isn't in `pitr̥bhiḥ`. It can come before a vowel sign, a virama or an anusvara, so `तत्त्व॰` is in `तत्त्वार्थ`.
 - A tie is listed in full, however long it is.
@@ -37,5 +38,10 @@ None.
 - Text before a commentary's first quotation is listed as an unplaced comment. A line that begins with `[[` is that first quotation even if it can't be read.
 - An `on:` line that names its own file or a later one counts too, and leaves the comments that rely on it unplaced, since only an earlier file can be quoted.
 - Comments are printed after their verse's last line, in the order of their passages, with the longer first, and then in the order of the files.
-- An attached comment is headed by the passage as the source spells it, in place of the typed quotation. A passage of over 30 words is shown by its first and last 15.
+- An attached comment is headed by the passage as the source spells it, in place of the typed quotation, unless it was found by sound and so has both. A passage of over 30 words is shown by its first and last 15.
 - Added lines end with LF. If the base text's last line has no ending and anything follows it, an LF is added.
+- By sound, `ॐ` is `oṃ`, a candrabindu is `m̐`, `ळ` is `ḷ`, `ऎ ऒ ऍ ऑ` are `ĕ ŏ ê ô`, and a Devanagari digit is its ASCII one. A nukta or a Vedic accent is a diacritic of its letter. Other scripts are compared character by character.
+- By sound, `ʼ` is an avagraha too. A word that has no letters, such as an avagraha by itself, isn't a word, in the quotation or in the text.
+- The groups and the nasals aren't chained. A last `t` matches `n`, and `n` matches `ṃ`, but `t` doesn't match `ṃ`.
+- The closing `iti` is the last letters of the last phrase, even if they're part of a word, as in `samiti`, or a cut or a gap follows them.
+- For the order, a passage that is found by sound is just its matched letters, so it leaves out a final letter that was dropped. A virama goes with its consonant, and an avagraha at a word's edge with the letter beside it.

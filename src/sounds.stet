@@ -1,0 +1,106 @@
+// What a quotation sounds like, and which letters of a text sound the same.
+import ./letters { Letter, Spelled }
+import ./quotations { Phrase }
+
+// The letters of a phrase that have to be matched.
+pub data Sound {
+  letters: List<Letter>,
+  adjoins: Bool = false,  // No gap comes before it, so no word may be skipped to reach it.
+} where not letters.is_empty()
+
+// What to look for in the tries by sound, in order. Each has a sound for each phrase.
+pub fn tries(phrases: [Phrase]) -> List<List<Sound>> {
+  whole = sounds_of(phrases)
+  last = whole.last() else return []
+  var all: List<List<Sound>> = [whole]
+  if without_iti(last.letters) is some(kept) {
+    all.push(whole[..whole.size - 1] + [Sound { ..last, letters: kept }])
+  }
+
+  all.map(sounds => sounds.map(sound => Sound { ..sound, letters: without_final(sound.letters) }))
+}
+
+// A phrase that has no letters is left out, but not a gap beside it.
+fn sounds_of(phrases: [Phrase]) -> List<Sound> {
+  var sounds = List<Sound>(), adjoins = false
+  for phrase in phrases {
+    adjoins = adjoins and phrase.adjoins
+    found = phrase.keys.words().list().flat_map(key => letters.read(key).map(each => each.letter))
+    if found.is_empty() { continue }
+
+    sounds.push(Sound { letters: found, adjoins })
+    adjoins = true
+  }
+
+  sounds
+}
+
+// The closing words, without the i that an e or an ī takes in.
+const closings: List<Text> = ["ti", "tyādi", "tyādinā"]
+
+fn without_iti(quoted: [Letter]) -> [Letter]? {
+  closing = try closings.first_where(each => quoted.ends_with(plain(each)))
+  rest = quoted[..quoted.size - closing.char_count()]
+  before = try rest.last()
+  if not is_among(before, ['i', 'e', 'ī']) { return none }
+
+  kept = if before.base == 'i' { rest[..rest.size - 1] } else { rest }
+  if kept.size >= 2 { kept } else { none }
+}
+
+fn plain(text: Str) -> List<Letter> { text.chars.map(base => Letter { base }) }
+
+fn without_final(quoted: [Letter]) -> [Letter] {
+  if quoted.size >= 3 and is_among(quoted[quoted.size - 1], ['ḥ', 's', 'r', 'm', 'ṃ']) {
+    quoted[..quoted.size - 1]
+  } else {
+    quoted
+  }
+}
+
+const nasals: List<Char> = ['ṅ', 'ñ', 'ṇ', 'n', 'm', 'ṃ']
+
+const first_groups: List<List<Char>> = [
+  ['a', 'ā', 'e', 'o'],
+  ['i', 'ī', 'e'],
+  ['u', 'ū', 'o'],
+  ['ṛ', 'r'],
+]
+
+const last_groups: List<List<Char>> = [
+  ['a', 'ā', 'e', 'o'],
+  ['i', 'ī', 'y'],
+  ['u', 'ū', 'v'],
+  ['k', 'g', 'ṅ'],
+  ['t', 'd', 'c', 'j', 'l', 'n'],
+]
+
+fn is_among(letter: Letter, group: [Char]) -> Bool {
+  letter.diacritics.is_empty() and group.has(letter.base)
+}
+
+fn are_alike(one: Letter, other: Letter) -> Bool {
+  one == other
+    or (is_among(one, nasals)
+      and is_among(other, nasals)
+      and (one.base == 'ṃ' or other.base == 'ṃ'))
+}
+
+fn share_group(one: Letter, other: Letter, groups: [List<Char>]) -> Bool {
+  groups.any(group => is_among(one, group) and is_among(other, group))
+}
+
+// Whether these letters of a text are a match, from the first to the last.
+pub fn Sound.matches(self, text: [Spelled]) -> Bool {
+  if text.size != @letters.size { return false }
+  for index, quoted in @letters {
+    heard = text[index].letter
+    if are_alike(quoted, heard) { continue }
+    if text.size == 1 or 0 < index < text.size - 1 { return false }
+    if not share_group(quoted, heard, if index == 0 { first_groups } else { last_groups }) {
+      return false
+    }
+  }
+
+  true
+}

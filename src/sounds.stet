@@ -104,3 +104,25 @@ pub fn Sound.matches(self, text: [Spelled]) -> Bool {
 
   true
 }
+
+// One byte for a letter, to narrow a search. Letters that are alike have the same, as others may.
+pub fn outline(letter: Letter) -> u8 {
+  if nasals.has(letter.base) { 'n' } else { u8.wrap(Int(letter.base)) }
+}
+
+// The outline of every match starts with just one of these, which are all of one size.
+pub fn Sound.outlines(self, max_size: Size) -> List<List<u8>> {
+  first = @letters[0]
+  if @letters.size == 1 { return [[outline(first)]] }
+
+  var starts = Set.of([outline(first)])
+  for group in first_groups {
+    if is_among(first, group) { starts.extend(group.map(base => outline(Letter { base }))) }
+  }
+
+  middle = @letters[1..@letters.size - 1].first_items(max_size - 1).map(letter => outline(letter))
+  starts.map(start => [start] + middle)
+}
+
+// A first e or o is in two groups, which have six letters between them.
+pub const most_outlines = 6

@@ -1,7 +1,11 @@
 // A text that quotations are looked for in, and the search for them.
+part by_sound
+
 import extra/multi_search
+import ./letters { Spelled }
 import ./numbers { VerseNumber }
 import ./quotations { Occurrence, Phrase, Quotation }
+import ./sounds { Sound }
 import ./words
 
 // A stretch of text that no quotation may run out of, such as a verse.
@@ -61,11 +65,30 @@ spec fn Source.are_places_of(self, places: [Passage], phrase: Phrase) -> Bool {
   are_in_order(places) and every place in places { @is_place_of(place, phrase) }
 }
 
-// Whether these are places of each of the phrases, and are all in one unit.
-spec fn Source.are_places_in(self, places: [[Passage]], phrases: [Phrase], unit: Int) -> Bool {
-  places.size == phrases.size and every index in 0..places.size {
-    @are_places_of(places[index], phrases[index])
-      and every place in places[index] { place.unit == unit }
+// Whether each link's places are in order, and are all in one unit.
+spec fn is_chain_in(chain: [Link], unit: Int) -> Bool {
+  every link in chain {
+    are_in_order(link.places)
+      and every place in link.places { place.unit == unit and place.start <= place.end }
+  }
+}
+
+// Whether the text from the start of `first` to `end` has a place of each link, in order.
+spec fn Source.leads_through(self, chain: [Link], first: Passage, end: Int) -> Bool {
+  last = chain.last() else return false
+  if chain.size == 1 { return last.places.has(first) and first.end == end }
+  any place in last.places {
+    place.end == end and any reached in first.start..=place.start {
+      @leads_through(chain[..chain.size - 1], first, reached)
+        and not (last.adjoins and @skips_to(place, reached))
+    }
+  }
+}
+
+spec fn Source.is_stretch(self, passage: Passage, chain: [Link]) -> Bool {
+  opening = chain.first() else return false
+  any first in opening.places {
+    passage == Passage { ..first, end: passage.end } and @leads_through(chain, first, passage.end)
   }
 }
 
@@ -86,8 +109,8 @@ pub spec fn Source.bears_out(self, known: Concordance) -> Bool {
 type IndexedWord { unit: Size, line: Int, start: Size, end: Size, key_start: Size }
 
 // Where a phrase or a quotation is. The offsets are in the source's keys, so they put passages in
-// order, even two parts of one compound.
-pub data Passage { unit: Size, start: Size, end: Size }
+// order, even two parts of one compound, and however they were found.
+pub data Passage { unit: Size, start: Size, end: Size, is_by_sound: Bool = false }
 
 pub fn Source.new(take units: List<Unit>) -> Source {
   claim result.units == units
@@ -134,15 +157,15 @@ fn Source.has_diacritic_at(self, offset: Int) -> Bool {
   @keys.bytes.decode_char(offset) is some((c, _)) and words.is_diacritic(c)
 }
 
-// Where each of some phrases is in a source, in order.
-pub type Concordance { places: Map<Phrase, List<Passage>> }
+// Where each of some phrases and sounds is in a source, in order.
+pub type Concordance { places: Map<Phrase, List<Passage>>, heard: Map<Sound, List<Passage>> }
 
 // A searcher's tables can take a kilobyte for each byte that it looks for. So it's given only the
 // start of each phrase, and only so many phrases at a time.
 const needle_size = 48
 const needles_per_pass = 4096
 
-pub fn Source.concordance(self, phrases: [Phrase]) -> Concordance {
+pub fn Source.concordance(self, phrases: [Phrase], wanted: [Sound] = []) -> Concordance {
   claim @bears_out(result)
 
   var places = Map<Phrase, List<Passage>>()
@@ -169,7 +192,7 @@ pub fn Source.concordance(self, phrases: [Phrase]) -> Concordance {
     for index, passages in take found { places[batch[index]] = passages }
   }
 
-  Concordance { places }
+  Concordance { places, heard: @places_by_sound(wanted) }
 }
 
 fn push_in_order(edit places: List<Passage>, place: Passage) {
@@ -202,31 +225,57 @@ fn pattern_of(phrase: Phrase) -> Text {
   "{before}{phrase.keys}{after}"
 }
 
-// Returns every passage that a quotation could mean, in order. Its phrases must be in `known`.
-pub fn Source.find(self, quotation: Quotation, known: Concordance) -> List<Passage> {
+// Returns every passage that a quotation could mean, in order. A unit that lacks it as typed gets
+// each of the `tries` by sound, until one matches. Its phrases and those sounds must be in `known`.
+pub fn Source.find(
+  self,
+  quotation: Quotation,
+  known: Concordance,
+  tries: [List<Sound>] = [],
+) -> List<Passage> {
   claim every passage in result { @is_in_verse(passage, quotation.verse) }
   claim if @bears_out(known) {
-    every passage in result { @has_words(passage, quotation.phrases) }
+    every passage in result {
+      passage.is_by_sound or @has_words(passage, quotation.phrases)
+    }
   }
 
-  places = quotation.phrases.map(phrase => known.places_of(phrase))
+  typed = quotation.phrases.map(phrase => known.link_for(phrase))
+  chains = [typed] + tries.map(each => each.map(sound => known.link_by_sound(sound)))
   units = if quotation.verse is some(number) {
     copy @numbered(number)
   } else {
-    likely_units(places)
+    likely_units(chains)
   }
 
   var found = List<Passage>()
-  for unit in units {
-    invariant if @bears_out(known) {
-      every passage in found { @has_words(passage, quotation.phrases) }
-    }
-
-    found.append(@stretches(quotation.phrases, unit, places.map(each => within(each, unit))))
-  }
+  for unit in units { found.append(@first_match(chains, unit)) }
 
   occurrence = quotation.occurrence else return found
-  if occurrence <= found.size { [found[occurrence - 1]] } else { [] }
+  if occurrence <= found.size { [found[counting_order(found)[occurrence - 1]]] } else { [] }
+}
+
+// The passages of the first chain that has any in this unit.
+fn Source.first_match(self, chains: [List<Link>], unit: Size) -> List<Passage> {
+  for chain in chains {
+    found = @stretches(chain.map(link => Link { ..link, places: within(link.places, unit) }), unit)
+    if not found.is_empty() { return found }
+  }
+
+  []
+}
+
+// The indexes of the passages, in the order in which # counts them. Those that were found as typed
+// come first, so that looking by sound as well doesn't renumber them.
+fn counting_order(found: [Passage]) -> List<Size> {
+  var indexes = List<Size>()
+  for is_by_sound in [false, true] {
+    for index, passage in found {
+      if passage.is_by_sound == is_by_sound { indexes.push(index) }
+    }
+  }
+
+  indexes
 }
 
 // Takes all that `find` returned, and says which occurrence to ask for, along with a passage's
@@ -235,12 +284,28 @@ pub fn Source.occurrences(self, found: [Passage]) -> List<Occurrence?> {
   var totals = Map<VerseNumber?, Int>(), seen = Map<VerseNumber?, Int>()
   for passage in found { totals.increment(@number_of(passage)) }
 
-  List.filled_by(found.size, index => {
-    number = @number_of(found[index]) else return index + 1
+  var occurrences: List<Occurrence?> = List.filled(found.size, none)
+  for earlier, index in counting_order(found) {
+    number = @number_of(found[index]) else {
+      occurrences[index] = earlier + 1
+      continue
+    }
+
     edit count = seen.get_or_insert(number, 0)
     count += 1
-    if totals.get(number) == 1 { none } else { count }
-  })
+    if totals.get(number) != 1 { occurrences[index] = count }
+  }
+
+  occurrences
+}
+
+// One try at a quotation is a chain, with a link for each phrase, which says where that is.
+type Link { places: [Passage], adjoins: Bool }
+
+fn Concordance.link_for(self, phrase: Phrase) -> Link {
+  from self
+
+  Link { places: @places_of(phrase), adjoins: phrase.adjoins }
 }
 
 fn Concordance.places_of(self, phrase: Phrase) -> [Passage] {
@@ -249,11 +314,21 @@ fn Concordance.places_of(self, phrase: Phrase) -> [Passage] {
   @places.get(phrase) else panic("the concordance has every phrase that is looked for")
 }
 
-// The units that have the rarest of the phrases.
-fn likely_units(places: [[Passage]]) -> List<Size> {
-  rarest = places.min_by(each => each.size) else panic("a quotation has a phrase")
-  var units = rarest.map(passage => passage.unit)
-  units.dedup()
+// The units that have the rarest phrase of any of the chains, in order.
+fn likely_units(chains: [List<Link>]) -> List<Size> {
+  var units = List<Size>()
+  for chain in chains {
+    rarest = chain.min_by(link => link.places.size) else panic("a quotation has a phrase")
+    for passage in rarest.places {
+      if units.last() != passage.unit { units.push(passage.unit) }
+    }
+  }
+
+  if chains.size > 1 {
+    units.sort_by_int(unit => unit)
+    units.dedup()
+  }
+
   units
 }
 
@@ -276,36 +351,34 @@ fn starting_from(passages: [Passage], offset: Size) -> [Passage] {
 }
 
 // Returns each stretch of a unit that runs from the first phrase to the last, with the others
-// between. `places` has each phrase's places in that unit.
-fn Source.stretches(self, phrases: [Phrase], unit: Size, places: [[Passage]]) -> List<Passage> {
+// between. `chain` has each phrase's places in that unit.
+fn Source.stretches(self, chain: [Link], unit: Size) -> List<Passage> {
   claim every passage in result { passage.unit == unit }
-  claim if @are_places_in(places, phrases, unit) {
-    every passage in result { @has_words(passage, phrases) }
+  claim if is_chain_in(chain, unit) {
+    every passage in result { @is_stretch(passage, chain) }
   }
 
   var found = List<Passage>()
-  for first in places[0] {
-    invariant if @are_places_in(places, phrases, unit) {
-      every passage in found { @has_words(passage, phrases) }
+  for first in chain[0].places {
+    invariant if is_chain_in(chain, unit) {
+      every passage in found { @is_stretch(passage, chain) }
     }
 
     // The places of the latest phrase that can be reached from this start.
     var reached: List<Passage> = [first]
-    for index in 1..phrases.size {
-      invariant if @are_places_in(places, phrases, unit) {
+    for index in 1..chain.size {
+      invariant if is_chain_in(chain, unit) {
         every place in reached {
-          first.start <= place.end and @runs_through(phrases[..index], unit, first.start, place.end)
+          first.start <= place.end and @leads_through(chain[..index], first, place.end)
         }
       }
 
       earliest = reached.first() else break
-      later = starting_from(places[index], earliest.end)
-      reached = if phrases[index].adjoins { @adjoining(reached, later) } else { copy later }
+      later = starting_from(chain[index].places, earliest.end)
+      reached = if chain[index].adjoins { @adjoining(reached, later) } else { copy later }
     }
 
-    for last in reached {
-      found.push(Passage { unit, start: first.start, end: last.end })
-    }
+    for last in reached { found.push(Passage { ..first, unit, end: last.end }) }
   }
 
   found
@@ -318,7 +391,7 @@ fn Source.adjoining(self, earlier: [Passage], places: [Passage]) -> List<Passage
 
   var found = List<Passage>(), next = 0
   for previous in earlier {
-    while places.get(next) is some(place) and not @skips_word(previous.end, place.start) {
+    while places.get(next) is some(place) and not @skips_to(place, previous.end) {
       if previous.end <= place.start { found.push(place) }
       next += 1
     }
@@ -329,8 +402,12 @@ fn Source.adjoining(self, earlier: [Passage], places: [Passage]) -> List<Passage
 
 spec fn Source.adjoins_any(self, place: Passage, earlier: [Passage]) -> Bool {
   any previous in earlier {
-    previous.end <= place.start and not @skips_word(previous.end, place.start)
+    previous.end <= place.start and not @skips_to(place, previous.end)
   }
+}
+
+fn Source.skips_to(self, place: Passage, end: Int) -> Bool {
+  if place.is_by_sound { @skips_letters(end, place.start) } else { @skips_word(end, place.start) }
 }
 
 // Whether there's a whole word between the end of one phrase and the start of another.

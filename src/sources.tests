@@ -175,3 +175,71 @@ test "every match in a long verse is found, and each can be asked for" {
   expect search(base, "a") == lines and search(base, "a … a").size == 60 * 59 / 2
   for index, line in lines { expect search(base, "a @ 1 #{index + 1}") == [line] }
 }
+
+fn find_by_sound(source: Source, quotation: Quotation) -> List<Passage> {
+  tries = sounds.tries(quotation.phrases)
+  known = source.concordance(quotation.phrases, tries.flat_map(each => each[..]))
+  source.find(quotation, known, tries)
+}
+
+// Like `search`, with a ≈ in place of the colon for a passage that is found by sound.
+fn hear(base: Str, quoted: Str) -> List<Text> {
+  source = source_of(base)
+  find_by_sound(source, quotations.parse(quoted)).map(passage => {
+    "{source.line_of(passage)}{if passage.is_by_sound { "≈" } else { ":" }}{source.excerpt(passage)}"
+  })
+}
+
+test "by sound, a match may run across words, and start or end inside one" {
+  expect hear("1 samyag-darśana-jñāna-cāri-\ntrāṇi", "चारित्राणि") == ["1≈cāri- trāṇi"]
+  expect hear("1 तन्निसर्गादधिगमाद्वा", each("adhigamāt", "nisargād iti", "tat ... vā"))
+    == ["1≈तन्निसर्गादधिगमाद्वा"]
+  expect hear("1 kāla\n2 jīvājīvāḥ", each("kala", "jīvaḥ ajīvaḥ")) == []
+}
+
+test "by sound, a match stays in one verse, and in the one that is named" {
+  expect hear("1 kāla\n2 saṅkhyā", each("kālasaṅkhyā", "kāl … khyā", "saṁkhyā @ 1")) == []
+  expect hear("kāla ॥ 1a ॥ saṅkhyā", each("kālasaṅkhyā", "kāla 1a", "kāl- -khyā")) == []
+}
+
+test "each verse has the locations of the first try that matches there" {
+  expect hear("1 ceti caiva, ca iti ceti\n2 ceticeti ca\n3 ca vacana", "ceti")
+    == ["1:ceti", "1:ceti", "2≈ceticeti", "2≈ceticeti", "3≈ca", "3≈vacana"]
+}
+
+test "by sound, phrases don't overlap, and only a gap skips a word" {
+  expect hear("1 tattvaṃ tu samyak", "तत्त्व॰ सम्यग्॰") == []
+  expect hear("1 tattvaṃ tu samyak", "तत्त्व … सम्यग्") == ["1≈tattvaṃ tu samyak"]
+  expect hear("1 jīvājīvāḥ", "jīva … ajīva") == []
+  expect hear(each("1 सो ऽ पि", "1 so ' pi"), "sa- -pi").size == 1
+}
+
+test "the same letters are the same passage, whether they're found as typed or by sound" {
+  source = source_of("1 तत् क ऽजीव खै")
+  (typed, heard) = each(("तत्", "tat"), ("क", "ka"), ("ऽजीव", "jīva"), ("ख-", "kh"), ("खै", "khai"))
+  [as_typed] = find_by_sound(source, quotations.parse(typed)) else panic("it's there once")
+  expect find_by_sound(source, quotations.parse(heard))
+    .has(Passage { ..as_typed, is_by_sound: true })
+}
+
+test "# counts what is found as typed first" {
+  base = "1 jīvo jīvā\n\njīve\n\n1 jīvaḥ\n\njīvaḥ"
+  expect [1, 2, 3, 4, 5, 6].flat_map(count => hear(base, "jīvaḥ @ #{count}"))
+    == ["5:jīvaḥ", "7:jīvaḥ", "1≈jīvo", "1≈jīvā", "3≈jīve"]
+  expect [1, 2, 3, 4].flat_map(count => hear(base, "jīvaḥ @ 1 #{count}"))
+    == ["5:jīvaḥ", "1≈jīvo", "1≈jīvā"]
+
+  source = source_of(base)
+  expect source.occurrences(find_by_sound(source, quotations.parse("jīvaḥ"))) == [2, 3, 5, 1, 2]
+}
+
+test "more long sounds than fit in a pass, which all start alike, are each compared in full" {
+  stem = "k".repeat(needle_size)
+  wanted = List.filled_by(needles_per_pass / 2, index => {
+    sounds.tries([Phrase { keys: "e{stem}{index}x" }])[0][0]
+  })
+
+  known = source_of("i{stem}0x a{stem}7x o{stem}{wanted.size - 1}x").concordance([], wanted)
+  expect wanted.filter(sound => known.link_by_sound(sound).places.size == 1)
+    == [wanted[0], wanted[7], wanted[wanted.size - 1]]
+}

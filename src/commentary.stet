@@ -17,6 +17,12 @@ pub fn Comment.explanation_line(self) -> Int {
   @line + @typed.count("\n") - @explanation.count("\n")
 }
 
+// The quotation as it was typed, with its brackets and any @, on one line.
+pub fn Comment.typed_quotation(self) -> Text {
+  marked = "{@typed.cut_text("]]").0}]]"
+  unicode.words(marked).join(" ")
+}
+
 pub type Opening = quoted(Quotation) | unreadable(Defect)
 
 pub fn Comment.quotation(self) -> Quotation? {

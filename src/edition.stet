@@ -165,7 +165,9 @@ fn entry(study: Study, note: Note, depth: Size) -> Text {
   credit = "{study.works[note.work].name}, line {note.comment.line}"
   if note.outcome is :attached(work, passage) {
     margin = "  │".repeat(depth)
-    heading = "{margin}  ┌ «{study.works[work].source.excerpt(passage)}» — {credit}\n"
+    excerpt = study.works[work].source.excerpt(passage)
+    likeness = if passage.is_by_sound { " ≈ {note.comment.typed_quotation()}" } else { "" }
+    heading = "{margin}  ┌ «{excerpt}»{likeness} — {credit}\n"
     return heading + indented(note.comment.explanation, margin)
   }
 
@@ -221,7 +223,8 @@ table tie_heading(basis: Basis) -> Str {
 
 fn choice_line(work: Work, choice: Choice) -> Text {
   line = work.source.line_of(choice.passage)
-  "  {choice.limit}   {work.name}, line {line}: {work.source.in_context(choice.passage)}"
+  likeness = if choice.passage.is_by_sound { " ≈" } else { "" }
+  "  {choice.limit}   {work.name}, line {line}: {work.source.in_context(choice.passage)}{likeness}"
 }
 
 fn absence(work: Work, quotation: Quotation) -> Text {

@@ -13,6 +13,7 @@ import ./words
 data Options {
   text: cli.File,              // the base text
   commentaries: Commentaries,  // the commentaries, earliest first
+  sandhi: Bool,                // also find quotations by sound, and mark those with ≈
 }
 
 type Commentaries = List<cli.File> where it.size > 0
@@ -71,15 +72,15 @@ fn read_documents(files: [cli.File]) -> List<Document> {
 
 fn names_of(documents: [Document]) -> List<Str> { documents.map(document => document.name[..]) }
 
-fn study_of(documents: [Document]) -> Study {
+fn study_of(documents: [Document], sandhi: Bool) -> Study {
   from documents
 
   // The first document is the base text, and every comment of the others is there once.
-  claim result.base == documents[0].text
+  claim result.base == documents[0].text and result.sandhi == sandhi
   claim result.notes.map(note => note.comment)
     == documents[1..].flat_map(document => commentary.parse(document.text, names_of(documents)))
 
-  var study = Study(documents[0].name, documents[0].text)
+  var study = Study(documents[0].name, documents[0].text, sandhi)
   for document in documents[1..] {
     study.add_commentary(document.name, commentary.parse(document.text, names_of(documents)))
   }
@@ -96,7 +97,9 @@ fn print_edition(study: Study) {
 fn summary(study: Study) -> Text {
   total = study.notes.size
   attached = study.notes.count(note => note.outcome is :attached(_, _))
-  "{total.with_noun("comment", "comments")}: {attached.with_commas()} attached, {(total - attached).with_commas()} unplaced"
+  heard = study.notes.count(note => note.outcome is :attached(_, passage) and passage.is_by_sound)
+  by_sound = if study.sandhi { " ({heard.with_commas()} by sound)" } else { "" }
+  "{total.with_noun("comment", "comments")}: {attached.with_commas()} attached{by_sound}, {(total - attached).with_commas()} unplaced"
 }
 
 fn unread_warning(study: Study) -> Text? {
@@ -150,7 +153,7 @@ fn main() -> u8 {
     }
   }
 
-  study = study_of(documents)
+  study = study_of(documents, options.sandhi)
   print_edition(study) catch e { return report(3, "the edition is incomplete: {e.text()}") }
 
   if unread_warning(study) is some(warning) { _ = report(0, warning) }

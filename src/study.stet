@@ -5,11 +5,13 @@ import ./numbers { VerseNumber }
 import ./order { Reach }
 import ./quotations { Defect, Occurrence, Phrase, Quotation }
 import ./readings
+import ./sounds { Sound }
 import ./sources { Concordance, Passage, Source, Unit }
 import ./verses { Verse }
 
 pub type Study {
   pub readonly base: Str,
+  pub readonly sandhi: Bool,  // Whether quotations are looked for by sound too.
   pub readonly verses: List<Verse>,
   pub readonly works: List<Work>,  // The base text, and then the commentaries.
   pub readonly notes: List<Note>,  // Every comment, in the order of the files.
@@ -80,21 +82,21 @@ pub type Outcome =
 // One of several equally good locations, and what a reader would type to choose it.
 pub data Choice { passage: Passage, limit: Text }
 
-pub fn Study.new(name: Str, base: Str) -> Study {
-  claim result.base == base and result.notes.is_empty()
+pub fn Study.new(name: Str, base: Str, sandhi: Bool = false) -> Study {
+  claim result.base == base and result.sandhi == sandhi and result.notes.is_empty()
 
   found = verses.split(base)
   units = found.map(verse => Unit { text: verse.text, line: verse.line, number: verse.number })
   reaches = List.filled_by(found.size, verse => Reach.of(verse))
   work = Work { name, source: Source(units), reaches, first_note: 0 }
-  Study { base, verses: found, works: [work], notes: [] }
+  Study { base, sandhi, verses: found, works: [work], notes: [] }
 }
 
 // Locates a commentary's comments in the files that have been added so far.
 pub fn Study.add_commentary(edit self, name: Str, take comments: List<Comment>) {
   from name, comments
 
-  claim @base == old @base
+  claim @base == old @base and @sandhi == old @sandhi
 
   // The earlier notes are kept, and each of the file's comments is added once.
   claim @notes.map(note => note.comment) == (old @notes).map(note => note.comment) + old comments
@@ -193,7 +195,7 @@ spec fn is_faithful(works: [Work], comment: Comment, outcome: Outcome) -> Bool {
 spec fn is_allowed(works: [Work], work: Size, passage: Passage, quotation: Quotation) -> Bool {
   work < works.size
     and works[work].source.is_in_verse(passage, quotation.verse)
-    and works[work].source.has_words(passage, quotation.phrases)
+    and (passage.is_by_sound or works[work].source.has_words(passage, quotation.phrases))
     and if quotation.work_name() is some(name) {
       quotations.name_key(works[work].name) == quotations.name_key(name)
     } else {
@@ -215,17 +217,24 @@ fn Study.quoted_work(self, quotation: Quotation) -> Size? {
   @works.find_where(work => quotations.name_key(work.name) == key)
 }
 
-// Where the comments' phrases are, in each work.
+fn Study.tries_by_sound(self, quotation: Quotation) -> List<List<Sound>> {
+  if @sandhi { sounds.tries(quotation.phrases) } else { [] }
+}
+
+// Where the comments' phrases and their sounds are, in each work.
 fn Study.concordances(self, comments: [Comment]) -> List<Concordance> {
   claim bear_out(@works, result)
 
   var phrases = List.filled(@works.size, List<Phrase>())
+  var wanted = List.filled(@works.size, List<Sound>())
   for comment in comments {
     quotation = comment.quotation() else continue
-    phrases[@quoted_work(quotation) else continue].extend(quotation.phrases)
+    work = @quoted_work(quotation) else continue
+    phrases[work].extend(quotation.phrases)
+    for each in @tries_by_sound(quotation) { wanted[work].extend(each) }
   }
 
-  List.filled_by(@works.size, work => @works[work].source.concordance(phrases[work]))
+  List.filled_by(@works.size, work => @works[work].source.concordance(phrases[work], wanted[work]))
 }
 
 // Comments that quote the same words share a search, since a common word has thousands of places.
@@ -261,13 +270,15 @@ fn Study.search(self, quotation: Quotation, known: [Concordance]) -> Search {
 
   // Nothing that is found in the quoted work is left out.
   claim if @quoted_work(quotation) is some(work) {
-    result.work == work and result.passages == @works[work].source.find(quotation, known[work])
+    result.work == work
+      and result.passages
+        == @works[work].source.find(quotation, known[work], @tries_by_sound(quotation))
   } else {
     result.passages.is_empty()
   }
 
   work = @quoted_work(quotation) else return Search {}
-  passages = @works[work].source.find(quotation, known[work])
+  passages = @works[work].source.find(quotation, known[work], @tries_by_sound(quotation))
   var reaches = passages.map(passage => @works[work].reaches[passage.unit])
 
   // Even if its words are mistyped, a comment's number shows how far the commentator has got.

@@ -1,3 +1,4 @@
+import random
 import ./quotations
 import ./verses
 
@@ -242,4 +243,160 @@ test "more long sounds than fit in a pass, which all start alike, are each compa
   known = source_of("i{stem}0x a{stem}7x o{stem}{wanted.size - 1}x").concordance([], wanted)
   expect wanted.filter(sound => known.link_by_sound(sound).places.size == 1)
     == [wanted[0], wanted[7], wanted[wanted.size - 1]]
+}
+
+// The rest compares the search by sound with a model of README.md's rules that tries every letter.
+// The model is given each word's letters in IAST, and shares no code with the search.
+table Term | iast: Str  | devanagari: Str {
+  a        | "a"        | "अ"
+  ca       | "ca"       | "च"
+  ceti     | "ceti"     | "चेति"
+  iti      | "iti"      | "इति"
+  ityadi   | "ityādinā" | "इत्यादिना"
+  tat      | "tat"      | "तत्"
+  tan      | "tan"      | "तन्"
+  tam      | "taṃ"      | "तं"
+  tah      | "taḥ"      | "तः"
+  taditi   | "taditi"   | "तदिति"
+  sopi     | "sopi"     | "सोऽपि"
+  api      | "apy"      | "अप्य्"
+  eva      | "eva"      | "एव"
+  caiva    | "caiva"    | "चैव"
+  anka     | "aṅka"     | "अङ्क"
+  amka     | "aṃka"     | "अंक"
+  silent   | ""         | "ऽ"
+}
+
+type Typed { term: Term, is_devanagari: Bool }
+
+fn Typed.text(self) -> Str {
+  if @is_devanagari or @term == :silent { @term.devanagari } else { @term.iast }
+}
+
+type Run { terms: List<Typed>, has_gap_before: Bool }
+
+fn draw_terms(edit rng: random.Rng, most: Int) -> List<Typed> {
+  List.filled_by(1 + rng.below(most), _ => {
+    Typed { term: Term.all[rng.below(Term.all.size)], is_devanagari: rng.below(2) == 0 }
+  })
+}
+
+// A phrase's letters, and whether words may be skipped to reach it.
+type ModelPhrase { chars: List<Char>, has_gap_before: Bool }
+
+fn model_tries(runs: [Run]) -> List<List<ModelPhrase>> {
+  var phrases = List<(Text, Bool)>(), has_gap = false
+  for run in runs {
+    has_gap = has_gap or run.has_gap_before
+    text = run.terms.map(each => each.term.iast).join("")
+    if text != "" { phrases.push((text, replace(edit has_gap, false))) }
+  }
+
+  (last, has_gap_before) = phrases.last() else return []
+  var all: List<List<(Text, Bool)>> = [phrases]
+  for ending in ["ti", "tyādi", "tyādinā"] {
+    for (vowel, left) in [("i", ""), ("e", "e"), ("ī", "ī")] {
+      kept = "{last.strip_suffix("{vowel}{ending}") else continue}{left}"
+      if kept.char_count() >= 2 {
+        all.push(phrases[..phrases.size - 1] + [(kept, has_gap_before)])
+      }
+    }
+  }
+
+  all.map(each => each.map(((text, gap)) => {
+    var chars = text.char_list()
+    if chars.size >= 3 and "ḥsrmṃ".chars.has(chars[chars.size - 1]) { _ = chars.pop() }
+    ModelPhrase { chars, has_gap_before: gap }
+  }))
+}
+
+fn model_allows(chars: [Char], index: Int, heard: Char) -> Bool {
+  var groups = List<Text>()
+  for nasal in "ṅñṇnm".chars { groups.push("ṃ{nasal}") }
+  if chars.size >= 2 and index == 0 { groups.append(["aāeo", "iīe", "uūo", "ṛr"]) }
+  if chars.size >= 2 and index == chars.size - 1 {
+    groups.append(["aāeo", "iīy", "uūv", "kgṅ", "tdcjln"])
+  }
+
+  chars[index] == heard
+    or groups.any(group => group.chars.has(chars[index]) and group.chars.has(heard))
+}
+
+// `text` has each letter of a verse with the index of its word.
+fn model_ends_by_sound(text: [(Char, Int)], phrases: [ModelPhrase], start: Int) -> Set<Int> {
+  chars = phrases[0].chars
+  end = start + chars.size
+  if end > text.size { return Set() }
+  for index in 0..chars.size {
+    if not model_allows(chars, index, text[start + index].0) { return Set() }
+  }
+
+  if phrases.size == 1 { return Set.of([end]) }
+
+  var ends = Set<Int>()
+  for next in end..text.size {
+    skips_a_word = text[end..next].any(each => text[end - 1].1 < each.1 < text[next].1)
+    if phrases[1].has_gap_before or not skips_a_word {
+      ends.add_all(model_ends_by_sound(text, phrases[1..], next))
+    }
+  }
+
+  ends
+}
+
+// The indexes of the letters at which each match of the first try that has any starts and ends.
+fn model_by_sound(verse: [Typed], runs: [Run]) -> List<(Int, Int)> {
+  var text = List<(Char, Int)>(), found = List<(Int, Int)>()
+  for index, each in verse { text.append(each.term.iast.chars.map(c => (c, index))) }
+  for phrases in model_tries(runs) {
+    if not found.is_empty() { break }
+    for start in 0..text.size {
+      for end in model_ends_by_sound(text, phrases, start).keys().sorted() {
+        found.push((start, end))
+      }
+    }
+  }
+
+  found
+}
+
+test "the search by sound agrees with trying every letter" (seed: u64, is_limited: Bool) {
+  var rng = random.new(seed), base = ""
+  text = List.filled_by(6, _ => draw_terms(edit rng, 8))
+  for index, verse in text {
+    parting = [" ", "-", ",\n"][rng.below(3)]
+    base.add("{index % 2} {verse.map(each => each.text()).join(parting)}\n")
+  }
+
+  source = source_of(base)
+  for _ in 0..10 {
+    runs = List.filled_by(1 + rng.below(3), _ => {
+      Run { terms: draw_terms(edit rng, 1 + rng.below(2)), has_gap_before: rng.below(2) == 0 }
+    })
+
+    var typed = ""
+    for run in runs {
+      if typed != "" {
+        typed.add(if run.has_gap_before { " … " } else { "॰ " })
+      }
+
+      typed.add(run.terms.map(each => each.text()).join(" "))
+    }
+
+    quotation = quotations.parse(if is_limited { "{typed} @ 1" } else { typed })
+    as_typed = source.find(quotation, source.concordance(quotation.phrases))
+    var expected = List<Passage>()
+    for unit, verse in text {
+      expected.extend(as_typed.filter(passage => passage.unit == unit))
+      if expected.last()?.unit == unit or (is_limited and unit % 2 == 0) { continue }
+
+      spelled = source.letters_of(unit)
+      for (first, after) in model_by_sound(verse, runs) {
+        (start, end) = (spelled[first].start, spelled[after - 1].end)
+        expected.push(Passage { unit, start, end, is_by_sound: true })
+      }
+    }
+
+    expect find_by_sound(source, quotation) == expected
+  }
 }

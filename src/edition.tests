@@ -3,9 +3,9 @@ import ./commentary
 import ./samples
 
 // The files are named a, b, c and so on, starting with the base text.
-fn edition_of(files: [Str]) -> Text {
+fn edition_of(files: [Str], sandhi: Bool = false) -> Text {
   names = ["a", "b", "c", "d"]
-  var study = Study(names[0], files[0])
+  var study = Study(names[0], files[0], sandhi)
   for index in 1..files.size {
     study.add_commentary(names[index], commentary.parse(files[index]))
   }
@@ -180,4 +180,46 @@ test "a tie is listed in full, however long it is" {
   listed = edition_of([base, "[[x]]"]).lines().filter(line => line.starts_with("  ├   @"))
   expect listed.map(line => copy line)
     == List.filled_by(count, index => "  ├   @ {index + 1}   a, line {index + 1}: «x»")
+}
+
+// Whether a passage starts and ends with the whole words of a sample's quotation.
+fn has_as_typed(passage: Str, quoted: Str) -> Bool {
+  shown = passage.words().list()
+  wanted = quoted.split_text(" … ").list()
+  shown.size >= wanted.size and shown[0] == wanted[0] and shown.last() == wanted.last()
+}
+
+fn between(line: Str, left: Str, right: Str) -> Str {
+  from line
+
+  (line.cut_text(left).1 else "").cut_text(right).0
+}
+
+test "a location has a ≈ just when it lacks the words as typed, and only with the option" (
+  seed: u64,
+) {
+  var rng = random.new(seed)
+  base = samples.base(edit rng, true)
+  works = List.filled_by(3, index => samples.comments(edit rng, index + 1, true))
+  files = [base] + works.map(comments => samples.file_of(comments))
+  expect not edition_of(files.map(file => file[..])).contains("≈")
+
+  printed = edition_of(files.map(file => file[..]), true)
+  placed = printed.cut_text("\n══ Unplaced comments ══\n").0
+  expect placed.split_inclusive('\n').filter(line => not line.starts_with("  ")).join("") == base
+
+  lines = printed.lines()
+  for sample in works.flat_map(comments => comments) {
+    at = try lines.find_where(line => line.ends_with(sample.tag) and not line.starts_with("  ├"))
+    heading = try lines[..at].find_last_where(line => line.contains("┌"))
+    for line in lines[heading..at].filter(line => line.contains("«")) {
+      is_marked = if line.starts_with("  ├") {
+        line.ends_with(" ≈")
+      } else {
+        line.contains("» ≈ [[{sample.quoted} @")
+      }
+
+      expect is_marked != has_as_typed(between(line, "«", "»"), sample.quoted)
+    }
+  }
 }

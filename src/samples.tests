@@ -6,17 +6,21 @@ pub const names: List<Text> = ["a", "b", "c", "d"]
 // A comment. `tag` is a word that no other has.
 pub data Sample { quoted: Text, work: Text?, verse: Int?, explanation: Text, tag: Text }
 
-pub fn some_words(edit rng: random.Rng) -> List<Text> {
-  vocabulary: List<Text> = ["ca", "kāla", "जीव"]
+const unlike_words: List<Text> = ["ca", "kāla", "जीव"]
+const like_words: List<Text> = ["ca", "च", "ceti", "vacana", "jīvaḥ", "जीवो"]
+
+// With `sandhi`, the words sound like each other or like parts of each other.
+pub fn some_words(edit rng: random.Rng, sandhi: Bool = false) -> List<Text> {
+  vocabulary = if sandhi { like_words } else { unlike_words }
   List.filled_by(1 + rng.below(4), _ => vocabulary[rng.below(vocabulary.size)])
 }
 
 // Each verse is one line. Some have no number, and some share one.
-pub fn base(edit rng: random.Rng) -> Text {
+pub fn base(edit rng: random.Rng, sandhi: Bool = false) -> Text {
   var text = ""
   for _ in 0..1 + rng.below(4) {
     number = rng.below(4)
-    line = some_words(edit rng).join(" ")
+    line = some_words(edit rng, sandhi).join(" ")
     text.add(if number == 0 { "{line} \r\n\n" } else { "{line} ॥{number}॥\n" })
   }
 
@@ -24,14 +28,14 @@ pub fn base(edit rng: random.Rng) -> Text {
 }
 
 // The comments of the file that is called `names[work]`, in no particular order.
-pub fn comments(edit rng: random.Rng, work: Int) -> List<Sample> {
+pub fn comments(edit rng: random.Rng, work: Int, sandhi: Bool = false) -> List<Sample> {
   List.filled_by(rng.below(5), index => {
     tag = "tag{work}{index}"
     Sample {
-      quoted: some_words(edit rng).first_items(1 + rng.below(2)).join(" … "),
+      quoted: some_words(edit rng, sandhi).first_items(1 + rng.below(2)).join(" … "),
       work: if rng.below(3) == 0 { none } else { names[rng.below(work)] },
       verse: if rng.below(3) == 0 { 1 + rng.below(3) } else { none },
-      explanation: "{some_words(edit rng).join(" ")} {tag}",
+      explanation: "{some_words(edit rng, sandhi).join(" ")} {tag}",
       tag,
     }
   })

@@ -3,9 +3,9 @@ import ./samples
 
 // Says where each comment of the last commentary went: the line that it's attached to, or "3|5" for
 // a tie, or "-". The base text is named a, and the commentaries b, c and d.
-fn places_among(base: Str, commentaries: [Str]) -> Text {
+fn places_among(base: Str, commentaries: [Str], sandhi: Bool = false) -> Text {
   names = ["b", "c", "d"]
-  var study = Study("a", base)
+  var study = Study("a", base, sandhi)
   for index, text in commentaries { study.add_commentary(names[index], commentary.parse(text)) }
 
   notes = study.notes.filter(note => note.work == commentaries.size)
@@ -154,12 +154,13 @@ test "a comment that is tied between two verses is in neither, and nor is a rema
 }
 
 test "typing what a tie suggests attaches the comment to that location" (seed: u64) {
+  sandhi = each(false, true)
   var rng = random.new(seed)
-  base = samples.base(edit rng)
-  earlier = samples.file_of(samples.comments(edit rng, 1))
-  comments = samples.comments(edit rng, 2)
+  base = samples.base(edit rng, sandhi)
+  earlier = samples.file_of(samples.comments(edit rng, 1, sandhi))
+  comments = samples.comments(edit rng, 2, sandhi)
   file = samples.file_of(comments)
-  var before = Study("a", base)
+  var before = Study("a", base, sandhi)
   before.add_commentary("b", commentary.parse(earlier))
   var study = copy before
   study.add_commentary("c", commentary.parse(file))
@@ -323,4 +324,37 @@ test "however verses are marked, each has just its own words and its own number"
 
   expect places(base, comments) == expected.join(" ")
   expect verses.split(base).flat_map(verse => verse.unread[..]) == unread
+}
+
+fn places_by_sound(base: Str, comments: Str) -> Text { places_among(base, [comments], true) }
+
+test "the order has no preference for any try" {
+  expect places_by_sound("1 ceti\n2 चेति\n3 ca", "[[ceti]]") == "1|2|3"
+  expect places_by_sound("1 ca\n2 ceti\n3 चेति", "[[ceti]]\n".repeat(3)) == "1 2 3"
+}
+
+test "the order compares what is found as typed and by sound, even inside one word" {
+  (before, after) = (each("॰ख॰", "kha"), each("॰भ॰", "bha"))
+  expect places_by_sound("1 प\nपखपभप\nप", "[[{before}]]\n[[pa]]\n[[{after}]]") == "2 2 2"
+  expect places_by_sound("1 प\nपखपपभप\nप", "[[{before}]]\n[[pa]]\n[[{after}]]") == "2 2|2 2"
+}
+
+test "a refrain goes to the next verse, whichever script quotes it" {
+  (first, second) = (each("तत्", "tat"), each("तत्", "tat", "taditi"))
+  expect places_by_sound(each("1 तत्\n2 तत्", "1 tat\n2 tat"), "[[{first}]]\n[[{second}]]") == "1 2"
+}
+
+test "the option doesn't renumber what is found as typed" (seed: u64) {
+  var rng = random.new(seed)
+  base = samples.base(edit rng, true)
+  quoted = samples.some_words(edit rng, true).first_items(2).join(" … ")
+  for verse in ["", "1", "2"] {
+    file = List.filled_by(8, index => "[[{quoted} @ {verse} #{index + 1}]]\n").join("")
+    var plain = Study("a", base), heard = Study("a", base, true)
+    plain.add_commentary("b", commentary.parse(file))
+    heard.add_commentary("b", commentary.parse(file))
+    for index, note in plain.notes {
+      if note.outcome is :attached(_, _) { expect heard.notes[index].outcome == note.outcome }
+    }
+  }
 }

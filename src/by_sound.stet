@@ -1,6 +1,44 @@
 // Finds where the sounds of phrases are in a source.
 part of sources
 
+// Whether a passage starts with the first sound and ends with the last, and has the others in order
+// between them. They all have to be in its unit's letters, and words are only skipped at a gap.
+pub spec fn Source.has_sounds(self, passage: Passage, wanted: [Sound]) -> Bool {
+  @sounds_through(wanted, passage.unit, passage.start, passage.end)
+}
+
+spec fn Source.sounds_through(self, wanted: [Sound], unit: Size, start: Int, end: Int) -> Bool {
+  last = wanted.last() else return false
+  if wanted.size == 1 { return @has_sound_at(last, unit, start, end) }
+  any at: Size {
+    @has_sound_at(last, unit, at, end) and any reached in 0..=at {
+      @sounds_through(wanted[..wanted.size - 1], unit, start, reached)
+        and not (last.adjoins and @skips_letters(reached, at))
+    }
+  }
+}
+
+spec fn Source.has_sound_at(self, sound: Sound, unit: Size, start: Int, end: Int) -> Bool {
+  opaque
+  unit < @units.size
+    and @letters_of(unit) returns _
+    and is_sound_at(sound, @letters_of(unit), start, end)
+}
+
+spec fn is_sound_at(sound: Sound, text: [Spelled], start: Int, end: Int) -> Bool {
+  any first in 0..=text.size - sound.letters.size {
+    sound.is_heard_in(text[first..first + sound.letters.size])
+      and text[first].start == start
+      and text[first + sound.letters.size - 1].end == end
+  }
+}
+
+spec fn Source.are_places_by_sound(self, places: [Passage], sound: Sound) -> Bool {
+  are_in_order(places) and every place in places {
+    place.is_by_sound and @has_sound_at(sound, place.unit, place.start, place.end)
+  }
+}
+
 fn Source.key_of(self, word: IndexedWord) -> Str {
   from self
 
@@ -18,12 +56,16 @@ fn Source.letters_of(self, unit: Size) -> List<Spelled> {
 // The searcher only finds where a sound's outline starts, and each of those is then compared in
 // full. It's given one unit at a time, so no match runs out of one.
 fn Source.places_by_sound(self, wanted: [Sound]) -> Map<Sound, List<Passage>> {
+  claim every sound, places in result { @are_places_by_sound(places, sound) }
+
   var places = Map<Sound, List<Passage>>()
   if wanted.is_empty() { return places }
 
   texts = List.filled_by(@units.size, unit => @letters_of(unit))
   outlines = texts.map(text => text.map(each => sounds.outline(each.letter)))
   for batch in Set.of(wanted).keys().chunks(needles_per_pass / sounds.most_outlines) {
+    invariant every sound, each in places { @are_places_by_sound(each, sound) }
+
     var needles = List<List<u8>>(), owners = List<Size>()
     for index, sound in batch {
       needles.append(sound.outlines(needle_size))
@@ -35,7 +77,13 @@ fn Source.places_by_sound(self, wanted: [Sound]) -> Map<Sound, List<Passage>> {
 
     var found = List.filled(batch.size, List<Passage>())
     for unit, text in texts {
+      invariant found.size == batch.size
+        and every each in 0..batch.size { @are_places_by_sound(found[each], batch[each]) }
+
       searcher.each_end(outlines[unit], (needle_end, needle) => {
+        invariant found.size == batch.size
+          and every each in 0..batch.size { @are_places_by_sound(found[each], batch[each]) }
+
         index = owners[needle]
         if place_by_sound(batch[index], unit, text, needle_end - needles[needle].size)
             is some(place) {
@@ -52,6 +100,10 @@ fn Source.places_by_sound(self, wanted: [Sound]) -> Map<Sound, List<Passage>> {
 
 // The place of a sound, if it starts at this index of a unit's letters.
 fn place_by_sound(sound: Sound, unit: Size, text: [Spelled], at: Size) -> Passage? {
+  claim if result is some(place) {
+    place.is_by_sound and place.unit == unit and is_sound_at(sound, text, place.start, place.end)
+  }
+
   heard = text[at..].first_items(sound.letters.size)
   if not sound.matches(heard) { return none }
   Passage { unit, start: heard[0].start, end: heard[heard.size - 1].end, is_by_sound: true }

@@ -3,6 +3,7 @@
 part proofs/edition
 
 import unicode
+import ./commentary { Comment }
 import ./narrowing { Basis }
 import ./quotations { Quotation }
 import ./study { Choice, Note, Study, Work, base_work, is_under }
@@ -162,12 +163,17 @@ fn entry(study: Study, note: Note, depth: Size) -> Text {
     if note.outcome is :attached(_, _) { note.comment.explanation } else { note.comment.typed },
   )
 
+  // A passage that was found by sound is followed by ≈ and the quotation.
+  claim if note.outcome is :attached(_, passage) and passage.is_by_sound {
+    result.contains(likeness(note.comment))
+  }
+
   credit = "{study.works[note.work].name}, line {note.comment.line}"
   if note.outcome is :attached(work, passage) {
     margin = "  │".repeat(depth)
     excerpt = study.works[work].source.excerpt(passage)
-    likeness = if passage.is_by_sound { " ≈ {note.comment.typed_quotation()}" } else { "" }
-    heading = "{margin}  ┌ «{excerpt}»{likeness} — {credit}\n"
+    mark = if passage.is_by_sound { likeness(note.comment) } else { "" }
+    heading = "{margin}  ┌ «{excerpt}»{mark} — {credit}\n"
     return heading + indented(note.comment.explanation, margin)
   }
 
@@ -180,6 +186,12 @@ fn entry(study: Study, note: Note, depth: Size) -> Text {
   }
 
   text + indented(note.comment.typed, "")
+}
+
+fn likeness(comment: Comment) -> Text {
+  claim result.starts_with(" ≈ ")
+
+  " ≈ {comment.typed_quotation()}"
 }
 
 spec fn has_lines(printed: Str, text: Str) -> Bool {
@@ -222,9 +234,11 @@ table tie_heading(basis: Basis) -> Str {
 }
 
 fn choice_line(work: Work, choice: Choice) -> Text {
+  claim if choice.passage.is_by_sound { result.ends_with(" ≈") }
+
   line = work.source.line_of(choice.passage)
-  likeness = if choice.passage.is_by_sound { " ≈" } else { "" }
-  "  {choice.limit}   {work.name}, line {line}: {work.source.in_context(choice.passage)}{likeness}"
+  mark = if choice.passage.is_by_sound { " ≈" } else { "" }
+  "  {choice.limit}   {work.name}, line {line}: {work.source.in_context(choice.passage)}{mark}"
 }
 
 fn absence(work: Work, quotation: Quotation) -> Text {

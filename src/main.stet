@@ -118,6 +118,11 @@ fn main() -> u8 {
     any cli.read<Options>(_, _, _, _, _) returned options { was_read(options.text, study.base) }
   }
 
+  // Nothing is looked for by sound unless that was asked for.
+  claim before print_edition(study) {
+    any cli.read<Options>(_, _, _, _, _) returned options { study.sandhi == options.sandhi }
+  }
+
   // It has the comments of every COMMENTARY.
   claim before read_documents(files) {
     any cli.read<Options>(_, _, _, _, _) returned options {

@@ -92,6 +92,8 @@ fn share_group(one: Letter, other: Letter, groups: [List<Char>]) -> Bool {
 
 // Whether these letters of a text are a match, from the first to the last.
 pub fn Sound.matches(self, text: [Spelled]) -> Bool {
+  claim result == @is_heard_in(text)
+
   if text.size != @letters.size { return false }
   for index, quoted in @letters {
     heard = text[index].letter
@@ -103,6 +105,34 @@ pub fn Sound.matches(self, text: [Spelled]) -> Bool {
   }
 
   true
+}
+
+// README.md's rules for a match, for the claims. The search calls none of this.
+pub spec fn Sound.is_heard_in(self, text: [Spelled]) -> Bool {
+  text.size == @letters.size and every index in 0..text.size {
+    may_stand_for(
+      @letters[index],
+      text[index].letter,
+      is_first: text.size >= 2 and index == 0,
+      is_last: text.size >= 2 and index == text.size - 1,
+    )
+  }
+}
+
+spec fn may_stand_for(quoted: Letter, heard: Letter, is_first: Bool, is_last: Bool) -> Bool {
+  if quoted == heard { return true }
+  if not quoted.diacritics.is_empty() or not heard.diacritics.is_empty() { return false }
+
+  pair = (quoted.base, heard.base)
+  pair is ('ṃ', 'ṅ' | 'ñ' | 'ṇ' | 'n' | 'm') | ('ṅ' | 'ñ' | 'ṇ' | 'n' | 'm', 'ṃ')
+    or ((is_first or is_last) and pair is ('a' | 'ā' | 'e' | 'o', 'a' | 'ā' | 'e' | 'o'))
+    or (is_first and pair is ('i' | 'ī' | 'e', 'i' | 'ī' | 'e'))
+    or (is_first and pair is ('u' | 'ū' | 'o', 'u' | 'ū' | 'o'))
+    or (is_first and pair is ('ṛ' | 'r', 'ṛ' | 'r'))
+    or (is_last and pair is ('i' | 'ī' | 'y', 'i' | 'ī' | 'y'))
+    or (is_last and pair is ('u' | 'ū' | 'v', 'u' | 'ū' | 'v'))
+    or (is_last and pair is ('k' | 'g' | 'ṅ', 'k' | 'g' | 'ṅ'))
+    or (is_last and pair is ('t' | 'd' | 'c' | 'j' | 'l' | 'n', 't' | 'd' | 'c' | 'j' | 'l' | 'n'))
 }
 
 // One byte for a letter, to narrow a search. Letters that are alike have the same, as others may.

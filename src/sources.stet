@@ -1,5 +1,5 @@
 // A text that quotations are looked for in, and the search for them.
-part by_sound
+part by_sound, proofs/sources
 
 import extra/multi_search
 import ./letters { Spelled }
@@ -27,6 +27,21 @@ pub type Source {
 // Whether a passage is somewhere that a quotation's verse number allows, if it has one.
 pub spec fn Source.is_in_verse(self, passage: Passage, verse: VerseNumber?) -> Bool {
   verse is none or (passage.unit < @units.size and @units[passage.unit].number == verse)
+}
+
+// A passage has the quoted words, unless it's marked as found by sound. Then it has the sounds of
+// one of the tries.
+pub spec fn Source.is_match(
+  self,
+  passage: Passage,
+  phrases: [Phrase],
+  tries: [List<Sound>],
+) -> Bool {
+  if passage.is_by_sound {
+    passage.unit < @units.size and any wanted in tries { @has_sounds(passage, wanted) }
+  } else {
+    @has_words(passage, phrases)
+  }
 }
 
 // Whether a passage starts with the first phrase and ends with the last, and has the others in
@@ -58,38 +73,13 @@ spec fn Source.has_phrase_at(self, phrase: Phrase, unit: Int, at: Int) -> Bool {
 
 spec fn Source.is_place_of(self, place: Passage, phrase: Phrase) -> Bool {
   opaque
-  place.end == place.start + phrase.keys.size and @has_phrase_at(phrase, place.unit, place.start)
+  not place.is_by_sound
+    and place.end == place.start + phrase.keys.size
+    and @has_phrase_at(phrase, place.unit, place.start)
 }
 
 spec fn Source.are_places_of(self, places: [Passage], phrase: Phrase) -> Bool {
   are_in_order(places) and every place in places { @is_place_of(place, phrase) }
-}
-
-// Whether each link's places are in order, and are all in one unit.
-spec fn is_chain_in(chain: [Link], unit: Int) -> Bool {
-  every link in chain {
-    are_in_order(link.places)
-      and every place in link.places { place.unit == unit and place.start <= place.end }
-  }
-}
-
-// Whether the text from the start of `first` to `end` has a place of each link, in order.
-spec fn Source.leads_through(self, chain: [Link], first: Passage, end: Int) -> Bool {
-  last = chain.last() else return false
-  if chain.size == 1 { return last.places.has(first) and first.end == end }
-  any place in last.places {
-    place.end == end and any reached in first.start..=place.start {
-      @leads_through(chain[..chain.size - 1], first, reached)
-        and not (last.adjoins and @skips_to(place, reached))
-    }
-  }
-}
-
-spec fn Source.is_stretch(self, passage: Passage, chain: [Link]) -> Bool {
-  opening = chain.first() else return false
-  any first in opening.places {
-    passage == Passage { ..first, end: passage.end } and @leads_through(chain, first, passage.end)
-  }
 }
 
 spec fn are_in_order(places: [Passage]) -> Bool {
@@ -100,9 +90,10 @@ spec fn are_in_order(places: [Passage]) -> Bool {
   }
 }
 
-// Whether each phrase really is wherever the concordance says.
+// Whether each phrase and each sound really is wherever the concordance says.
 pub spec fn Source.bears_out(self, known: Concordance) -> Bool {
-  every phrase, places in known.places { @are_places_of(places, phrase) }
+  (every phrase, places in known.places { @are_places_of(places, phrase) })
+    and every sound, places in known.heard { @are_places_by_sound(places, sound) }
 }
 
 // `start` and `end` are offsets in the unit's text.
@@ -235,13 +226,13 @@ pub fn Source.find(
 ) -> List<Passage> {
   claim every passage in result { @is_in_verse(passage, quotation.verse) }
   claim if @bears_out(known) {
-    every passage in result {
-      passage.is_by_sound or @has_words(passage, quotation.phrases)
-    }
+    every passage in result { @is_match(passage, quotation.phrases, tries) }
   }
 
-  typed = quotation.phrases.map(phrase => known.link_for(phrase))
-  chains = [typed] + tries.map(each => each.map(sound => known.link_by_sound(sound)))
+  var chains: List<List<Link>> = [quotation.phrases.map(phrase => known.link_for(phrase))]
+  for wanted in tries { chains.push(wanted.map(sound => known.link_by_sound(sound))) }
+  prove if @bears_out(known) { @are_chains_for(chains, quotation.phrases, tries) }
+
   units = if quotation.verse is some(number) {
     copy @numbered(number)
   } else {
@@ -249,7 +240,20 @@ pub fn Source.find(
   }
 
   var found = List<Passage>()
-  for unit in units { found.append(@first_match(chains, unit)) }
+  for unit in units {
+    invariant if @bears_out(known) {
+      every passage in found { @is_match(passage, quotation.phrases, tries) }
+    }
+
+    passages = @first_match(chains, unit)
+    prove if @bears_out(known) {
+      every passage in passages { @is_match(passage, quotation.phrases, tries) }
+    } by {
+      stretches_match(self, passages, chains, quotation.phrases, tries)
+    }
+
+    found.append(passages)
+  }
 
   occurrence = quotation.occurrence else return found
   if occurrence <= found.size { [found[counting_order(found)[occurrence - 1]]] } else { [] }
@@ -257,8 +261,15 @@ pub fn Source.find(
 
 // The passages of the first chain that has any in this unit.
 fn Source.first_match(self, chains: [List<Link>], unit: Size) -> List<Passage> {
+  claim every passage in result { passage.unit == unit }
+  claim if every chain in chains { is_in_order(chain) } {
+    every passage in result {
+      any chain in chains { @is_stretch(passage, chain) }
+    }
+  }
+
   for chain in chains {
-    found = @stretches(chain.map(link => Link { ..link, places: within(link.places, unit) }), unit)
+    found = @stretches(chain, unit)
     if not found.is_empty() { return found }
   }
 
@@ -351,30 +362,29 @@ fn starting_from(passages: [Passage], offset: Size) -> [Passage] {
 }
 
 // Returns each stretch of a unit that runs from the first phrase to the last, with the others
-// between. `chain` has each phrase's places in that unit.
+// between.
 fn Source.stretches(self, chain: [Link], unit: Size) -> List<Passage> {
   claim every passage in result { passage.unit == unit }
-  claim if is_chain_in(chain, unit) {
+  claim if is_in_order(chain) {
     every passage in result { @is_stretch(passage, chain) }
   }
 
+  places = chain.map(link => within(link.places, unit))
   var found = List<Passage>()
-  for first in chain[0].places {
-    invariant if is_chain_in(chain, unit) {
+  for first in places[0] {
+    invariant if is_in_order(chain) {
       every passage in found { @is_stretch(passage, chain) }
     }
 
     // The places of the latest phrase that can be reached from this start.
     var reached: List<Passage> = [first]
     for index in 1..chain.size {
-      invariant if is_chain_in(chain, unit) {
-        every place in reached {
-          first.start <= place.end and @leads_through(chain[..index], first, place.end)
-        }
+      invariant if is_in_order(chain) {
+        every place in reached { @leads_through(chain[..index], first, place.end) }
       }
 
       earliest = reached.first() else break
-      later = starting_from(chain[index].places, earliest.end)
+      later = starting_from(places[index], earliest.end)
       reached = if chain[index].adjoins { @adjoining(reached, later) } else { copy later }
     }
 

@@ -20,7 +20,7 @@ pub type Study {
   claim @works.size > 0 and are_verses(@works[base_work].source.units, @verses)
   // What is searched as a commentary is its explanations, each under a number that is certain.
   claim every work in 1..@works.size { are_explanations(@works, work, @notes) }
-  claim every note in @notes { is_faithful(@works, note.comment, note.outcome) }
+  claim every note in @notes { is_faithful(@works, @sandhi, note.comment, note.outcome) }
 
 pub spec fn are_verses(units: [Unit], verses: [Verse]) -> Bool {
   units.size == verses.size and every index, unit in units {
@@ -125,7 +125,7 @@ fn Study.locate(self, take comments: List<Comment>) -> List<Note> {
   claim result.size == comments.size
     and every index in 0..comments.size { result[index].comment == comments[index] }
   claim every note in result { note.work == @works.size }
-  claim every note in result { is_faithful(@works, note.comment, note.outcome) }
+  claim every note in result { is_faithful(@works, @sandhi, note.comment, note.outcome) }
 
   // A comment is attached or tied whenever the search finds it, and only where it was found.
   claim every note in result {
@@ -180,22 +180,35 @@ spec fn reflects(outcome: Outcome, search: Search) -> Bool {
 }
 
 // A comment is only attached to, or offered, a passage that has the words that it quotes, in the
-// file that it names. If it gives a verse number, the passage is in that verse.
-spec fn is_faithful(works: [Work], comment: Comment, outcome: Outcome) -> Bool {
+// file that it names. With `sandhi`, a passage that is marked as found by sound has their sounds
+// instead. If the comment gives a verse number, the passage is in that verse.
+spec fn is_faithful(works: [Work], sandhi: Bool, comment: Comment, outcome: Outcome) -> Bool {
   :quoted(quotation) = comment.opening else return outcome is :unreadable(_)
   match outcome {
-    :attached(work, passage) => is_allowed(works, work, passage, quotation)
+    :attached(work, passage) => is_allowed(works, sandhi, work, passage, quotation)
     :tied(work, choices) => every choice in choices {
-      is_allowed(works, work, choice.passage, quotation)
+      is_allowed(works, sandhi, work, choice.passage, quotation)
     }
     :not_found(_, _) | :no_such_verse(_) | :no_such_work(_) | :unreadable(_) => true
   }
 }
 
-spec fn is_allowed(works: [Work], work: Size, passage: Passage, quotation: Quotation) -> Bool {
+spec fn is_allowed(
+  works: [Work],
+  sandhi: Bool,
+  work: Size,
+  passage: Passage,
+  quotation: Quotation,
+) -> Bool {
   work < works.size
     and works[work].source.is_in_verse(passage, quotation.verse)
-    and (passage.is_by_sound or works[work].source.has_words(passage, quotation.phrases))
+    and (if passage.is_by_sound {
+      sandhi
+        and sounds.tries(quotation.phrases) returns _
+        and works[work].source.is_match(passage, quotation.phrases, sounds.tries(quotation.phrases))
+    } else {
+      works[work].source.has_words(passage, quotation.phrases)
+    })
     and if quotation.work_name() is some(name) {
       quotations.name_key(works[work].name) == quotations.name_key(name)
     } else {
@@ -207,8 +220,8 @@ spec fn bear_out(works: [Work], known: [Concordance]) -> Bool {
   known.size == works.size and every index, work in works { work.source.bears_out(known[index]) }
 }
 
-spec fn is_limited(works: [Work], search: Search, quotation: Quotation) -> Bool {
-  every passage in search.passages { is_allowed(works, search.work, passage, quotation) }
+spec fn is_limited(works: [Work], sandhi: Bool, search: Search, quotation: Quotation) -> Bool {
+  every passage in search.passages { is_allowed(works, sandhi, search.work, passage, quotation) }
 }
 
 fn Study.quoted_work(self, quotation: Quotation) -> Size? {
@@ -242,7 +255,8 @@ fn Study.search_all(self, comments: [Comment], known: [Concordance]) -> List<Fro
   proved require bear_out(@works, known)
   claim result.size == comments.size and every index in 0..comments.size {
     if comments[index].opening is :quoted(quotation) {
-      is_limited(@works, result[index], quotation) and result[index] == @search(quotation, known)
+      is_limited(@works, @sandhi, result[index], quotation)
+        and result[index] == @search(quotation, known)
     } else {
       result[index].passages.is_empty()
     }
@@ -251,7 +265,7 @@ fn Study.search_all(self, comments: [Comment], known: [Concordance]) -> List<Fro
   var done = Map<Quotation, Frozen<Search>>(), searches = List<Frozen<Search>>()
   for comment in comments {
     invariant every quotation, search in done {
-      is_limited(@works, search, quotation) and search == @search(quotation, known)
+      is_limited(@works, @sandhi, search, quotation) and search == @search(quotation, known)
     }
 
     searches.push(match comment.opening {
@@ -266,7 +280,7 @@ fn Study.search_all(self, comments: [Comment], known: [Concordance]) -> List<Fro
 
 fn Study.search(self, quotation: Quotation, known: [Concordance]) -> Search {
   proved require bear_out(@works, known)
-  claim is_limited(@works, result, quotation)
+  claim is_limited(@works, @sandhi, result, quotation)
 
   // Nothing that is found in the quoted work is left out.
   claim if @quoted_work(quotation) is some(work) {

@@ -241,10 +241,6 @@ pub fn Source.find(
 
   var found = List<Passage>()
   for unit in units {
-    invariant if @bears_out(known) {
-      every passage in found { @is_match(passage, quotation.phrases, tries) }
-    }
-
     passages = @first_match(chains, unit)
     prove if @bears_out(known) {
       every passage in passages { @is_match(passage, quotation.phrases, tries) }

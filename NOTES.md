@@ -40,7 +40,7 @@
 - Comments are printed after their verse's last line, in the order of their passages, with the longer first, and then in the order of the files.
 - An attached comment is headed by the passage as the source spells it, in place of the typed quotation, unless it was found by sound and so has both. A passage of over 30 words is shown by its first and last 15.
 - Added lines end with LF. If the base text's last line has no ending and anything follows it, an LF is added.
-- By sound, `ॐ` is `oṃ`, a candrabindu is `m̐`, `ळ` is `ḷ`, `ऎ ऒ ऍ ऑ` are `ĕ ŏ ê ô`, and a Devanagari digit is its ASCII one. A nukta or a Vedic accent is a diacritic of its letter. Other scripts are compared character by character.
+- By sound, `ॐ` is `oṃ`, a candrabindu is `m̐`, `ळ ऩ ऱ ऴ` are `ḷ ṉ ṟ ḻ`, `ऎ ऒ ऍ ऑ` are `ĕ ŏ ê ô`, and a Devanagari digit is its ASCII one. Any other nukta or a Vedic accent is a diacritic of its letter. Other scripts are compared character by character.
 - By sound, `ʼ` is an avagraha too. A word that has no letters, such as an avagraha by itself, isn't a word, in the quotation or in the text.
 - The groups and the nasals aren't chained. A last `t` matches `n`, and `n` matches `ṃ`, but `t` doesn't match `ṃ`.
 - The closing `iti` is the last letters of the last phrase, even if they're part of a word, as in `samiti`, or a cut or a gap follows them.

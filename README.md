@@ -5,7 +5,7 @@
     stet build
     tmp/main example/sutra.txt example/bhashya.txt example/tika.txt > tmp/edition.txt
 
-Name the base text first, and then the commentaries, earliest first. They are only read. They must be UTF-8, with lines that end with LF or CR LF, so a file is refused if a CR has visible text after it on its line. The exit code is 0 if the edition was printed, even with unplaced comments, 2 if the arguments or a file couldn't be used, and 3 if the output couldn't be written.
+Name the base text first, and then the commentaries, earliest first. Add `--sandhi` to find quotations by sound too. The files are only read. They must be UTF-8, with lines that end with LF or CR LF, so a file is refused if a CR has visible text after it on its line. The exit code is 0 if the edition was printed, even with unplaced comments, 2 if the arguments or a file couldn't be used, and 3 if the output couldn't be written.
 
 In that example, bhashya.txt comments on the base text:
 
@@ -90,10 +90,39 @@ A quotation is from the base text, unless it names a file, or a line above it do
 
 Diacritics have to match. Case, punctuation and line breaks don't. So take care with Harvard-Kyoto or ITRANS, where a capital is another letter: `[[kAla]]` matches `kala` too, and may be attached to it.
 
+## Finding quotations by sound
+A commentator writes `निसर्गादिति` or `adhigamāt` where the text has `तन्निसर्गादधिगमाद्वा`. With `--sandhi`, each verse or explanation that a quotation may be in gets three tries, and the first that matches there gives its locations there:
+1. As typed.
+2. By sound.
+3. By sound, without the quotation's closing `iti`, `ityādi` or `ityādinā`. After `e` or `ī`, that's `ti`, `tyādi` or `tyādinā`, so `ceti` leaves `ce`. That phrase must keep at least two letters.
+
+By sound:
+- Devanagari is read as IAST, in both quotation and text. Each IAST character, with its diacritics, is one letter, so `ai` and `kh` are two.
+- Spaces, hyphens, line breaks, other punctuation and the avagraha are ignored. A match may start or end inside a word.
+- `ṁ` is `ṃ`, which matches any nasal (`ṅ ñ ṇ n m ṃ`), whichever side has it.
+- A phrase is a run of quoted words between gaps or cuts. Phrases match in order without overlapping, and only a `...` skips a whole word of the text.
+- A phrase of three letters or more loses one final `ḥ`, `s`, `r`, `m` or `ṃ`. In the third try, that's after `iti` has gone.
+- If it then has two letters or more, its first and last letters also match any that share a group with them:
+
+| Letter | Groups |
+|-|-|
+| first | `aāeo`, `iīe`, `uūo`, `ṛr` |
+| last | `aāeo`, `iīy`, `uūv`, `kgṅ`, `tdcjln` |
+
+Every other letter must match, so `kala` still isn't `kāla`. Sandhi inside a phrase isn't undone, so `jīvaḥ ajīvaḥ` isn't in `jīvājīvāḥ`.
+
+**A short or mistyped quotation may be found inside another word.** `ca` is in `vacana`, and the third try finds `samiti` in `sadā`. So check each heading that has a `≈`, which is followed by the quotation as it was typed:
+
+    ┌ «तन्निसर्गादधिगमाद्वा» ≈ [[अधिगमात्]] — bhashya, line 5
+
+The order has no preference for any try, so the option can also move a comment that was attached without it, or leave it in a tie. A verse number narrows that down.
+
+In a tie, the line of a location that was found by sound ends with `≈`. The lines are in the text's order, but `#` counts all the locations found as typed first, so the option doesn't renumber those. The summary says how many comments were attached by sound, as in `5 comments: 4 attached (3 by sound), 1 unplaced`.
+
 ## How a location is chosen
 A quotation that matches in one place is attached there. If it matches in several, the order of the file decides. A reading is one way to locate all of its comments, and the best readings leave the fewest out of order, first by verse and then by word. If those all agree about a comment, it's attached. If not, every location that they give it is reported.
 
-The two counts are taken separately, so a comment that is out of order by verse can still be in order by word. Words are only compared among comments that quote the same file.
+The two counts are taken separately, so a comment that is out of order by verse can still be in order by word. That goes by where the matched letters are, even inside one word. Words are only compared among comments that quote the same file.
 
 A long file that is far out of order can have too many readings to weigh. After a few seconds' work, the program then uses only the order of the verses for that file. It reports more ties, and each of them says that its locations were only compared by verse. It still doesn't guess.
 
@@ -106,11 +135,14 @@ These are proved for every input. They cover runs that end with exit code 0. Tha
 | Every comment appears once | All of a commentary is in its comments, in order and once each, apart from blanks between them and `on:` lines. Each comment has exactly one entry. The entry has every line of the explanation that isn't blank, or of the whole comment if it's unplaced. | Where one comment ends and the next begins, and which lines are `on:` lines that count. The headings, and that an entry has its lines in order and once each. |
 | A verse number limits the search | A comment that gives one is only attached to, or offered, text under that number, and is printed after such a verse or after the whole text. A comment passes a number on to its remarks only if it's attached there, all of its tied locations have it, or it has no location and gives that number. | Finding the marks and reading their numbers, and splitting the base text into verses. So it's only tested that no location spans a mark, and that an unread mark gives no number. |
 | Nothing is guessed | After a first pass by verse alone, every location in any best reading is kept. A comment is attached only if one is left, and if several are, each has its line in the entry. The search by word order is allowed at least a billion steps. | The first pass, which verses a comment could be in, and how steps are counted. That a tie has no more than the best locations, and says if they were only compared by verse. What each of its lines says, and that typing its `@` settles the tie. |
-| The passage has the quoted words | A location is in the file that the comment names, and has its phrases in order, with words skipped only at a `...`. They're whole words unless they're marked as cut, and no cut drops a letter's diacritic. They all start in the same verse or explanation. | Reading the quotation and the file's name. Indexing the words of the text without their case or punctuation, and which marks are diacritics. That the search finds every match, and counts `#` rightly. |
+| The passage has the quoted words | A location is in the file that the comment names. Unless it was found by sound, it has the phrases in order, with words skipped only at a `...`. They're whole words unless they're marked as cut, and no cut drops a letter's diacritic. They all start in the same verse or explanation. | Reading the quotation and the file's name. Indexing the words of the text without their case or punctuation, and which marks are diacritics. That the search finds every match, and counts `#` rightly. |
+| What is found by sound is marked | Without `--sandhi`, no location is found by sound. One that is has the letters of the second or third try's phrases in order, all in one verse or explanation, with words skipped only at a `...`. Letters differ only as the nasals and the groups allow. Its entry has a `≈`, or in a tie its line ends with one. | Reading the letters and telling which word each is in, and dropping a final letter or an `iti`. That the search finds every match, and uses just the first try that has one. Where the `≈` is in a heading, the quotation after it, and the summary. |
 | A remark is beneath its comment | It comes after the comment whose explanation it quotes, one level further in. Only other remarks that are further in come between them. | Drawing the margin for that level. |
 
 Two rules are checked on every run, which panics if they fail: the order never rules out all of a comment's locations, and the string searcher reports its matches in order. Given the first, it's proved that a quotation that the search found is never reported as missing.
 
-src/rule_of_order.stet says exactly what a best reading is. The search for quotations, the first pass and the rule of order as a whole are each tested against a slow model that tries everything. Generated files check the rules in NOTES.md on the printed text. The marks, the `on:` lines and the refusal of a CR are each tested on generated files too. test/large.sh runs 20,000 verses, test/long.sh a commentary of 6 MB, and test/tangled.sh commentaries that are in no order.
+src/rule_of_order.stet says exactly what a best reading is. The search for quotations, as typed and by sound, the first pass and the rule of order as a whole are each tested against a slow model that tries everything. Generated files check the rules in NOTES.md on the printed text. The marks, the `on:` lines and the refusal of a CR are each tested on generated files too. test/large.sh runs 20,000 verses, test/sandhi.sh 1,000 verses with 6,000 comments by sound, test/long.sh a commentary of 6 MB, and test/tangled.sh commentaries that are in no order.
 
 Time and memory grow with the number of matches. 100,000 comments (7 MB) that quote single words, with no verse numbers, took 9 seconds and 660 MB. A bad case, of 10,000 unnumbered comments that each match all of 10,000 verses, took 17 seconds and 8 GB. A remark on an unplaced comment costs as much as a match in every verse that the comment could be in. So 12,000 remarks on a commentary that was all unplaced, with 5,000 verses, took 9 seconds and 5 GB.
+
+With `--sandhi`, 1,000 verses and 3,000 comments took under a second, and under 3 seconds with 3,000 remarks on 2.5 MB of explanations. But a quotation of one or two letters matches almost everywhere, and needs a verse number or longer neighbors. When all 3,000 remarks were like `[[ceti]]`, with no numbers, the run took 40 seconds and 12 GB, and listed 4 GB of ties. When most were like `[[sa ... ca]]`, it was stopped after 100 seconds, at 22 GB.

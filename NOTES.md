@@ -1,10 +1,10 @@
 # Notes
 
 ## Open questions
-- Should an `iti` that is a phrase of its own be dropped, as in `[[tattva॰ iti]]` or `[[tan ... iti]]`? The ticket says that the phrase must keep two letters, so today these get no third try.
+- Should `--width` wrap the base text too? The ticket speaks of long lines, but doesn't name the base text, and SPEC.md says that it's reproduced exactly. So today it's never wrapped, and a long line of it runs off the page.
 
 ## Rules that must always hold
-1. The base text comes out exactly as it was typed, byte for byte, with every diacritic and every mark.
+1. The base text comes out exactly as it was typed, byte for byte, with every diacritic and every mark, whatever the width.
 2. Every comment appears once, either attached or in the unplaced list. Apart from the `on:` lines that count, a commentary's every word is in exactly one comment.
 3. A comment that gives a verse number is never attached to, or offered, a place in any other verse.
 4. The program never guesses. If several locations are equally good, the comment is left unplaced and all of them are reported.
@@ -12,6 +12,8 @@
 6. A remark on another comment is printed beneath that comment, wherever that one is.
 7. No location spans a mark, read or unread, and an unread mark never gives a verse a number.
 8. Without `--sandhi`, nothing is found by sound, and the summary doesn't mention it. With it, all of these rules hold for what is found by sound too.
+9. Wrapping never loses, splits or reorders a word, and without `--width` nothing is wrapped.
+10. The width never changes where a comment is placed, or the summary.
 
 ## Other rules
 - A file is known by its name without the folder or the extension, in either case. Two files with one name are refused, and so are two like `tika` and `tika 2`, since `@ tika 2` could mean either. A number alone after an `@` is always a verse, so a file called `2.txt` needs `on: 2`, or a verse after its name.
@@ -44,4 +46,10 @@
 - By sound, `ʼ` is an avagraha too. A word that has no letters, such as an avagraha by itself, isn't a word, in the quotation or in the text.
 - The groups and the nasals aren't chained. A last `t` matches `n`, and `n` matches `ṃ`, but `t` doesn't match `ṃ`.
 - The closing `iti` is the last letters of the last phrase, even if they're part of a word, as in `samiti`, or a cut or a gap follows them.
+- A closing `iti`, `ityādi` or `ityādinā` that is a phrase of its own is left out of the third try, with the gap or cut before it, if the phrase before has at least two letters. That phrase may then lose its final, but keeps any `iti` of its own, so `[[ceti ... iti]]` is tried as `ceti`.
 - For the order, a passage that is found by sound is just its matched letters, so it leaves out a final letter that was dropped. A virama goes with its consonant, and an avagraha at a word's edge with the letter beside it.
+- For the width, every Unicode character counts as one, even a tab or an invisible one.
+- For wrapping, a tab or a no-break space is part of a word. So it's never dropped, and isn't repeated as an indent.
+- Spaces that end a typed line aren't at a break, so they're kept even if they run over, and they don't move its last word down.
+- A danda stays with the word before it, even if the two run over. A line may break after one, as in `॥ 3 ॥`.
+- If a margin and an indent leave no room, each line still has them both, and one word.

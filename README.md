@@ -94,7 +94,7 @@ Diacritics have to match. Case, punctuation and line breaks don't. So take care 
 A commentator writes `निसर्गादिति` or `adhigamāt` where the text has `तन्निसर्गादधिगमाद्वा`. With `--sandhi`, each verse or explanation that a quotation may be in gets three tries, and the first that matches there gives its locations there:
 1. As typed.
 2. By sound.
-3. By sound, without the quotation's closing `iti`, `ityādi` or `ityādinā`. After `e` or `ī`, that's `ti`, `tyādi` or `tyādinā`, so `ceti` leaves `ce`. That phrase must keep at least two letters.
+3. By sound, without the quotation's closing `iti`, `ityādi` or `ityādinā`. After `e` or `ī`, that's `ti`, `tyādi` or `tyādinā`, so `ceti` leaves `ce`. That phrase must keep at least two letters. If the closing word is a phrase of its own, it's left out with the gap or cut before it, so long as the phrase before has at least two letters. So `[[tattva॰ iti]]` is tried as `tattva`.
 
 By sound:
 - Devanagari is read as IAST, in both quotation and text. Each IAST character, with its diacritics, is one letter, so `ai` and `kh` are two.

@@ -724,3 +724,46 @@ test "a heading has the quotation as typed, but with each run of spaces as one" 
       == "1 jīvo\n  ┌ «jīvo» ≈ [[ Jīvah\u{323}, @sutra १ ]] — bhashya, line 1\n  │ [[x]]\n"
   })
 }
+
+test "an iti after a gap or a cut is dropped" with scenarios {
+  base = """
+    तत्त्वार्थश्रद्धानं सम्यग्दर्शनम् ॥ २ ॥
+    तन्निसर्गादधिगमाद्वा ॥ ३ ॥
+    जीवाजीवास्रवबन्धसंवरनिर्जरामोक्षास्तत्त्वम् ॥ ४ ॥
+
+    """
+  comments = """
+    [[तत्त्वार्थ॰ इति]] One.
+    [[nisargāt ... iti]] Two.
+    [[jīvājīva- ityādi]] Three.
+    [[v- iti]] Four.
+    [[iti]] Five.
+
+    """
+  with_tool(() => {
+    run = run_on([base, comments], "--sandhi")
+    expect run.stderr == "beside: 5 comments: 3 attached (3 by sound), 2 unplaced\n"
+    expect run.exit_code == 0 and run.stdout == """
+      तत्त्वार्थश्रद्धानं सम्यग्दर्शनम् ॥ २ ॥
+        ┌ «तत्त्वार्थश्रद्धानं» ≈ [[तत्त्वार्थ॰ इति]] — bhashya, line 1
+        │ One.
+      तन्निसर्गादधिगमाद्वा ॥ ३ ॥
+        ┌ «तन्निसर्गादधिगमाद्वा» ≈ [[nisargāt ... iti]] — bhashya, line 2
+        │ Two.
+      जीवाजीवास्रवबन्धसंवरनिर्जरामोक्षास्तत्त्वम् ॥ ४ ॥
+        ┌ «जीवाजीवास्रवबन्धसंवरनिर्जरामोक्षास्तत्त्वम्» ≈ [[jīvājīva- ityādi]] — bhashya, line 3
+        │ Three.
+
+      ══ Unplaced comments ══
+
+        ┌ Unplaced — bhashya, line 4
+        ├ The quotation isn't in sutra.
+        │ [[v- iti]] Four.
+
+        ┌ Unplaced — bhashya, line 5
+        ├ The quotation isn't in sutra.
+        │ [[iti]] Five.
+
+      """
+  })
+}

@@ -8,13 +8,16 @@ pub data Sound {
   adjoins: Bool = false,  // No gap comes before it, so no word may be skipped to reach it.
 } where not letters.is_empty()
 
-// What to look for in the tries by sound, in order. Each has a sound for each phrase.
+// What to look for in the tries by sound, in order. Each has a sound for each phrase that it keeps.
 pub fn tries(phrases: [Phrase]) -> List<List<Sound>> {
   whole = sounds_of(phrases)
   last = whole.last() else return []
+  earlier = whole[..whole.size - 1]
   var all: List<List<Sound>> = [whole]
   if without_iti(last.letters) is some(kept) {
-    all.push(whole[..whole.size - 1] + [Sound { ..last, letters: kept }])
+    all.push(earlier + [Sound { ..last, letters: kept }])
+  } else if is_iti(last.letters) and earlier.last() is some(before) and before.letters.size >= 2 {
+    all.push(earlier)
   }
 
   all.map(sounds => sounds.map(sound => Sound { ..sound, letters: without_final(sound.letters) }))
@@ -37,6 +40,8 @@ fn sounds_of(phrases: [Phrase]) -> List<Sound> {
 
 // The closing words, without the i that an e or an ī takes in.
 const closings: List<Text> = ["ti", "tyādi", "tyādinā"]
+
+fn is_iti(quoted: [Letter]) -> Bool { closings.any(each => quoted == plain("i{each}")) }
 
 fn without_iti(quoted: [Letter]) -> [Letter]? {
   closing = try closings.first_where(each => quoted.ends_with(plain(each)))

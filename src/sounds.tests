@@ -42,9 +42,22 @@ test "the third try is without the closing iti, and then the final" {
 }
 
 test "there's no third try without an iti, or if it would leave under two letters" {
-  quoted = each("bhavati", "ti", "iti", "eti", "aiti", "jīva … iti", "tadititi … ca", "tadiṭi")
+  quoted = each("bhavati", "ti", "iti", "eti", "aiti", "v … iti", "tadititi … ca", "tadiṭi")
   expect tried(quoted) == [quoted]
-  expect tried("tadityādiḥ") == ["tadityādi"] and tried("jīva- iti") == ["jīva + iti"]
+  expect tried("tadityādiḥ") == ["tadityādi"] and tried("v- iti") == ["v + iti"]
+}
+
+test "an iti that is a phrase of its own is left out of the third try, with its gap or cut" {
+  iti = each("iti", "ityādi", "ityādinā")
+  expect tried(each("ca … {iti}", "ca … ऽ … {iti} …")) == ["ca … {iti}", "ca"]
+  expect tried(each("ca- {iti}", "ca -{iti}-")) == ["ca + {iti}", "ca"]
+  expect tried("a … jīvaḥ॰ {iti}") == ["a … jīva + {iti}", "a … jīva"]
+  expect tried("ceti … {iti}") == ["ceti … {iti}", "ceti"]
+}
+
+test "no other phrase is left out, and nor is an iti after a phrase of one letter" {
+  quoted = each("ca … ti", "ca … eti", "ca … īti", "ca … aiti", "ca … iti … ca", "jīva … r̥ … iti")
+  expect tried(quoted) == [quoted]
 }
 
 test "an avagraha by itself is no phrase" {

@@ -303,6 +303,12 @@ fn model_tries(runs: [Run]) -> List<List<ModelPhrase>> {
     }
   }
 
+  if ["iti", "ityādi", "ityādinā"].has(last)
+      and phrases.get(phrases.size - 2) is some((before, _))
+      and before.char_count() >= 2 {
+    all.push(phrases[..phrases.size - 1])
+  }
+
   all.map(each => each.map(((text, gap)) => {
     var chars = text.char_list()
     if chars.size >= 3 and "ḥsrmṃ".chars.has(chars[chars.size - 1]) { _ = chars.pop() }

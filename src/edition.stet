@@ -4,18 +4,20 @@ part proofs/edition
 
 import unicode
 import ./commentary { Comment }
+import ./margins { Width, drawn }
 import ./narrowing { Basis }
 import ./quotations { Quotation }
 import ./study { Choice, Note, Study, Work, base_work, is_under }
 import ./weaving { Piece, Slot }
 
-pub fn write(study: Study) -> List<u8> {
+// The width only fits the entries to the page. The base text is never wrapped.
+pub fn write(study: Study, width: Width? = none) -> List<u8> {
   // The edition is the pieces of the layout, with nothing changed or left out.
   claim result
-    == weaving.printed(layout(study, slots_for(study)), entries_for(study, slots_for(study)))
+    == weaving.printed(layout(study, slots_for(study)), entries_for(study, slots_for(study), width))
 
   slots = slots_for(study)
-  entries = entries_for(study, slots)
+  entries = entries_for(study, slots, width)
   layout(study, slots).flat_map(piece => match piece {
     :base(bytes) => bytes
     :note(index) => entries[index].bytes
@@ -104,12 +106,12 @@ spec fn follows_its_verse(study: Study, index: Int, offset: Int) -> Bool {
   offset == verse.line_end and (quotation.verse is none or quotation.verse == verse.number)
 }
 
-fn entries_for(study: Study, slots: [Slot]) -> List<Text> {
+fn entries_for(study: Study, slots: [Slot], width: Width?) -> List<Text> {
   claim result.size == slots.size and every index, slot in slots {
-    result[index].ends_with(entry(study, study.notes[slot.note], slot.depth))
+    result[index].ends_with(entry(study, study.notes[slot.note], slot.depth, width))
   }
 
-  var entries = slots.map(slot => entry(study, study.notes[slot.note], slot.depth))
+  var entries = slots.map(slot => entry(study, study.notes[slot.note], slot.depth, width))
   if study.notes.find_where(note => note.outcome is not :attached(_, _)) is some(first) {
     entries[first].insert(0, "\n══ Unplaced comments ══\n")
   }
@@ -150,42 +152,53 @@ fn slots_for(study: Study) -> List<Slot> {
   slots
 }
 
-fn entry(study: Study, note: Note, depth: Size) -> Text {
+fn entry(study: Study, note: Note, depth: Size, width: Width?) -> Text {
   // Every location of a tie is printed.
   claim if note.outcome is :tied(work, choices) {
-    every choice in choices { result.contains(choice_line(study.works[work], choice)) }
+    every choice in choices {
+      result.contains(drawn("", :reason, choice_line(study.works[work], choice), width))
+    }
   }
 
   // So is every line of the comment. One that is attached is headed by its passage instead of its
   // quotation.
-  claim has_lines(
-    result,
-    if note.outcome is :attached(_, _) { note.comment.explanation } else { note.comment.typed },
-  )
+  claim if note.outcome is :attached(_, _) {
+    has_lines(result, note.comment.explanation, "  │".repeat(depth), width)
+  } else {
+    has_lines(result, note.comment.typed, "", width)
+  }
 
+  claim if note.outcome is :attached(_, _) {
+    result.starts_with(drawn("  │".repeat(depth), :heading, heading(study, note), width))
+  }
+
+  if note.outcome is :attached(_, _) {
+    margin = "  │".repeat(depth)
+    return drawn(margin, :heading, heading(study, note), width)
+      + indented(note.comment.explanation, margin, width)
+  }
+
+  var text = "\n{drawn("", :heading, heading(study, note), width)}"
+  lines = reason(study, note)
+  for done, line in lines {
+    invariant every each in lines[..done] { text.contains(drawn("", :reason, each, width)) }
+
+    text.add(drawn("", :reason, line, width))
+  }
+
+  text + indented(note.comment.typed, "", width)
+}
+
+fn heading(study: Study, note: Note) -> Text {
   // A passage that was found by sound is followed by ≈ and the quotation.
   claim if note.outcome is :attached(_, passage) and passage.is_by_sound {
     result.contains(likeness(note.comment))
   }
 
   credit = "{study.works[note.work].name}, line {note.comment.line}"
-  if note.outcome is :attached(work, passage) {
-    margin = "  │".repeat(depth)
-    excerpt = study.works[work].source.excerpt(passage)
-    mark = if passage.is_by_sound { likeness(note.comment) } else { "" }
-    heading = "{margin}  ┌ «{excerpt}»{mark} — {credit}\n"
-    return heading + indented(note.comment.explanation, margin)
-  }
-
-  var text = "\n  ┌ Unplaced — {credit}\n"
-  lines = reason(study, note)
-  for done, line in lines {
-    invariant every each in lines[..done] { text.contains(each) }
-
-    text.add("  ├ {line}\n")
-  }
-
-  text + indented(note.comment.typed, "")
+  :attached(work, passage) = note.outcome else return "Unplaced — {credit}"
+  mark = if passage.is_by_sound { likeness(note.comment) } else { "" }
+  "«{study.works[work].source.excerpt(passage)}»{mark} — {credit}"
 }
 
 fn likeness(comment: Comment) -> Text {
@@ -194,17 +207,19 @@ fn likeness(comment: Comment) -> Text {
   " ≈ {comment.typed_quotation()}"
 }
 
-spec fn has_lines(printed: Str, text: Str) -> Bool {
-  every line in text.lines() { unicode.trim(line).is_empty() or printed.contains(line) }
+spec fn has_lines(printed: Str, text: Str, margin: Str, width: Width?) -> Bool {
+  every line in text.lines() {
+    unicode.trim(line).is_empty() or printed.contains(drawn(margin, :comment, line, width))
+  }
 }
 
-fn indented(text: Str, margin: Str) -> Text {
-  claim has_lines(result, text)
+fn indented(text: Str, margin: Str, width: Width?) -> Text {
+  claim has_lines(result, text, margin, width)
 
   var lines = ""
   for line in text.lines() {
-    lines.add(if unicode.trim(line).is_empty() { "{margin}  │\n" } else { "{margin}  │ {line}\n" })
-    prove unicode.trim(line).is_empty() or appears_at(lines, line, lines.size - line.size - 1)
+    is_blank = unicode.trim(line).is_empty()
+    lines.add(if is_blank { "{margin}  │\n" } else { drawn(margin, :comment, line, width) })
   }
 
   lines

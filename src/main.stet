@@ -4,6 +4,7 @@ import io
 import system
 import ./commentary
 import ./edition
+import ./margins { Width }
 import ./quotations
 import ./study { Study, base_work }
 import ./words
@@ -14,11 +15,14 @@ data Options {
   text: cli.File,              // the base text
   commentaries: Commentaries,  // the commentaries, earliest first
   sandhi: Bool,                // also find quotations by sound, and mark those with ≈
+  width: Width?,               // wrap the comments to fit a page of N characters, 30 or more
 }
 
 type Commentaries = List<cli.File> where it.size > 0
 
-Options is cli.Cli { text as "TEXT", commentaries as "COMMENTARY" }
+Options is cli.Cli {
+  text as "TEXT", commentaries as "COMMENTARY", width as "--width N"
+}
 
 type Document { name: Text, text: Text }
 type NameClash = same(name: Text) | alike(name: Text, other: Text)
@@ -88,10 +92,10 @@ fn study_of(documents: [Document], sandhi: Bool) -> Study {
   study
 }
 
-fn print_edition(study: Study) {
-  claim if succeeds { io.printed() == edition.write(study) }
+fn print_edition(study: Study, width: Width?) {
+  claim if succeeds { io.printed() == edition.write(study, width) }
 
-  io.with_stdout(print => print(edition.write(study)))
+  io.with_stdout(print => print(edition.write(study, width)))
 }
 
 fn summary(study: Study) -> Text {
@@ -114,12 +118,12 @@ fn report(exit_code: u8, message: Str) -> u8 {
 
 fn main() -> u8 {
   // The edition is made from the text that was read from TEXT.
-  claim before print_edition(study) {
+  claim before print_edition(study, _) {
     any cli.read<Options>(_, _, _, _, _) returned options { was_read(options.text, study.base) }
   }
 
   // Nothing is looked for by sound unless that was asked for.
-  claim before print_edition(study) {
+  claim before print_edition(study, _) {
     any cli.read<Options>(_, _, _, _, _) returned options { study.sandhi == options.sandhi }
   }
 
@@ -130,7 +134,7 @@ fn main() -> u8 {
     }
   }
 
-  claim before print_edition(study) {
+  claim before print_edition(study, _) {
     any read_documents(_) returned documents {
       study.notes.map(note => note.comment)
         == documents[1..].flat_map(document => commentary.parse(document.text, names_of(documents)))
@@ -159,7 +163,9 @@ fn main() -> u8 {
   }
 
   study = study_of(documents, options.sandhi)
-  print_edition(study) catch e { return report(3, "the edition is incomplete: {e.text()}") }
+  print_edition(study, options.width) catch e {
+    return report(3, "the edition is incomplete: {e.text()}")
+  }
 
   if unread_warning(study) is some(warning) { _ = report(0, warning) }
   report(0, summary(study))

@@ -3,14 +3,14 @@ import ./commentary
 import ./samples
 
 // The files are named a, b, c and so on, starting with the base text.
-fn edition_of(files: [Str], sandhi: Bool = false) -> Text {
+fn edition_of(files: [Str], sandhi: Bool = false, width: Width? = none) -> Text {
   names = ["a", "b", "c", "d"]
   var study = Study(names[0], files[0], sandhi)
   for index in 1..files.size {
     study.add_commentary(names[index], commentary.parse(files[index]))
   }
 
-  write(study).into_text() else panic("the edition isn't UTF-8")
+  write(study, width).into_text() else panic("the edition isn't UTF-8")
 }
 
 test "comments from every commentary are beneath their verse, in the order of their passages" {
@@ -222,4 +222,57 @@ test "a location has a ≈ just when it lacks the words as typed, and only with 
       expect is_marked != has_as_typed(between(line, "«", "»"), sample.quoted)
     }
   }
+}
+
+// Parts a printed line into its margin, with any indent, and the rest.
+fn split_margin(line: Str) -> (Str, Str) {
+  unicode.split_prefix_where(line, c => c is ' ' | '│' | '┌' | '├' | '┆')
+}
+
+type Chars = Size where 30 <= it <= 50
+
+test "a wrapped edition is the plain one, with each long line of an entry cut at its spaces" (
+  seed: u64,
+  sandhi: Bool,
+  chars: Chars,
+) {
+  var rng = random.new(seed)
+  base = "{"title ".repeat(10)}\n\n{samples.base(edit rng, sandhi)}"
+  files = [base] + List.filled_by(3, index => {
+    samples.comments(edit rng, index + 1, sandhi)
+      .map(sample => {
+        more = List.filled_by(rng.below(8), _ => samples.some_words(edit rng, sandhi).join(" "))
+        "{sample.typed()}\n{" ".repeat(rng.below(4))}{more.join(["  ", " । "][rng.below(2)])}\n"
+      })
+      .join("")
+  })
+
+  plain = edition_of(files.map(file => file[..]), sandhi)
+  wrapped = edition_of(files.map(file => file[..]), sandhi, Width { chars })
+  lines = wrapped.lines()
+  var at = 0
+  for line in plain.lines() {
+    if not line.starts_with("  ") or line.char_count() <= chars {
+      expect lines[at] == line
+      at += 1
+      continue
+    }
+
+    (first, text) = split_margin(line)
+    further = first.replace("┌", "┆").replace("├", "┆")
+    var rest = text
+    while not rest.is_empty() {
+      (margin, row) = split_margin(lines[at])
+      expect margin == if rest == text { first } else { further[..] }
+      expect lines[at].char_count() <= chars or not row.trim_suffix(" ।").has(' ')
+      expect not row.starts_with("।") and rest.starts_with(row)
+
+      after = rest[row.size..]
+      expect after.is_empty() or after.starts_with(" ")
+      rest = after.trim_start()
+      at += 1
+    }
+  }
+
+  expect at == lines.size
 }

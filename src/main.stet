@@ -127,6 +127,15 @@ fn main() -> u8 {
     any cli.read<Options>(_, _, _, _, _) returned options { study.sandhi == options.sandhi }
   }
 
+  // Nothing is wrapped unless that was asked for, and the comments are placed without the width.
+  claim before print_edition(study, width) {
+    any cli.read<Options>(_, _, _, _, _) returned options {
+      width == options.width and any read_documents(_) returned documents {
+        identical(study, study_of(documents, options.sandhi))
+      }
+    }
+  }
+
   // It has the comments of every COMMENTARY.
   claim before read_documents(files) {
     any cli.read<Options>(_, _, _, _, _) returned options {

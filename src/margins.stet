@@ -1,5 +1,5 @@
 // Draws a line of an entry behind its margin, and fits it to the page.
-import ./wrapping
+import ./wrapping { Row }
 
 // How many characters fit on a line of the page, with the margin.
 pub data Width { chars: Size } where chars >= 30
@@ -27,6 +27,17 @@ pub table Edge | first: Str | further: Str {
 
 // `margin` is the part for the comments that this one is beneath.
 pub fn drawn(margin: Str, edge: Edge, line: Str, width: Width?) -> Text {
+  claim if width is none { result == "{margin}{edge.first}{line}\n" }
+
+  // Each row is printed once and in order, with nothing added but the margin and the indent.
+  claim if width is some(page) {
+    indent = line[..line.bytes.skip(0, " ")]
+    words = line[indent.size..]
+    first = "{margin}{edge.first}{indent}"
+    rows = wrapping.rows(words, page.chars - first.char_count())
+    result.bytes == laid_out(first, "{margin}{edge.further}{indent}", words, rows)
+  }
+
   page = width else return "{margin}{edge.first}{line}\n"
   indent = line[..line.bytes.skip(0, " ")]
   words = line[indent.size..]
@@ -34,11 +45,25 @@ pub fn drawn(margin: Str, edge: Edge, line: Str, width: Width?) -> Text {
   further = "{margin}{edge.further}{indent}"
 
   var text = ""
-  for index, row in wrapping.rows(words, page.chars - first.char_count()) {
+  rows = wrapping.rows(words, page.chars - first.char_count())
+  for index, row in rows {
+    invariant text.bytes == laid_out(first, further, words, rows[..index])
+
     text.add("{if index == 0 { first[..] } else { further[..] }}{words[row.start..row.end]}\n")
   }
 
   text
+}
+
+spec fn laid_out(first: [u8], further: [u8], words: [u8], rows: [Row]) -> [u8] {
+  row = rows.last() else return []
+  before = if rows.size == 1 {
+    first
+  } else {
+    laid_out(first, further, words, rows[..rows.size - 1]) + further
+  }
+
+  before + (words.slice(row.start, row.end) else []) + ['\n']
 }
 
 test "each further line has the margin and the indent, which count towards the width" {

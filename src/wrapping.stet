@@ -18,6 +18,8 @@ pub fn rows(line: Str, room: Int) -> List<Row> {
   var used = line[..end].char_count()
   loop {
     invariant start <= end <= line.size and is_stop(line.bytes, end)
+
+    // The finished rows and the one that is being filled have all of the line so far.
     invariant are_rows_of(line.bytes, found + [Row { start, end }], end)
     invariant every row in found { fits(line.bytes, row.start, row.end, room) }
     invariant used == line.bytes[start..end].char_count()
@@ -39,7 +41,6 @@ pub fn rows(line: Str, room: Int) -> List<Row> {
   }
 
   prove every at in end..line.size { line[at] == ' ' }
-  prove if has_no_break(line.bytes, start, end) { has_no_break(line.bytes, start, line.size) }
   prove fits(line.bytes, start, line.size, room)
   found.push(Row { start, end: line.size })
   found

@@ -5,7 +5,7 @@
     stet build
     tmp/main example/sutra.txt example/bhashya.txt example/tika.txt > tmp/edition.txt
 
-Name the base text first, and then the commentaries, earliest first. Add `--sandhi` to find quotations by sound too. The files are only read. They must be UTF-8, with lines that end with LF or CR LF, so a file is refused if a CR has visible text after it on its line. The exit code is 0 if the edition was printed, even with unplaced comments, 2 if the arguments or a file couldn't be used, and 3 if the output couldn't be written.
+Name the base text first, and then the commentaries, earliest first. Add `--sandhi` to find quotations by sound too, and `--width N` to fit the comments to a page. The files are only read. They must be UTF-8, with lines that end with LF or CR LF, so a file is refused if a CR has visible text after it on its line. The exit code is 0 if the edition was printed, even with unplaced comments, 2 if the arguments or a file couldn't be used, and 3 if the output couldn't be written.
 
 In that example, bhashya.txt comments on the base text:
 
@@ -119,6 +119,21 @@ The order has no preference for any try, so the option can also move a comment t
 
 In a tie, the line of a location that was found by sound ends with `≈`. The lines are in the text's order, but `#` counts all the locations found as typed first, so the option doesn't renumber those. The summary says how many comments were attached by sound, as in `5 comments: 4 attached (3 by sound), 1 unplaced`.
 
+## Fitting a page
+`--width N` wraps the long lines of comments, remarks, headings and the unplaced list to N characters. N is a whole number, 30 or more. The margin counts, and so does each vowel sign or separately typed accent. At a width of 40:
+
+      ┌ «nisargād adhigamād vā» — bhashya,
+      ┆ line 2
+      │ Right faith arises by nature, or
+      │ through teaching.
+
+- A line takes as many words as fit, and at least one, so a long compound may run over. Short lines aren't joined.
+- It's broken only at ordinary spaces, and never just before a danda (`।`, `॥` or `|`). The spaces at a break are dropped, and others are kept.
+- Each further line repeats the margin and any spaces that indent the first, with `┆` in place of `┌` or `├`. A `≈` may be on one of those.
+- Line numbers still refer to the typed files.
+
+**The base text is never wrapped,** since it's reproduced exactly. If a verse is too long for the page, type it on several lines.
+
 ## How a location is chosen
 A quotation that matches in one place is attached there. If it matches in several, the order of the file decides. A reading is one way to locate all of its comments, and the best readings leave the fewest out of order, first by verse and then by word. If those all agree about a comment, it's attached. If not, every location that they give it is reported.
 
@@ -132,16 +147,18 @@ These are proved for every input. They cover runs that end with exit code 0. Tha
 | Rule | Proved | Only tested |
 |-|-|-|
 | The base text is exact | What's printed is every byte that was read from the file, in order, with only the comments' entries and line breaks put in. | That those go between its lines. |
-| Every comment appears once | All of a commentary is in its comments, in order and once each, apart from blanks between them and `on:` lines. Each comment has exactly one entry. The entry has every line of the explanation that isn't blank, or of the whole comment if it's unplaced. | Where one comment ends and the next begins, and which lines are `on:` lines that count. The headings, and that an entry has its lines in order and once each. |
+| Every comment appears once | All of a commentary is in its comments, in order and once each, apart from blanks between them and `on:` lines. Each comment has exactly one entry. The entry has every line of the explanation that isn't blank, or of the whole comment if it's unplaced, wrapped if there's a width. | Where one comment ends and the next begins, and which lines are `on:` lines that count. The headings, and that an entry has its lines in order and once each. |
 | A verse number limits the search | A comment that gives one is only attached to, or offered, text under that number, and is printed after such a verse or after the whole text. A comment passes a number on to its remarks only if it's attached there, all of its tied locations have it, or it has no location and gives that number. | Finding the marks and reading their numbers, and splitting the base text into verses. So it's only tested that no location spans a mark, and that an unread mark gives no number. |
 | Nothing is guessed | After a first pass by verse alone, every location in any best reading is kept. A comment is attached only if one is left, and if several are, each has its line in the entry. The search by word order is allowed at least a billion steps. | The first pass, which verses a comment could be in, and how steps are counted. That a tie has no more than the best locations, and says if they were only compared by verse. What each of its lines says, and that typing its `@` settles the tie. |
 | The passage has the quoted words | A location is in the file that the comment names. Unless it was found by sound, it has the phrases in order, with words skipped only at a `...`. They're whole words unless they're marked as cut, and no cut drops a letter's diacritic. They all start in the same verse or explanation. | Reading the quotation and the file's name. Indexing the words of the text without their case or punctuation, and which marks are diacritics. That the search finds every match, and counts `#` rightly. |
 | What is found by sound is marked | Without `--sandhi`, no location is found by sound. One that is has the letters of the second or third try's phrases in order, all in one verse or explanation, with words skipped only at a `...`. Letters differ only as the nasals and the groups allow. Its entry has a `≈`, or in a tie its line ends with one. | Reading the letters and telling which word each is in, and dropping a final letter or an `iti`. That the search finds every match, and uses just the first try that has one. Where the `≈` is in a heading, the quotation after it, and the summary. |
 | A remark is beneath its comment | It comes after the comment whose explanation it quotes, one level further in. Only other remarks that are further in come between them. | Drawing the margin for that level. |
+| Wrapping keeps every word | A wrapped line's pieces are all of it, in order and once each, apart from the ordinary spaces at the breaks. No break is inside a word or just before a danda. Each piece is printed after a margin and the line's indent. It fits in the room that the first line's margin and indent leave, apart from spaces at its end, unless it can't be broken. Without `--width`, a line is printed whole. | Reading N. That a line takes as many words as fit, so that a short one is left alone. The margins' marks, and that a further line's margin is as wide as the first's. That an unplaced comment's heading, and a reason other than a tie's locations, are wrapped. |
+| The width moves nothing | The comments are located, and put in order between the base text's lines, without the width. | That the summary is the same. |
 
 Two rules are checked on every run, which panics if they fail: the order never rules out all of a comment's locations, and the string searcher reports its matches in order. Given the first, it's proved that a quotation that the search found is never reported as missing.
 
-src/rule_of_order.stet says exactly what a best reading is. The search for quotations, as typed and by sound, the first pass and the rule of order as a whole are each tested against a slow model that tries everything. Generated files check the rules in NOTES.md on the printed text. The marks, the `on:` lines and the refusal of a CR are each tested on generated files too. test/large.sh runs 20,000 verses, test/sandhi.sh 1,000 verses with 6,000 comments by sound, test/long.sh a commentary of 6 MB, and test/tangled.sh commentaries that are in no order.
+src/rule_of_order.stet says exactly what a best reading is. The search for quotations, as typed and by sound, the first pass, the rule of order as a whole and the wrapping are each tested against a slow model that tries everything. Generated files check the rules in NOTES.md on the printed text. The marks, the `on:` lines and the refusal of a CR are each tested on generated files too. test/large.sh runs 20,000 verses, test/sandhi.sh 1,000 verses with 6,000 comments by sound, test/long.sh a commentary of 6 MB, test/width.sh a line of a million words, and test/tangled.sh commentaries that are in no order.
 
 Time and memory grow with the number of matches. 100,000 comments (7 MB) that quote single words, with no verse numbers, took 9 seconds and 660 MB. A bad case, of 10,000 unnumbered comments that each match all of 10,000 verses, took 17 seconds and 8 GB. A remark on an unplaced comment costs as much as a match in every verse that the comment could be in. So 12,000 remarks on a commentary that was all unplaced, with 5,000 verses, took 9 seconds and 5 GB.
 

@@ -24,3 +24,21 @@ The owner has since answered these. README.md and NOTES.md say what holds now.
 - **Case is ignored,** so in Harvard-Kyoto or ITRANS, `kAla` matches `kala`.
 - **Remarks on a commentary that is nearly all unplaced take a lot of memory,** as after a mistake in its `on:` line. It grows with the remarks times the verses: 120 MB for 1,700 remarks and 700 verses, and 4.9 GB for 12,000 and 5,000. The cure is to rewrite the pass by verse and part of the proved search. Are the group's texts ever that large?
 - **The order decides whenever it can.** On `1 a b` and `2 a c`, the comments `[[b]]`, `[[a]]`, `[[c]]` put `a` in verse 2, though the commentator may have gone back a word. That's README.md's rule, and the edition doesn't show which comments were placed by order alone.
+
+## 2027-01-09, a second review, after `--sandhi` and `--width`
+I read the code and its claims, and compared the built program with a model of my own, written from README.md's rules, on about 20,000 random studies. They mixed Devanagari and IAST, cuts, gaps, `iti`, `#`, remarks and widths, and every location, tie, `≈` and wrapped line agreed. On 20,000 more, of stray accents, controls and marks, nothing panicked, no base text changed, and the width changed no word or summary. I also tried odd widths, links, pipes, a file cut short and a full disk. Sanskrit-like studies of up to 18,000 comments or 12 commentaries took under 4 seconds, and a shuffled one took 6.
+
+### Bugs, worst first
+I found one, and it only affects how the page looks.
+
+1. **An invisible character lets a wrapped line start with a danda.** On the text `1 a`, run `--width 30` with `[[a]] tad eva tattvam ity ucyate । kutaḥ`, and a U+200B, U+200C or U+200D just before the `।`. The second line should be `ucyate । kutaḥ`, as it is without that character. README.md says that a line is never broken just before a danda, and NOTES.md that invisible characters don't change how a file is read. The program ended the first line with `ucyate`, and began the second with `। kutaḥ`.
+
+### For the owner to decide
+Each follows README.md or NOTES.md. The first four put a comment in the wrong place, with no warning.
+
+- **Should `on: bhashya.txt` count?** Below a file's first quotation, it's printed as part of the comment above, since a file is known without its extension. So the `[[soul]]` after it was attached to the base text's "soul", and not the bhashya's. A misspelled name does the same.
+- **Do the group's texts put `॥1॥` before a verse, or leave off the last dandas?** On the lines `॥1॥ jīva ca` and `॥2॥ ajīva ca`, each verse gets the next one's number, so `[[ca @ 2]]` was attached to verse 1's `ca`. On `jīva ॥ 3` and `ajīva ॥ 4 ॥`, `[[jīva @ 4]]` was attached beneath verse 4. Neither counts as an unread mark.
+- **Should marks that look like a cut be cuts?** The hyphens U+2010 and U+2011, the dash `–`, the ring `˚` and Gujarati's `૰` are ignored as punctuation. On `1 jīvasya` and `2 jīva`, `[[jīva૰]]` was attached to verse 2, where `[[jīva॰]]` matches both.
+- **Should a `[[` in the middle of a line get a warning?** `2. [[b]] two` is printed as part of the comment above it, and isn't counted. So is a `[[b]]` after a U+2028 or a vertical tab, which some editors show as a line break.
+- **Should very short quotations be looked for by sound without a verse number?** The new rule for `iti` adds to them, so `[[ca- iti]]` was attached to `vacanam`, with a `≈`. On 350 verses, 1,050 such remarks listed 340 MB of ties and took 1.1 GB. On 175 verses, 525 like `[[sa ... ca]]` listed 1 GB and took 3 GB.
+- **Is wrapping right for paper in these cases?** A long line of the base text still runs off the page, which is NOTES.md's open question. In a comment, `॥ 3 ॥` can be parted after its first `॥`, and a line that is indented with a tab loses that indent on its further lines.

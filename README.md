@@ -142,21 +142,34 @@ The two counts are taken separately, so a comment that is out of order by verse 
 A long file that is far out of order can have too many readings to weigh. After a few seconds' work, the program then uses only the order of the verses for that file. It reports more ties, and each of them says that its locations were only compared by verse. It still doesn't guess.
 
 ## What's proved and what's tested
-These are proved for every input. They cover runs that end with exit code 0. That a run does end that way, and doesn't panic, is only tested.
+What's proved holds for every input, in a run that ends with exit code 0. That a run does end that way, and doesn't panic, is only tested.
 
-| Rule | Proved | Only tested |
+Several of the rules rest on these jobs, which are only tested:
+- Reading the base text: finding its marks and their numbers, and splitting it into verses. So it's only tested that no location spans a mark, and that an unread mark gives no number.
+- Reading a commentary: where each comment ends, which `on:` lines count, and each quotation's words, file name, verse number and `#`.
+- Splitting a text into words and letters, leaving out case and punctuation, and telling which marks are diacritics.
+- Finding every match, and counting them for `#`. If the search missed one, a comment that should be in a tie could be attached.
+- Telling whether a whole word lies between two parts of a match. So it's only tested that words are skipped just at a `...`.
+- The wording of the headings, the reasons, a tie's lines and the summary, including the passage that is shown in `« »`.
+- The few lines that hand one proved step's answer to the next.
+
+Below, a comment's *entry* is its heading and its text as they're printed.
+
+| Rule | Proved | Also only tested |
 |-|-|-|
-| The base text is exact | What's printed is every byte that was read from the file, in order, with only the comments' entries and line breaks put in. | That those go between its lines. |
-| Every comment appears once | All of a commentary is in its comments, in order and once each, apart from blanks between them and `on:` lines. Each comment has exactly one entry. The entry has every line of the explanation that isn't blank, or of the whole comment if it's unplaced, wrapped if there's a width. | Where one comment ends and the next begins, and which lines are `on:` lines that count. The headings, and that an entry has its lines in order and once each. |
-| A verse number limits the search | A comment that gives one is only attached to, or offered, text under that number, and is printed after such a verse or after the whole text. A comment passes a number on to its remarks only if it's attached there, all of its tied locations have it, or it has no location and gives that number. | Finding the marks and reading their numbers, and splitting the base text into verses. So it's only tested that no location spans a mark, and that an unread mark gives no number. |
-| Nothing is guessed | After a first pass by verse alone, every location in any best reading is kept. A comment is attached only if one is left, and if several are, each has its line in the entry. The search by word order is allowed at least a billion steps. | The first pass, which verses a comment could be in, and how steps are counted. That a tie has no more than the best locations, and says if they were only compared by verse. What each of its lines says, and that typing its `@` settles the tie. |
-| The passage has the quoted words | A location is in the file that the comment names. Unless it was found by sound, it has the phrases in order, with words skipped only at a `...`. They're whole words unless they're marked as cut, and no cut drops a letter's diacritic. They all start in the same verse or explanation. | Reading the quotation and the file's name. Indexing the words of the text without their case or punctuation, and which marks are diacritics. That the search finds every match, and counts `#` rightly. |
-| What is found by sound is marked | Without `--sandhi`, no location is found by sound. One that is has the letters of the second or third try's phrases in order, all in one verse or explanation, with words skipped only at a `...`. Letters differ only as the nasals and the groups allow. Its entry has a `≈`, or in a tie its line ends with one. | Reading the letters and telling which word each is in, and dropping a final letter or an `iti`. That the search finds every match, and uses just the first try that has one. Where the `≈` is in a heading, the quotation after it, and the summary. |
-| A remark is beneath its comment | It comes after the comment whose explanation it quotes, one level further in. Only other remarks that are further in come between them. | Drawing the margin for that level. |
-| Wrapping keeps every word | A wrapped line's pieces are all of it, in order and once each, apart from the ordinary spaces at the breaks. No break is inside a word or just before a danda. Each piece is printed after a margin and the line's indent. It fits in the room that the first line's margin and indent leave, apart from spaces at its end, unless it can't be broken. Without `--width`, a line is printed whole. | Reading N. That a line takes as many words as fit, so that a short one is left alone. The margins' marks, and that a further line's margin is as wide as the first's. That an unplaced comment's heading, and a reason other than a tie's locations, are wrapped. |
-| The width moves nothing | The comments are located, and put in order between the base text's lines, without the width. | That the summary is the same. |
+| The base text is exact | Every byte of it is printed, in order, with only the entries and line breaks put in. | That those go between its lines, and that nothing but the unplaced list's title is added to an entry. |
+| Every comment appears once | All of a commentary is in its comments, in order and once each, apart from `on:` lines and the blanks between comments. Each comment has exactly one entry, with every line of its explanation that isn't blank, and the quotation too if it's unplaced. | That an entry has its lines in order and once each. |
+| A verse number limits the search | A comment that gives one is only attached to, or offered, text under that number. It's printed after such a verse, or after the whole text. A remark with a number only finds a comment whose locations all have that number, or one that has no location and gives the number itself. | |
+| Nothing is guessed | A first pass rules out locations by the order of the verses. Of those that remain, each one that a best reading uses is kept. A comment is attached only if just one is kept, and otherwise its entry lists them all. The search by word order is allowed at least a billion steps. | The first pass, which verses a comment could be in, and how steps are counted. That a tie has no more than the best locations, says if they were only compared by verse, and is settled by typing its `@`. |
+| The passage has the quoted words | A location is in the file that the comment names. Unless it was found by sound, it has the quotation's phrases in order, all starting in one verse or explanation. They're whole words unless they're marked as cut, and no cut drops a letter's diacritic. | |
+| What is found by sound is marked | Without `--sandhi`, nothing is found by sound. With it, a location that is found by sound has the letters of the second or third try in order, all in one verse or explanation. Letters differ only as the nasals and the groups allow. Its heading has a `≈`, or in a tie its line ends with one. | Reading Devanagari as IAST, and dropping a final letter or an `iti`. That only the first try that matches is used. |
+| A remark is beneath its comment | It comes after the comment whose explanation it quotes, one level further in. Only other remarks that are further in than that comment come between the two. | Drawing the margin for that level. |
+| Wrapping keeps every word | A wrapped line keeps all of its text, in order and once each, apart from the ordinary spaces at the breaks. No break is inside a word, or has a danda as the very next character. Each piece has a margin and the line's indent. It only runs over if it can't be broken, or by spaces at its end. Without `--width`, a line is printed whole. | Reading N. That a line takes as many words as fit, so a short one is left alone. The margins' marks, and that each piece's margin is as wide as the first's. That an unplaced comment's heading and reason are wrapped, though it's proved for a tie's locations. |
+| The width moves nothing | The width plays no part in locating the comments, or in deciding where their entries go. | That the summary is the same. |
 
-Two rules are checked on every run, which panics if they fail: the order never rules out all of a comment's locations, and the string searcher reports its matches in order. Given the first, it's proved that a quotation that the search found is never reported as missing.
+An invisible character just before a danda hides it from the rule for wrapping, so a printed line can still start with that danda.
+
+Two things are checked on every run, which panics if either fails: the order never rules out all of a comment's locations, and the search meets its matches in the text's order. Given the first, it's proved that a quotation that the search found is never reported as missing.
 
 src/rule_of_order.stet says exactly what a best reading is. The search for quotations, as typed and by sound, the first pass, the rule of order as a whole and the wrapping are each tested against a slow model that tries everything. Generated files check the rules in NOTES.md on the printed text. The marks, the `on:` lines and the refusal of a CR are each tested on generated files too. test/large.sh runs 20,000 verses, test/sandhi.sh 1,000 verses with 6,000 comments by sound, test/long.sh a commentary of 6 MB, test/width.sh a line of a million words, and test/tangled.sh commentaries that are in no order.
 

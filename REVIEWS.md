@@ -42,3 +42,30 @@ Each follows README.md or NOTES.md. The first four put a comment in the wrong pl
 - **Should a `[[` in the middle of a line get a warning?** `2. [[b]] two` is printed as part of the comment above it, and isn't counted. So is a `[[b]]` after a U+2028 or a vertical tab, which some editors show as a line break.
 - **Should very short quotations be looked for by sound without a verse number?** The new rule for `iti` adds to them, so `[[ca- iti]]` was attached to `vacanam`, with a `≈`. On 350 verses, 1,050 such remarks listed 340 MB of ties and took 1.1 GB. On 175 verses, 525 like `[[sa ... ca]]` listed 1 GB and took 3 GB.
 - **Is wrapping right for paper in these cases?** A long line of the base text still runs off the page, which is NOTES.md's open question. In a comment, `॥ 3 ॥` can be parted after its first `॥`, and a line that is indented with a tab loses that indent on its further lines.
+
+## 2027-01-09, a third review, of what the second didn't try
+The second review asked whether the program follows README.md's rules. I read the code, and then asked whether those rules find the place that the commentator meant. So I generated studies in which each comment's true verse is known, of up to 200 commentaries or 40,000 comments. Where a file followed the text's order, no comment was attached under a wrong verse. The slowest run, of 30 commentaries, took 20 seconds.
+
+I also retyped 2,500 random studies with separate accents, capitals, CR LF, byte order marks, invisible characters, other spaces and Gujarati letters, and no comment moved. In 1,991 of them I typed one of a tie's `@`s, and each time the comment was attached to that passage. Odd file names, empty and UTF-16 files, closed outputs and an edition fed back in gave no panic.
+
+### Bugs
+I found no new one. The second review's, of the danda, is still open, since the code hasn't changed.
+
+### For the owner to decide
+None of these breaks a rule in README.md or NOTES.md. The first five put a comment in the wrong place, with no warning, and the worst is first.
+
+- **Should the order of the verses start again at an `on:` line?** A file may go through the base text, and then through an earlier commentary. Both parts are in order, but they're weighed as one, which pulls the end of the first part back, or the start of the second forward. With the files below, D was attached to "soul bound" under verse 3. With the second part in a file of its own, it goes to "soul knows" under verse 1. I tried ten such files of about 2,000 comments on 350 verses, quoting a word or two with no numbers. Nine had 50 to 133 comments under a wrong verse, and the tenth was called "too far out of order". The same comments, arranged verse by verse, had none.
+
+      sutra.txt    bhashya.txt              tika.txt
+      1 jīva       [[jīva]] soul knows      [[jīva]] A
+      2 ajīva      [[ajīva]] matter         [[ajīva]] B
+      3 bandha     [[bandha]] soul bound    [[bandha]] C
+                                            on: bhashya
+                                            [[soul]] D
+                                            [[matter]] E
+
+- **Should the order count in a file that has none, such as a glossary?** I sorted three commentaries of about 1,000 such comments alphabetically. Each then had 163 to 177 comments under a wrong verse, and nothing was called out of order. README.md says of a file that is far out of order that the program "still doesn't guess", which a reader could take to rule this out.
+- **Do the group's texts have footnote digits, or an editor's brackets inside a word?** `[[jīvaḥ]]` isn't found in `jīvaḥ¹` or `jī[va]ḥ`. With either in verse 2 and a plain `jīvaḥ` in verse 5, it was attached to verse 5, though its neighbors were on verses 1 and 3. `--sandhi` found verse 2. A mark on any comment that is attached out of order would show this, and many a typing slip too.
+- **Should a second comment on the same word stay with the first?** On `1 jīva ca`, `2 jīva vā` and `3 bandha`, take `[[jīva @ 1]] Soul.`, `[[jīva]] Or else, life.` and `[[bandha]]`. The second was attached to verse 2, by NOTES.md's rule for a refrain. A commentator's second explanation is typed in just the same way.
+- **Should a `:` be read as a visarga, and a `°` between two words as a cut?** On `1 जीवः च` and `2 जीव इति`, `[[जीव:]]` was attached to verse 2. On `1 jīvasya lakṣaṇam` and `2 jīva lakṣaṇam`, so was `[[jīva°lakṣaṇam]]`, though with a space after the `°` it matches both.
+- **Do these two matter on the page?** `[[tattva[m]]] That which is.` ends its quotation at the first `]]`, so it printed `] That which is.` under `«tattva[m»`. And if an explanation starts on the line after its quotation with an indented couplet, the first line loses its indent and the second keeps it.

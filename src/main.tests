@@ -935,3 +935,86 @@ test "the base text is never wrapped, even if it looks like a comment" with scen
       == "{base}  ┌ «a» — bhashya, line 1\n  │ One.\n"
   })
 }
+
+test "the order starts again at the first on: line for a file" with scenarios {
+  base = "1 jīva\n2 ajīva\n3 bandha\n"
+  comments = "[[jīva]] soul knows\n[[ajīva]] matter\n[[bandha]] soul bound\n"
+  remarks = """
+    [[jīva]] A
+    [[ajīva]] B
+    [[bandha]] C
+    on: bhashya
+    [[soul]] D
+    [[matter]] E
+    [[bandha @ sutra]] F
+
+    """
+  with_tool(() => {
+    run = run_on([base, comments, remarks])
+    expect run.stderr == "beside: 9 comments: 9 attached, 0 unplaced\n"
+    expect run.exit_code == 0 and run.stdout == """
+      1 jīva
+        ┌ «jīva» — bhashya, line 1
+        │ soul knows
+        │  ┌ «soul» — tika, line 5
+        │  │ D
+        ┌ «jīva» — tika, line 1
+        │ A
+      2 ajīva
+        ┌ «ajīva» — bhashya, line 2
+        │ matter
+        │  ┌ «matter» — tika, line 6
+        │  │ E
+        ┌ «ajīva» — tika, line 2
+        │ B
+      3 bandha
+        ┌ «bandha» — bhashya, line 3
+        │ soul bound
+        ┌ «bandha» — tika, line 3
+        │ C
+        ┌ «bandha» — tika, line 7
+        │ F
+
+      """
+  })
+}
+
+test "a commentary that alternates verse by verse keeps its order" with scenarios {
+  base = "1 jīva\n2 ajīva\n3 bandha\n"
+  comments = "[[jīva]] soul knows\n[[ajīva]] matter\n[[bandha]] soul bound\n"
+  remarks = """
+    on: sutra
+    [[jīva]] A
+    on: bhashya
+    [[knows]] B
+    on: sutra
+    [[bandha]] C
+    on: bhashya
+    [[soul]] D
+
+    """
+  with_tool(() => {
+    run = run_on([base, comments, remarks])
+    expect run.stderr == "beside: 7 comments: 7 attached, 0 unplaced\n"
+    expect run.exit_code == 0 and run.stdout == """
+      1 jīva
+        ┌ «jīva» — bhashya, line 1
+        │ soul knows
+        │  ┌ «knows» — tika, line 4
+        │  │ B
+        ┌ «jīva» — tika, line 2
+        │ A
+      2 ajīva
+        ┌ «ajīva» — bhashya, line 2
+        │ matter
+      3 bandha
+        ┌ «bandha» — bhashya, line 3
+        │ soul bound
+        │  ┌ «soul» — tika, line 8
+        │  │ D
+        ┌ «bandha» — tika, line 6
+        │ C
+
+      """
+  })
+}

@@ -358,3 +358,48 @@ test "the option doesn't renumber what is found as typed" (seed: u64) {
     }
   }
 }
+
+// Where each of the comments in `file` went, and which verses a remark on it can count as being in.
+fn fates(base: Str, earlier: Str, file: Str) -> List<(Text, Reach)> {
+  names = samples.names.map(name => name[..])
+  var study = Study("a", base)
+  study.add_commentary("b", commentary.parse(earlier, names))
+  study.add_commentary("c", commentary.parse(file, names))
+  work = study.works[2]
+  List.filled_by(work.reaches.size, index => {
+    located = match study.notes[work.first_note + index].outcome {
+      :attached(quoted, passage) => "{quoted} {passage}"
+      :tied(quoted, choices) => "{quoted} {choices.map(choice => choice.passage)}"
+      :not_found(_, _) | :no_such_verse(_) | :no_such_work(_) | :unreadable(_) => "-"
+    }
+
+    (located, work.reaches[index])
+  })
+}
+
+test "each part of a commentary is placed as if it were a file of its own" (seed: u64) {
+  var rng = random.new(seed)
+  for _ in 0..10 {
+    base = samples.base(edit rng)
+    earlier = samples.file_of(samples.comments(edit rng, 1))
+
+    // A part's own file has no on: line, since each of its quotations names a file.
+    var whole = "", parts: List<Text> = [""], subject = "a", named = Set<Text>()
+    for _ in 0..6 {
+      if rng.below(3) > 0 {
+        subject = ["a", "b", "a", "b", "c", "d"][rng.below(6)]
+        whole.add("on: {if rng.below(2) == 0 { subject.upper_ascii() } else { subject }}\n")
+        if named.add(subject) { parts.push("") }
+      }
+
+      for sample in samples.comments(edit rng, 2).first_items(2) {
+        whole.add(sample.typed())
+        parts[parts.size - 1].add(
+          samples.Sample { ..sample, work: sample.work else subject }.typed()
+        )
+      }
+    }
+
+    expect fates(base, earlier, whole) == parts.flat_map(file => fates(base, earlier, file))
+  }
+}

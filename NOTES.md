@@ -1,6 +1,7 @@
 # Notes
 
 ## Open questions
+- Should a commentary that starts on the base text with no `on:` line, and later says `on: sutra`, start a part there? The ticket says that the first `on:` line for each file does, so today it does, and the comments above that line don't guide those below it. Starting such a file with `on: sutra` avoids that.
 - Should `--width` wrap the base text too? The ticket speaks of long lines, but doesn't name the base text, and SPEC.md says that it's reproduced exactly. So today it's never wrapped, and a long line of it runs off the page.
 
 ## Rules that must always hold
@@ -14,6 +15,7 @@
 8. Without `--sandhi`, nothing is found by sound, and the summary doesn't mention it. With it, all of these rules hold for what is found by sound too.
 9. Wrapping never loses, splits or reorders a word, and without `--width` nothing is wrapped.
 10. The width never changes where a comment is placed, or the summary.
+11. No part of a commentary affects where another part's comments are placed.
 
 ## Other rules
 - A file is known by its name without the folder or the extension, in either case. Two files with one name are refused, and so are two like `tika` and `tika 2`, since `@ tika 2` could mean either. A number alone after an `@` is always a verse, so a file called `2.txt` needs `on: 2`, or a verse after its name.
@@ -26,8 +28,8 @@
 - Text after an `@` that isn't understood leaves the comment unplaced. It's never ignored.
 - The order decides whenever it can, and the edition doesn't show which comments it decided.
 - A comment is in order if it starts no earlier than the one before, and isn't on exactly the same passage. So a refrain that is quoted three times goes to three verses, if they're there.
-- For the order of verses, a remark on an unplaced comment can count as being in any verse between that comment's nearest attached neighbors.
-- The search by word order gets a billion steps for each file, and 16 more for each passage. If it runs out, a tie lists every location that is best by verse. The limit counts steps and not time, so the edition is the same on every machine.
+- For the order of verses, a remark on an unplaced comment can count as being in any verse between that comment's nearest attached neighbors in its part.
+- The search by word order gets a billion steps for each part of a commentary, and 16 more for each passage. If it runs out, a tie lists every location that is best by verse. The limit counts steps and not time, so the edition is the same on every machine.
 - A comment's verse number guides its neighbors even if its own words aren't found.
 - A quotation lies within one verse, or within one earlier comment.
 - As typed, a quotation matches whole words unless they're marked as cut, so `ca` isn't in `vacana`. Sandhi isn't undone. A hyphen parts two words, so `samyagdarśana` isn't in `samyag-darśana`.
@@ -38,7 +40,7 @@
 - A remark can quote an earlier comment's explanation, but not its opening quotation.
 - A remark with a verse number finds an unplaced comment only if that one gives the number, or all of its tied locations have it.
 - Text before a commentary's first quotation is listed as an unplaced comment. A line that begins with `[[` is that first quotation even if it can't be read.
-- An `on:` line that names its own file or a later one counts too, and leaves the comments that rely on it unplaced, since only an earlier file can be quoted.
+- An `on:` line that names its own file or a later one counts too, and leaves the comments that rely on it unplaced, since only an earlier file can be quoted. The first such line for a file starts a part too.
 - Comments are printed after their verse's last line, in the order of their passages, with the longer first, and then in the order of the files.
 - An attached comment is headed by the passage as the source spells it, in place of the typed quotation, unless it was found by sound and so has both. A passage of over 30 words is shown by its first and last 15.
 - Added lines end with LF. If the base text's last line has no ending and anything follows it, an LF is added.

@@ -8,6 +8,7 @@ import ./words
 
 pub data Comment {
   line: Int,
+  part: Size,  // How many times the order has started again, above this comment.
   typed: Str,  // All of the comment, as it was typed.
   opening: Opening,
   explanation: Str,  // The end of `typed`, after the quotation.
@@ -34,6 +35,7 @@ type Context {
   line: Int = 1,           // The line on which its text starts.
   subject: Text? = none,   // The name in the last "on:" line that counted.
   is_at_top: Bool = true,  // There has been no quotation yet.
+  named: List<Size> = [],  // The files that "on:" lines have named. Each began a part.
 }
 
 // No text is dropped. Any that follows no quotation is returned as a comment too, apart from a line
@@ -61,13 +63,15 @@ pub fn parse(text: Str, names: [Str] = []) -> List<Comment> {
       start = at
       context.line = index + 1
       context.is_at_top = false
-    } else if subject_named(line) is some(name) and (context.is_at_top or is_file(name, names)) {
+    } else if subject_named(line) is some(name)
+        and (context.is_at_top or file_named(name, names) is not none) {
       if parse_comment(text[start..at], context, names) is some(comment) { comments.push(comment) }
       prove is_made_of(text, at, comments)
       prove may_be_left_out(line)
       prove is_made_of(text, at + line.size, comments)
       start = at + line.size
       context.line = index + 2
+      if file_named(name, names) is some(file) { context.named.push_unique(file) }
       context.subject = name
     }
 
@@ -104,8 +108,8 @@ fn subject_named(line: Str) -> Text? {
   unicode.trim(words.visible(name))
 }
 
-fn is_file(name: Str, names: [Str]) -> Bool {
-  names.any(each => quotations.name_key(each) == quotations.name_key(name))
+fn file_named(name: Str, names: [Str]) -> Size? {
+  names.find_where(each => quotations.name_key(each) == quotations.name_key(name))
 }
 
 // Returns none if the text is blank.
@@ -128,18 +132,22 @@ fn parse_comment(text: Str, context: Context, names: [Str]) -> Comment? {
   if typed.is_empty() { return none }
 
   line = context.line + blanks.count("\n")
-  marked = typed.strip_prefix("[[")
-    else return unreadable(typed, line, if context.is_at_top { :unmarked } else { :no_quotation })
-  (inside, some(rest)) = marked.cut_text("]]") else return unreadable(typed, line, :unclosed)
+  part = context.named.size
+  marked = typed.strip_prefix("[[") else {
+    defect: Defect = if context.is_at_top { :unmarked } else { :no_quotation }
+    return unreadable(typed, line, part, defect)
+  }
+
+  (inside, some(rest)) = marked.cut_text("]]") else return unreadable(typed, line, part, :unclosed)
   explanation = unicode.trim(rest)
   var quotation = quotations.parse(inside, names) catch defect {
-    return Comment { line, typed, opening: :unreadable(defect), explanation }
+    return Comment { line, part, typed, opening: :unreadable(defect), explanation }
   }
 
   quotation.usual_work = context.subject
-  Comment { line, typed, opening: :quoted(quotation), explanation }
+  Comment { line, part, typed, opening: :quoted(quotation), explanation }
 }
 
-fn unreadable(typed: Str, line: Int, defect: Defect) -> Comment {
-  Comment { line, typed, opening: :unreadable(defect), explanation: typed }
+fn unreadable(typed: Str, line: Int, part: Size, defect: Defect) -> Comment {
+  Comment { line, part, typed, opening: :unreadable(defect), explanation: typed }
 }

@@ -1,6 +1,6 @@
-// Narrows down where a file's comments belong: first by the order of the verses, and then by the
-// order of the words. The verses come first because a commentator often takes the words of one
-// verse in another order.
+// Narrows down where the comments of a file, or of one part of it, belong: first by the order of
+// the verses, and then by the order of the words. The verses come first because a commentator often
+// takes the words of one verse in another order.
 import ./order { Reach, Spot, Verdict }
 import ./quotations { Occurrence }
 import ./readings { Candidates }

@@ -92,7 +92,8 @@ pub fn Study.new(name: Str, base: Str, sandhi: Bool = false) -> Study {
   Study { base, sandhi, verses: found, works: [work], notes: [] }
 }
 
-// Locates a commentary's comments in the files that have been added so far.
+// Locates a commentary's comments in the files that have been added so far. Each of its parts is
+// taken by itself, so that none affects another.
 pub fn Study.add_commentary(edit self, name: Str, take comments: List<Comment>) {
   from name, comments
 
@@ -101,23 +102,24 @@ pub fn Study.add_commentary(edit self, name: Str, take comments: List<Comment>) 
   // The earlier notes are kept, and each of the file's comments is added once.
   claim @notes.map(note => note.comment) == (old @notes).map(note => note.comment) + old comments
 
-  notes = @locate(comments)
+  var notes = List<Note>(), reaches = List<Reach>()
+  for part in comments.chunks_by(comment => comment.part) {
+    located = @locate(copy part)
+    reaches.append(@reaches(located))
+    notes.append(located)
+  }
+
   units = notes.map(note => Unit {
     text: note.comment.explanation,
     line: note.comment.explanation_line(),
     number: @verse_number(note),
   })
 
-  @works.push(Work {
-    name,
-    source: Source(units),
-    reaches: @reaches(notes),
-    first_note: @notes.size,
-  })
-
+  @works.push(Work { name, source: Source(units), reaches, first_note: @notes.size })
   @notes.append(notes)
 }
 
+// Locates the comments of one part.
 fn Study.locate(self, take comments: List<Comment>) -> List<Note> {
   from comments
 
@@ -360,6 +362,7 @@ fn Study.verse_number(self, note: Note) -> VerseNumber? {
 }
 
 // For the order of later remarks, an unplaced note lies between its nearest attached neighbors.
+// `notes` are those of one part.
 fn Study.reaches(self, notes: [Note]) -> List<Reach> {
   var reaches = List<Reach>(), before = Reach.of(0)
   for index, note in notes {

@@ -1018,3 +1018,74 @@ test "a commentary that alternates verse by verse keeps its order" with scenario
       """
   })
 }
+
+test "a closing number needs no last dandas at a line's end" with scenarios {
+  base = "jīva ca ॥ 3\najīva ca || ४.\nāsrava 5\nbandha ca ॥ 6 ॥\n"
+  comments = """
+    [[ca @ 3]] Three.
+    [[jīva @ 4]] Misnumbered.
+    [[ca @ 4]] Four.
+    [[āsrava @ 6]] Six.
+
+    """
+  with_tool(() => {
+    run = run_on([base, comments])
+    expect run.stderr == "beside: 4 comments: 3 attached, 1 unplaced\n"
+    expect run.exit_code == 0 and run.stdout == """
+      jīva ca ॥ 3
+        ┌ «ca» — bhashya, line 1
+        │ Three.
+      ajīva ca || ४.
+        ┌ «ca» — bhashya, line 3
+        │ Four.
+      āsrava 5
+      bandha ca ॥ 6 ॥
+        ┌ «āsrava» — bhashya, line 4
+        │ Six.
+
+      ══ Unplaced comments ══
+
+        ┌ Unplaced — bhashya, line 2
+        ├ The quotation isn't in sutra at verse 4.
+        │ [[jīva @ 4]] Misnumbered.
+
+      """
+  })
+}
+
+test "a number in double dandas opens a line that has words" with scenarios {
+  base = "Title\n॥1॥ jīva ca\n|| 2 || ajīva\nca\n\nbandha ca\n॥3॥\n"
+  comments = """
+    [[title @ 1]] Not a verse.
+    [[ca @ 1]] One.
+    [[ca @ 2]] Two.
+    [[ca @ 3]] Three.
+
+    """
+  with_tool(() => {
+    run = run_on([base, comments])
+    expect run.stderr == "beside: 4 comments: 3 attached, 1 unplaced\n"
+    expect run.exit_code == 0 and run.stdout == """
+      Title
+      ॥1॥ jīva ca
+        ┌ «ca» — bhashya, line 2
+        │ One.
+      || 2 || ajīva
+      ca
+        ┌ «ca» — bhashya, line 3
+        │ Two.
+
+      bandha ca
+      ॥3॥
+        ┌ «ca» — bhashya, line 4
+        │ Three.
+
+      ══ Unplaced comments ══
+
+        ┌ Unplaced — bhashya, line 1
+        ├ The quotation isn't in sutra at verse 1.
+        │ [[title @ 1]] Not a verse.
+
+      """
+  })
+}

@@ -249,16 +249,18 @@ test "files that look the same are read the same" (seed: u64) {
 }
 
 // Ways to type a verse's number, which takes the place of N.
-table Opener | typed: Str | is_read: Bool {
-  absent     | ""         | false
-  bare       | "N"        | true
-  full_stop  | " N."      | true
-  round      | "(N)"      | true
-  square     | "[N.]"     | true
-  range      | "N-N"      | false
-  half       | "Na"       | false
-  bracketed  | "[(Nb)]"   | false
-  joined     | "N.ka"     | false
+table Opener | typed: Str  | is_read: Bool {
+  absent     | ""          | false
+  bare       | "N"         | true
+  full_stop  | " N."       | true
+  round      | "(N)"       | true
+  square     | "[N.]"      | true
+  dandas     | "॥N॥"       | true
+  bars       | " || N. ||" | true
+  range      | "N-N"       | false
+  half       | "Na"        | false
+  bracketed  | "[(Nb)]"    | false
+  joined     | "N.ka"      | false
 }
 
 table Closer | typed: Str   | is_read: Bool | is_doubled: Bool {
@@ -266,6 +268,8 @@ table Closer | typed: Str   | is_read: Bool | is_doubled: Bool {
   dandas     | "॥ N ॥"      | true          | true
   full_stop  | "।।N.।।"     | true          | true
   mixed      | "|| N //"    | true          | true
+  unended    | "॥ N"        | true          | true
+  slashes    | "//N.\r"     | true          | true
   range      | "॥ N-N ॥"    | false         | true
   labeled    | "// TS_N //" | false         | true
   two        | "|| N N ||"  | false         | true
@@ -291,7 +295,10 @@ type Shapes = List<Shape> where it.size <= 6
 // What is typed between two verses. Only those with no mark between them get a blank line.
 fn Shape.gap_before(self, next: Shape?) -> Str {
   if next?.opener != :absent { return "\n" }
-  if @closer == :absent { "\n\n" } else if @closer.is_doubled and @runs_on { " " } else { "\n" }
+  if @closer == :absent { return "\n\n" }
+
+  must_end_line = not @closer.is_doubled or @closer is :unended | :slashes
+  if @runs_on and not must_end_line { " " } else { "\n" }
 }
 
 test "however verses are marked, each has just its own words and its own number" (shapes: Shapes) {

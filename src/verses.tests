@@ -6,6 +6,8 @@ fn outline(base: Str) -> List<Text> {
   })
 }
 
+fn unread_lines(base: Str) -> List<Int> { split(base).flat_map(verse => verse.unread[..]) }
+
 test "a number opens a verse" {
   label = each("1.2", "1.2.", "1.2)", "(1.2)", "[1.2]", "  १.२")
   expect outline("{label} a\nb\n3 c") == ["1.2@1:a\nb", "3@3:c"]
@@ -120,10 +122,12 @@ table Scrap | text: Str {
   newline   | "\n"
 }
 
+fn typed_scraps(scraps: [Scrap]) -> Text { scraps.map(scrap => scrap.text).join("") }
+
 test "a verse never has a mark between double dandas, or a number that wasn't typed" (
   scraps: List<Scrap>,
 ) {
-  base = scraps.map(scrap => scrap.text).join("")
+  base = typed_scraps(scraps)
   for verse in split(base) {
     if verse.number is some(number) { expect base.contains(number.text()) }
     for line in verse.text.lines() {
@@ -133,4 +137,51 @@ test "a verse never has a mark between double dandas, or a number that wasn't ty
       }
     }
   }
+}
+
+const doubled: List<Text> = ["॥", "।।", "||", "//"]
+
+// Ways to type the number 1.20, with what may be around it in a mark.
+const spellings: List<Text> = ["1.20", " 1.20 ", "01.20.", " १.२०. ", "\u{a0}૧.\u{200d}૨૦\t"]
+
+test "any number at a line's end is read just as if its last dandas were there" (
+  before: List<Scrap>,
+  after: List<Scrap>,
+) {
+  (above, below) = (typed_scraps(before), typed_scraps(after))
+  for dandas in doubled {
+    for number in spellings {
+      for line_end in ["", "\n{below}", "\r\n{below}"] {
+        (bare, whole) = ("{above}{dandas}{number}{line_end}", "{above}{dandas}{number}॥{line_end}")
+        expect outline(bare) == outline(whole) and unread_lines(bare) == unread_lines(whole)
+      }
+    }
+  }
+}
+
+test "any number in double dandas opens a line that has words, and otherwise closes" {
+  mark = "{each("", " \u{feff}")}{each(doubled)}{each(spellings)}{each(doubled)}"
+  for rest in ["b", " b c", " । b", " 25 b", " b ॥"] {
+    base = "a\n{mark}{rest}\nd"
+    expect outline(base) == ["@1:a", "1.20@2:{rest.trim()}\nd"] and unread_lines(base) == []
+  }
+
+  for rest in ["", " \u{200d}\r", ".", " * * *", " 25 ॥", " 25", " 2-3 ॥", " (7)", " [7]"] {
+    expect outline("a\n{mark}{rest}\nd")[0] == "1.20@1:a"
+  }
+}
+
+test "a verse that opens with double dandas may have a closing number too" {
+  expect outline("॥1॥ a {each("॥ 2 ॥", "॥ 2")}") == ["2@1:a"]
+  expect outline("॥1॥ a {each("(2)", "| 2 |", "॥ 2-3 ॥")}") == ["1@1:a"]
+}
+
+test "a number opens its line even if the words after it are in an unread mark" {
+  expect outline("॥1॥ a\n॥2॥ b 9 c ॥") == ["1@1:a", "2@2:"]
+}
+
+test "only a number opens in double dandas, or closes without the last ones" {
+  expect outline("a\n॥ 2-3 ॥ b") == ["@1:a", "@2:b"] and unread_lines("a\n॥ 2-3 ॥ b") == [2]
+  base = "a {each("॥ 2-3", "॥ 4a", "॥ 3 b", "॥ 3..", "। 3", "॥")}\nc"
+  expect outline(base) == ["@1:{base}"] and unread_lines(base) == []
 }

@@ -20,9 +20,10 @@
 ## Other rules
 - A file is known by its name without the folder or the extension, in either case. Two files with one name are refused, and so are two like `tika` and `tika 2`, since `@ tika 2` could mean either. A number alone after an `@` is always a verse, so a file called `2.txt` needs `on: 2`, or a verse after its name.
 - Invisible characters, such as joiners and byte order marks, don't change how a file or a name is read, unless one is inside a doubled mark such as `[[` or `||`. Any that come before a comment aren't printed.
-- If a verse opens with a number and closes with one between double dandas, the closing one counts. If the closing one is in brackets or single dandas, the opening one counts.
+- If a verse opens with a number and closes with one after a double danda, the closing one counts. If the closing one is in brackets or single dandas, the opening one counts.
 - A line of just `(7)` opens verse 7, and doesn't close the one before.
-- One double danda can end a mark and begin another, so `॥ 1 ॥ 25 ॥` closes verse 1 and then an empty verse 25.
+- One double danda can end a mark and begin another, so `॥ 1 ॥ 25 ॥` closes verse 1 and then an empty verse 25. So does `॥ 1 ॥ 25` at a line's end.
+- A number in double dandas only opens a verse if nothing visible comes before it on its line, and a letter comes after it, even in an unread mark. So a line of just `॥ 1 ॥ [7]` closes the verse above. An unread mark in double dandas always closes one.
 - The 20 characters of an unread mark include its inner spaces, and each vowel sign or separately typed accent. A number can be longer.
 - A verse number is matched whole, so `@ 1` doesn't mean 1.2. If several verses have it, all of them are searched.
 - Text after an `@` that isn't understood leaves the comment unplaced. It's never ignored.

@@ -59,7 +59,7 @@ jīvājīvāsravabandhasaṃvaranirjarāmokṣās tattvam ॥ 1.4 ॥
 To settle that tie, change the quotation to `[[tattv- @ sutra 1.4]]` and run it again. Settle the earliest commentary first, since that can settle the remarks on it, or change what their `#` counts.
 
 ## Typing the base text
-A verse's number can open it, as in `1.2 text`, `1.2. text` or `(1.2) text`, or close it, as in `text ॥ १.२ ॥`, `text || 1.2 ||` or `text // 1.2 //`. At the end of a line, `text (1.2)`, `text । 1.2 ।` and `text | 1.2 |` close a verse too. The digits can be in any script, and a number may end with a full stop. A blank line also ends a verse, so leave none inside one. A paragraph with no number can still be quoted.
+A verse's number can open it, as in `1.2 text`, `1.2. text`, `(1.2) text` or `॥1.2॥ text`, or close it, as in `text ॥ १.२ ॥`, `text || 1.2 ||` or `text // 1.2 //`. At the end of a line, `text ॥ 1.2`, `text (1.2)`, `text । 1.2 ।` and `text | 1.2 |` close a verse too. The digits can be in any script, and a number may end with a full stop. A blank line also ends a verse, so leave none inside one. A paragraph with no number can still be quoted.
 
 Two other kinds of mark part the verses, but are *unread*, so they give no number and take none away:
 - A line's first run of non-spaces opens a verse if it begins with a digit, after any round or square brackets, as `4a` and `(2-3)` do.
@@ -70,8 +70,9 @@ If there are any, the run still succeeds, and standard error says how many, and 
 Every mark is printed, but none can be quoted. Mind these limits:
 - A footnote mark like `(3)` at a line's end is taken for a number, and closes the verse.
 - Text after a closing mark begins the next verse, even on the same line.
-- An opening number needs a space after it, or the first word is part of the mark.
-- Anything else is ordinary text, such as `(2-3)` or `[7]` at a line's end. That verse runs into the next, unless a blank line or an opening mark follows it.
+- A number between double dandas that begins a line is an opening one if words follow it on that line, even if it was meant to close the verse above. To close that verse, type the number at the end of its last line, or on a line by itself.
+- Any other opening number needs a space after it, or the first word is part of the mark.
+- Anything else is ordinary text, such as `(2-3)`, `॥ 2-3` or `[7]` at a line's end. That verse runs into the next, unless a blank line or an opening mark follows it.
 
 ## Typing a commentary
 A comment starts on a line that begins with `[[`, and runs until the next such line, or an `on:` line that counts.

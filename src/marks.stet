@@ -7,8 +7,8 @@ import ./words { is_blank_char, split_blanks, visible }
 pub data Mark { kind: Kind, start: Int, end: Int, number: VerseNumber? }
 
 pub type Kind =
-  | opening  // The first run of non-spaces in a line.
-  | closing  // Between double dandas.
+  | opening  // The first run of non-spaces in a line, or a number in double dandas that begins one.
+  | closing  // Between double dandas, or between one and the end of the line.
   | ending   // It closes a verse too, at the end of a line, in brackets or single dandas.
 
 // Returns the marks in order. One may overlap the next, as both of those in "॥ 1 ॥ 25 ॥" do.
@@ -18,7 +18,7 @@ pub fn in_line(line: Str) -> List<Mark> {
 
   // A line of just "(7)" opens verse 7, so that number can't end a verse as well.
   taken = if marks is [first] and first.number is not none { first.end } else { 0 }
-  marks.append(closings(line))
+  marks.append(in_double_dandas(line))
   if ending(line) is some(mark) and mark.start >= taken { marks.push(mark) }
   marks
 }
@@ -38,9 +38,10 @@ const double_dandas: List<Text> = ["॥", "।।", "||", "//"]
 // Between double dandas, more characters than this are part of a verse, unless they're a number.
 const longest_unread = 20
 
-// Finds each "॥ 1.2 ॥" or "॥ TS_1.2 ॥".
-fn closings(line: Str) -> List<Mark> {
+// Finds each "॥ 1.2 ॥" or "॥ TS_1.2 ॥", and a "॥ 1.2" that ends the line.
+fn in_double_dandas(line: Str) -> List<Mark> {
   var marks = List<Mark>(), previous: (Int, Int)? = none
+  indent = split_blanks(line).0.size
   for at, _ in line.bytes {
     dandas = double_dandas.first_where(each => line.bytes[at..].starts_with(each)) else continue
     end = at + dandas.size
@@ -49,7 +50,9 @@ fn closings(line: Str) -> List<Mark> {
       inside = unicode.trim(seen)
       number = number_in(inside)
       is_short = inside.char_count() <= longest_unread
-      if number is not none or (is_short and inside.chars.any(c => unicode.is_digit(c))) {
+      if number is not none and start == indent and has_words(line[end..]) {
+        marks.push(Mark { kind: :opening, start, end, number })
+      } else if number is not none or (is_short and inside.chars.any(c => unicode.is_digit(c))) {
         marks.push(Mark { kind: :closing, start, end, number })
       }
     }
@@ -57,8 +60,14 @@ fn closings(line: Str) -> List<Mark> {
     previous = (at, end)
   }
 
-  marks
+  (start, inside_start) = previous else return marks
+  seen = visible(line[inside_start..])
+  number = number_in(unicode.trim(seen)) else return marks
+  marks + [Mark { kind: :closing, start, end: line.size, number }]
 }
+
+// Digits don't count, so that a line of just "॥ 1 ॥ 25 ॥" closes the verse above.
+fn has_words(text: Str) -> Bool { visible(text).chars.any(c => unicode.is_letter(c)) }
 
 const enclosures: List<(Text, Text)> = [("(", ")"), ("।", "।"), ("|", "|"), ("।", "|"), ("|", "।")]
 

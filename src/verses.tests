@@ -160,14 +160,15 @@ test "any number at a line's end is read just as if its last dandas were there" 
 }
 
 test "any number in double dandas opens a line that has words, and otherwise closes" {
-  mark = "{each("", " \u{feff}")}{each(doubled)}{each(spellings)}{each(doubled)}"
+  indent = each("", " \u{feff}")
+  mark = "{indent}{each(doubled)}{each(spellings)}{each(doubled)}"
   for rest in ["b", " b c", " । b", " 25 b", " b ॥"] {
     base = "a\n{mark}{rest}\nd"
     expect outline(base) == ["@1:a", "1.20@2:{rest.trim()}\nd"] and unread_lines(base) == []
   }
 
   for rest in ["", " \u{200d}\r", ".", " * * *", " 25 ॥", " 25", " 2-3 ॥", " (7)", " [7]"] {
-    expect outline("a\n{mark}{rest}\nd")[0] == "1.20@1:a"
+    expect outline("a\n{mark}{rest}\nd")[0] == "1.20@1:a\n{indent}".trim()
   }
 }
 

@@ -1089,3 +1089,36 @@ test "a number in double dandas opens a line that has words" with scenarios {
       """
   })
 }
+
+test "a file may be named with its own extension" with scenarios {
+  base = "1 The soul knows.\n"
+  comments = "[[knows]] The soul is aware.\n"
+  remarks = """
+    [[knows]] Always.
+    on: bhashya.txt
+    [[soul]] The living one.
+    on: sutra.md
+    [[aware]] Awake.
+    [[soul @ Sutra.TXT 1]] The self.
+
+    """
+  with_tool(() => {
+    run = run_on([base, comments, remarks])
+    expect run.stderr == "beside: 5 comments: 5 attached, 0 unplaced\n"
+    expect run.exit_code == 0 and run.stdout == """
+      1 The soul knows.
+        ┌ «soul» — tika, line 6
+        │ The self.
+        ┌ «knows» — bhashya, line 1
+        │ The soul is aware.
+        │  ┌ «soul» — tika, line 3
+        │  │ The living one.
+        │  │ on: sutra.md
+        │  ┌ «aware» — tika, line 5
+        │  │ Awake.
+        ┌ «knows» — tika, line 1
+        │ Always.
+
+      """
+  })
+}

@@ -18,7 +18,9 @@
 11. No part of a commentary affects where another part's comments are placed.
 
 ## Other rules
-- A file is known by its name without the folder or the extension, in either case. Two files with one name are refused, and so are two like `tika` and `tika 2`, since `@ tika 2` could mean either. A number alone after an `@` is always a verse, so a file called `2.txt` needs `on: 2`, or a verse after its name.
+- A file's name never has its folder. Two files whose names differ only in case or extension are refused, and so are two like `tika` and `tika 2`, since `@ tika 2` could mean either. A number alone after an `@` is always a verse, so a file called `2.txt` needs `on: 2`, `@ 2.txt`, or a verse after its name.
+- If all that follows an `@` can be read with a name that has no extension, it is. So with the files `tika.txt` and `tika.txt 2.md`, `@ tika.txt 2` is the second, and a verse of the first needs `@ tika 2`.
+- A tie's `@` and a reason repeat a file's name as the comment typed it, with any extension.
 - Invisible characters, such as joiners and byte order marks, don't change how a file or a name is read, unless one is inside a doubled mark such as `[[` or `||`. Any that come before a comment aren't printed.
 - If a verse opens with a number and closes with one after a double danda, the closing one counts. If the closing one is in brackets or single dandas, the opening one counts.
 - A line of just `(7)` opens verse 7, and doesn't close the one before.

@@ -89,6 +89,8 @@ A comment starts on a line that begins with `[[`, and runs until the next such l
 
 A quotation is from the base text, unless it names a file, or a line above it does, as in `on: bhashya`. Above a file's first quotation, any `on:` line counts. Below that, one counts only if it names one of the files given, and otherwise stays text. One that counts isn't printed, and holds until the next. Text between it and the next quotation is an unplaced entry of its own.
 
+In an `on:` line or after an `@`, a file may be named with its own extension too, as in `on: bhashya.txt`, unless that is another file's name. Case doesn't matter, and headings leave the extension out.
+
 Diacritics have to match. Case, punctuation and line breaks don't. So take care with Harvard-Kyoto or ITRANS, where a capital is another letter: `[[kAla]]` matches `kala` too, and may be attached to it.
 
 ## Finding quotations by sound

@@ -3,6 +3,7 @@
 part proofs/commentary
 
 import unicode
+import ./naming { Name }
 import ./quotations { Defect, Quotation }
 import ./words
 
@@ -33,14 +34,14 @@ pub fn Comment.quotation(self) -> Quotation? {
 // What the lines above a comment say about it.
 type Context {
   line: Int = 1,           // The line on which its text starts.
-  subject: Text? = none,   // The name in the last "on:" line that counted.
+  subject: Name? = none,   // The name in the last "on:" line that counted.
   is_at_top: Bool = true,  // There has been no quotation yet.
   named: List<Size> = [],  // The files that "on:" lines have named. Each began a part.
 }
 
 // No text is dropped. Any that follows no quotation is returned as a comment too, apart from a line
 // such as "on: bhashya", which names the file that the comments below it quote. `names` are those
-// of all the files.
+// of all the files, with their extensions.
 pub fn parse(text: Str, names: [Str] = []) -> List<Comment> {
   from text
 
@@ -64,15 +65,15 @@ pub fn parse(text: Str, names: [Str] = []) -> List<Comment> {
       context.line = index + 1
       context.is_at_top = false
     } else if subject_named(line) is some(name)
-        and (context.is_at_top or file_named(name, names) is not none) {
+        and (context.is_at_top or naming.find(name, names) is not none) {
       if parse_comment(text[start..at], context, names) is some(comment) { comments.push(comment) }
       prove is_made_of(text, at, comments)
       prove may_be_left_out(line)
       prove is_made_of(text, at + line.size, comments)
       start = at + line.size
       context.line = index + 2
-      if file_named(name, names) is some(file) { context.named.push_unique(file) }
-      context.subject = name
+      if naming.find(name, names) is some(file) { context.named.push_unique(file) }
+      context.subject = Name(name, names)
     }
 
     at += line.size
@@ -106,10 +107,6 @@ fn subject_named(line: Str) -> Text? {
   (label, some(name)) = line.cut(':') else return none
   if not unicode.trim(words.visible(label)).equals_no_case_ascii("on") { return none }
   unicode.trim(words.visible(name))
-}
-
-fn file_named(name: Str, names: [Str]) -> Size? {
-  names.find_where(each => quotations.name_key(each) == quotations.name_key(name))
 }
 
 // Returns none if the text is blank.

@@ -16,7 +16,7 @@ test "text that has no readable quotation is kept" {
 test "the opening line may name the file that is quoted, and a comment may name another" {
   comments = parse("\nOn: bhashya\r\nHomage.\n[[a]]\non: x\n[[b @ sutra 1]]")
   expect comments.map(comment => comment.line) == [3, 4, 6]
-  expect comments.map(comment => comment.quotation()?.work_name() else "-")
+  expect comments.map(comment => comment.quotation()?.work_name()?.typed else "-")
     == ["-", "bhashya", "sutra"]
   expect comments[1].explanation == "on: x" and comments[1].explanation_line() == 5
 }
@@ -105,7 +105,7 @@ test "a comment is on the file last named, and only an on: line that counts is l
     comment = comments[index]
     expect comment.line == line and comment.typed == typed.trim()
     expect opening == match comment.opening {
-      :quoted(quotation) => quotation.work_name() else "the base text"
+      :quoted(quotation) => quotation.work_name()?.typed else "the base text"
       :unreadable(defect) => defect.message
     }
   }

@@ -5,6 +5,7 @@ import system
 import ./commentary
 import ./edition
 import ./margins { Width }
+import ./naming
 import ./quotations
 import ./study { Study, base_work }
 import ./words
@@ -24,16 +25,9 @@ Options is cli.Cli {
   text as "TEXT", commentaries as "COMMENTARY", width as "--width N"
 }
 
-type Document { name: Text, text: Text }
+type Document { name: Text, whole_name: Text, text: Text }
 type NameClash = same(name: Text) | alike(name: Text, other: Text)
 type LoneCr { file: Text, line: Int }
-
-// A file's name without its folder or extension.
-fn short_name(path: Str) -> Str {
-  name = path.cut_last('/').1 else path
-  (stem, extension) = name.cut_last('.')
-  if extension is none or stem.is_empty() { name } else { stem }
-}
 
 spec fn was_read(file: cli.File, text: Str) -> Bool {
   any io.read_text(path, _) returned contents { path == file.path() and contents == text }
@@ -41,7 +35,7 @@ spec fn was_read(file: cli.File, text: Str) -> Bool {
 
 // The edition and the comments tell files apart by their names, so no two may be confused.
 fn check_names(first: Str, second: Str) {
-  if quotations.name_key(first) == quotations.name_key(second) { fail NameClash.same(second) }
+  if naming.key(first) == naming.key(second) { fail NameClash.same(second) }
   if quotations.could_mean(first, second) { fail NameClash.alike(first, second) }
   if quotations.could_mean(second, first) { fail NameClash.alike(second, first) }
 }
@@ -64,17 +58,19 @@ fn read_documents(files: [cli.File]) -> List<Document> {
 
   var documents = List<Document>()
   for file in files {
-    name = short_name(file.text())
+    name = naming.short(file.text())
     for earlier in documents { check_names(earlier.name, name) }
     text = io.read_text(file.path())
     check_line_ends(file.text(), text)
-    documents.push(Document { name, text })
+    documents.push(Document { name, whole_name: naming.whole(file.text()), text })
   }
 
   documents
 }
 
-fn names_of(documents: [Document]) -> List<Str> { documents.map(document => document.name[..]) }
+fn names_of(documents: [Document]) -> List<Str> {
+  documents.map(document => document.whole_name[..])
+}
 
 fn study_of(documents: [Document], sandhi: Bool) -> Study {
   from documents

@@ -141,10 +141,6 @@ test "a reader that goes away ends the tool with 141" with scenarios {
   })
 }
 
-expect short_name("a.d/b.c.txt") == "b.c"
-  and short_name("a.d/b") == "b"
-  and short_name(".a") == ".a"
-
 const sutra: [u8] = embed "../example/sutra.txt"
 const bhashya: [u8] = embed "../example/bhashya.txt"
 const tika: [u8] = embed "../example/tika.txt"
@@ -1133,15 +1129,15 @@ table Filed | name: Str | whole: Str    | retyped: Str {
 }
 
 // Wherever a name can be typed. NAME is the file's, and each of these has one remark on it or more.
-table Naming | typed: Str {
-  at_top     | "on: NAME\n[[s @ 2]]"
-  below      | "[[a]]\non: NAME\n[[s @ 2]]"
-  after_at   | "[[t @ NAME]]"
-  with_verse | "[[s @ NAME 2]]"
-  with_count | "[[s @ NAME #2]]"
-  with_both  | "[[s @ NAME 2 #1]]"
-  new_part   | "[[b]]\non: NAME\n[[s]]\n[[s]]"
-  same_part  | "on: SHORT\n[[t]]\non: NAME\n[[s]]"
+table Mention | typed: Str {
+  at_top      | "on: NAME\n[[s @ 2]]"
+  below       | "[[a]]\non: NAME\n[[s @ 2]]"
+  after_at    | "[[t @ NAME]]"
+  with_verse  | "[[s @ NAME 2]]"
+  with_count  | "[[s @ NAME #2]]"
+  with_both   | "[[s @ NAME 2 #1]]"
+  new_part    | "[[b]]\non: NAME\n[[s]]\n[[s]]"
+  same_part   | "on: SHORT\n[[t]]\non: NAME\n[[s]]"
 }
 
 test "wherever a file is named, it makes no difference if its extension is typed" with scenarios {
@@ -1149,9 +1145,9 @@ test "wherever a file is named, it makes no difference if its extension is typed
   with_tool(() => {
     write_file("sutra.txt", "1 a s\n2 b t\n")
     write_file("old/{filed.whole}", "[[a]] s\n[[b]] t s\n")
-    for naming in Naming.all {
+    for mention in Mention.all {
       runs = [filed.name, filed.whole, filed.retyped].map(name => {
-        write_file("notes.txt", naming.typed.replace("NAME", name).replace("SHORT", filed.name))
+        write_file("notes.txt", mention.typed.replace("NAME", name).replace("SHORT", filed.name))
         run_command("sutra.txt 'old/{filed.whole}' notes.txt")
       })
 

@@ -1,20 +1,21 @@
 // Reads what is between a comment's brackets, as in [[samyag- … -mārgaḥ @ bhashya 1.1 #2]].
 import unicode
+import ./naming { Name }
 import ./numbers { VerseNumber }
 import ./words
 
 pub data Quotation {
   phrases: List<Phrase>,
-  work: Text? = none,  // The name of the file that is quoted, if the comment gives it.
+  work: Name? = none,  // The name of the file that is quoted, if the comment gives it.
   verse: VerseNumber? = none,
   occurrence: Occurrence? = none,  // Which of the passages that match the rest is meant.
-  usual_work: Text? = none,        // The name in the "on:" line above the comment.
+  usual_work: Name? = none,        // The name in the "on:" line above the comment.
 } where not phrases.is_empty()
 
 pub type Occurrence = Int where it >= 1
 
 // Returns none if the base text is meant by default.
-pub fn Quotation.work_name(self) -> Text? { @work else @usual_work }
+pub fn Quotation.work_name(self) -> Name? { @work else @usual_work }
 
 // Words that are next to each other in the quoted text.
 pub data Phrase {
@@ -32,7 +33,7 @@ pub table Defect | message: Str {
   no_words       | "The quotation has no words."
 }
 
-// `names` are those of the files, which may end with what looks like a verse number.
+// `names` are the files' whole names. A short one may end with what looks like a verse number.
 pub fn parse(marked: Str, names: [Str] = []) -> Quotation {
   seen = words.visible(marked)
   (quoted, typed_limit) = seen.cut('@')
@@ -41,22 +42,24 @@ pub fn parse(marked: Str, names: [Str] = []) -> Quotation {
 
   // Whatever isn't understood is taken for a file's name, so a mistyped number is never ignored.
   limits = ways_to_read(typed_limit else "")
-  limit = limits.first_where(each => each.work is none or names.any(name => each.is_in(name)))
+  short_names = names.map(name => naming.short(name))
+  limit = limits.first_where(each => each.work is none or each.is_in(short_names))
+    else limits.first_where(each => each.is_in(names))
     else limits[0]
-  Quotation { phrases, work: limit.work, verse: limit.verse, occurrence: limit.occurrence }
+  work = limit.work.map(name => Name(name, names))
+  Quotation { phrases, work, verse: limit.verse, occurrence: limit.occurrence }
 }
 
 // What follows an @.
 type Limit { work: Text?, verse: VerseNumber? = none, occurrence: Occurrence? = none }
 
-fn Limit.is_in(self, name: Str) -> Bool { @work is some(work) and name_key(work) == name_key(name) }
-
-// The spelling by which a file's name is compared.
-pub fn name_key(name: Str) -> Text { unicode.words(words.key(name)).join(" ") }
+fn Limit.is_in(self, names: [Str]) -> Bool {
+  @work is some(work) and naming.position(work, names) is not none
+}
 
 // Whether "@ name" could be taken to mean the other file, as "@ tika 2" could mean tika.
 pub fn could_mean(name: Str, other: Str) -> Bool {
-  ways_to_read(words.visible(name)).any(limit => limit.is_in(other))
+  ways_to_read(words.visible(name)).any(limit => limit.is_in([other]))
 }
 
 // The first way takes as little as it can for the name, and the last takes everything.
@@ -90,7 +93,7 @@ fn parse_occurrence(digits: Str) -> Occurrence? {
 // What to type at the end of this quotation, in place of any @ that it has, to name one passage.
 pub fn Quotation.limit_for(self, verse: VerseNumber?, occurrence: Occurrence?) -> Text {
   var limit = "@"
-  if @work is some(name) { limit.add(" {name}") }
+  if @work is some(name) { limit.add(" {name.typed}") }
   if verse is some(number) { limit.add(" {number}") }
   if occurrence is some(count) { limit.add(" #{count}") }
   limit
@@ -170,21 +173,21 @@ test "a mark that touches a word says that it's cut" {
 test "a file's name and a verse number follow an @" {
   expect parse("a @ १.२").verse == numbers.parse("1.2")
   expect parse("a 1.2").verse is none
-  expect parse("a @ old tika 3") == Quotation { ..parse("a @ 3"), work: "old tika" }
-  expect parse("a @ 1-2") == Quotation { ..parse("a"), work: "1-2" }
+  expect parse("a @ old tika 3") == Quotation { ..parse("a @ 3"), work: Name("old tika", []) }
+  expect parse("a @ 1-2") == Quotation { ..parse("a"), work: Name("1-2", []) }
   expect parse(" … @ 1") fails Defect.no_words
 }
 
 test "a number is part of a file's name if it has to be, but one that stands alone is a verse" {
   names = ["tika 2", "2"]
-  expect parse("a @ tika 2", names) == Quotation { ..parse("a"), work: "tika 2" }
-  expect parse("a @ tika 3", names) == Quotation { ..parse("a @ 3"), work: "tika" }
+  expect parse("a @ tika 2", names) == Quotation { ..parse("a"), work: Name("tika 2", []) }
+  expect parse("a @ tika 3", names) == Quotation { ..parse("a @ 3"), work: Name("tika", []) }
   expect parse("a @ 2", names) == parse("a @ 2")
-  expect parse("a @ 2 3", names) == Quotation { ..parse("a @ 3"), work: "2" }
+  expect parse("a @ 2 3", names) == Quotation { ..parse("a @ 3"), work: Name("2", []) }
 }
 
 test "an occurrence comes last, and counts from 1" {
   expect parse(each("a @ b 3 #2", "a @b 3#२ ")) == Quotation { ..parse("a @ b 3"), occurrence: 2 }
   typed = each("#0", "#", "#1.2", "#99999999999999999999")
-  expect parse("a @ {typed}") == Quotation { ..parse("a"), work: typed }
+  expect parse("a @ {typed}") == Quotation { ..parse("a"), work: Name(typed, []) }
 }

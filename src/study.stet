@@ -1,5 +1,6 @@
 // A base text and its commentaries, with each comment located.
 import ./commentary { Comment }
+import ./naming
 import ./narrowing { Basis, Narrowed, Search }
 import ./numbers { VerseNumber }
 import ./order { Reach }
@@ -212,7 +213,7 @@ spec fn is_allowed(
       works[work].source.has_words(passage, quotation.phrases)
     })
     and if quotation.work_name() is some(name) {
-      quotations.name_key(works[work].name) == quotations.name_key(name)
+      naming.key(works[work].name) == naming.key(name.short)
     } else {
       work == base_work
     }
@@ -228,8 +229,8 @@ spec fn is_limited(works: [Work], sandhi: Bool, search: Search, quotation: Quota
 
 fn Study.quoted_work(self, quotation: Quotation) -> Size? {
   name = quotation.work_name() else return base_work
-  key = quotations.name_key(name)
-  @works.find_where(work => quotations.name_key(work.name) == key)
+  key = naming.key(name.short)
+  @works.find_where(work => naming.key(work.name) == key)
 }
 
 fn Study.tries_by_sound(self, quotation: Quotation) -> List<List<Sound>> {
@@ -329,8 +330,11 @@ fn Study.outcome(self, comment: Comment, search: Search, best: [Passage]) -> Out
     return :tied(search.work, best.map(passage => @choice(quotation, search, passage)))
   }
 
-  work = @quoted_work(quotation)
-    else return :no_such_work(quotation.work_name() else panic("the base text is always there"))
+  work = @quoted_work(quotation) else {
+    name = quotation.work_name() else panic("the base text is always there")
+    return :no_such_work(name.typed)
+  }
+
   if quotation.verse is some(number) and @works[base_work].source.numbered(number).is_empty() {
     return :no_such_verse(number)
   }

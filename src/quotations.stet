@@ -170,6 +170,14 @@ test "a mark that touches a word says that it's cut" {
   expect parse("- a-b - c -").phrases == [Phrase { keys: "a b c" }]
 }
 
+test "each mark of a cut works just as a hyphen does, wherever it is" (picks: List<u8>) {
+  pieces: List<Text> = ["a", "जीव", "-", "-", " ", " ", "…", ".", ",", "\u{200d}", "\n"]
+  typed = "{picks.map(pick => pieces[pick % pieces.size][..]).join("")}-b"
+  for mark in ["°", "॰", "\u{af0}", "\u{2da}", "\u{2013}", "\u{2010}", "\u{2011}"] {
+    expect parse(typed.replace("-", mark)) == parse(typed)
+  }
+}
+
 test "a file's name and a verse number follow an @" {
   expect parse("a @ १.२").verse == numbers.parse("1.2")
   expect parse("a 1.2").verse is none

@@ -81,7 +81,7 @@ A comment starts on a line that begins with `[[`, and runs until the next such l
 |-|-|
 | `[[tan nisargād]]` | these words |
 | `[[tan ... vā]]` or `[[tan … vā]]` | from the first words to the last, within one verse |
-| `[[samyag-]]`, `[[-mārgaḥ]]`, `[[-jñāna-]]` | the start, the end or any part of a word. `°` and `॰` work too |
+| `[[samyag-]]`, `[[-mārgaḥ]]`, `[[-jñāna-]]` | the start, the end or any part of a word. `°`, `˚`, `॰`, Gujarati's `૰`, the dash `–` and the hyphens U+2010 and U+2011 work just as `-` does |
 | `[[vā @ 1.3]]` | only in verse 1.3 |
 | `[[faith @ bhashya]]` | an explanation in bhashya.txt |
 | `[[faith @ bhashya 1.2]]` | one of its explanations of verse 1.2 |

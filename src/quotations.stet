@@ -105,7 +105,17 @@ fn split_at_gaps(quoted: Str) -> List<Text> {
   dotted.split_text("..").map(part => copy part)
 }
 
-const cut_marks: List<Text> = ["-", "°", "॰"]
+// The last five are Gujarati's sign, a ring, an en dash and two hyphens.
+const cut_marks: List<Text> = [
+  "-",
+  "°",
+  "॰",
+  "\u{af0}",
+  "\u{2da}",
+  "\u{2013}",
+  "\u{2010}",
+  "\u{2011}",
+]
 
 // Reads the words between two gaps. A phrase ends wherever one of them is cut.
 fn parse_phrases(text: Str) -> List<Phrase> {

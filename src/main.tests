@@ -1227,3 +1227,33 @@ test "other hyphens and signs of abbreviation mark a cut too" with scenarios {
       """
   })
 }
+
+test "an invisible character doesn't let a line start with a danda" with scenarios {
+  base = "1 a\n"
+  comments = """
+    [[a]] tad eva tattvam ity ucyate \u{200b}। kutaḥ
+    tad eva tattvam ity ucyate \u{200d}\u{200c}॥ iti
+    tad eva tattvam ity ucyate \u{200c} | iti
+    tad eva tattvam ity ucyate \u{200b}kutaḥ
+
+    """
+  with_tool(() => {
+    write_file("a.txt", base)
+    write_file("b.txt", comments)
+    run = run_command("--width 30 a.txt b.txt")
+    expect run.stderr == "beside: 1 comment: 1 attached, 0 unplaced\n"
+    expect run.exit_code == 0 and run.stdout == """
+      1 a
+        ┌ «a» — b, line 1
+        │ tad eva tattvam ity
+        │ ucyate \u{200b}। kutaḥ
+        │ tad eva tattvam ity
+        │ ucyate \u{200d}\u{200c}॥ iti
+        │ tad eva tattvam ity
+        │ ucyate \u{200c} | iti
+        │ tad eva tattvam ity ucyate
+        │ \u{200b}kutaḥ
+
+      """
+  })
+}

@@ -1,4 +1,5 @@
 // Breaks a long line into rows that fit a page. It knows nothing of the margins.
+import unicode
 
 // The offsets of a row in its line.
 pub data Row { start: Size, end: Size }
@@ -75,7 +76,7 @@ spec fn are_rows_of(line: [u8], found: [Row], end: Int) -> Bool {
     and every index in 1..found.size { is_break(line, found[index - 1].end, found[index].start) }
 }
 
-// A break is a whole run of ordinary spaces between two words, with no danda after it.
+// A break is a whole run of ordinary spaces between two words, with no danda next to be seen.
 spec fn is_break(line: [u8], start: Int, end: Int) -> Bool {
   0 < start < end < line.size
     and line[start - 1] != ' '
@@ -84,11 +85,16 @@ spec fn is_break(line: [u8], start: Int, end: Int) -> Bool {
 }
 
 spec fn may_start_row(line: [u8], at: Int) -> Bool {
-  0 < at < line.size
-    and line[at - 1] == ' '
-    and line[at] is not ' ' | '|'
-    and not appears_at(line, "।", at)
-    and not appears_at(line, "॥", at)
+  0 < at < line.size and line[at - 1] == ' ' and line[at] != ' ' and not shows_danda_first(line, at)
+}
+
+// Whether the first thing that a reader would see, from here on, is a danda.
+spec fn shows_danda_first(line: [u8], at: Int) -> Bool {
+  decreases max(line.size - at, 0)
+
+  (c, size) = line.decode_char(at) else return false
+  c is '।' | '॥' | '|'
+    or ((c.is_space() or unicode.is_default_ignorable(c)) and shows_danda_first(line, at + size))
 }
 
 spec fn has_no_break(line: [u8], start: Int, end: Int) -> Bool {

@@ -45,6 +45,12 @@ table Stroke   | text: Str {
   double_danda | "॥ "
   bar          | "|"
   other_spaces | "\t\u{a0}"
+  invisible    | "\u{200b}"
+  joiners      | " \u{200d}\u{200c}"
+}
+
+fn first_seen(text: [Char]) -> Char? {
+  text.first_where(c => c is not ' ' | '\t' | '\u{a0}' | '\u{200b}'..='\u{200d}')
 }
 
 // The ticket's rules, by trying every place for each break.
@@ -52,7 +58,7 @@ fn model(line: [Char], room: Int) -> List<List<Char>> {
   var ends = List<Int>()
   for at in 1..=line.size {
     if line[at - 1] == ' ' or (line.get(at) else ' ') != ' ' { continue }
-    if line[at..].first_where(c => c != ' ') is not some('।' | '॥' | '|') { ends.push(at) }
+    if first_seen(line[at..]) is not some('।' | '॥' | '|') { ends.push(at) }
   }
 
   end = ends.last_where(at => at <= room) else ends.first() else return [copy line]

@@ -16,6 +16,7 @@
 9. Wrapping never loses, splits or reorders a word, and without `--width` nothing is wrapped.
 10. The width never changes where a comment is placed, or the summary.
 11. No part of a commentary affects where another part's comments are placed.
+12. Wrapping never puts a danda first on a further line, even after spaces or invisible characters.
 
 ## Other rules
 - A file's name never has its folder. Two files whose names differ only in case or extension are refused, and so are two like `tika` and `tika 2`, since `@ tika 2` could mean either. A number alone after an `@` is always a verse, so a file called `2.txt` needs `on: 2`, `@ 2.txt`, or a verse after its name.
@@ -56,5 +57,5 @@
 - For the width, every Unicode character counts as one, even a tab or an invisible one.
 - For wrapping, a tab or a no-break space is part of a word. So it's never dropped, and isn't repeated as an indent.
 - Spaces that end a typed line aren't at a break, so they're kept even if they run over, and they don't move its last word down.
-- A danda stays with the word before it, even if the two run over. A line may break after one, as in `॥ 3 ॥`.
+- A danda stays with the word before it, even if the two run over, or a tab or a no-break space is between them. A line may break after one, as in `॥ 3 ॥`.
 - If a margin and an indent leave no room, each line still has them both, and one word.

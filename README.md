@@ -131,7 +131,7 @@ In a tie, the line of a location that was found by sound ends with `≈`. The li
       │ through teaching.
 
 - A line takes as many words as fit, and at least one, so a long compound may run over. Short lines aren't joined.
-- It's broken only at ordinary spaces, and never just before a danda (`।`, `॥` or `|`). The spaces at a break are dropped, and others are kept.
+- It's broken only at ordinary spaces, and never where only spaces and invisible characters come before a danda (`।`, `॥` or `|`). The spaces at a break are dropped, and others are kept.
 - Each further line repeats the margin and any spaces that indent the first, with `┆` in place of `┌` or `├`. A `≈` may be on one of those.
 - Line numbers still refer to the typed files.
 
@@ -169,10 +169,8 @@ Below, a comment's *entry* is its heading and its text as they're printed.
 | The passage has the quoted words | A location is in the file that the comment names. Unless it was found by sound, it has the quotation's phrases in order, all starting in one verse or explanation. They're whole words unless they're marked as cut, and no cut drops a letter's diacritic. | |
 | What is found by sound is marked | Without `--sandhi`, nothing is found by sound. With it, a location that is found by sound has the letters of the second or third try in order, all in one verse or explanation. Letters differ only as the nasals and the groups allow. Its heading has a `≈`, or in a tie its line ends with one. | Reading Devanagari as IAST, and dropping a final letter or an `iti`. That only the first try that matches is used. |
 | A remark is beneath its comment | It comes after the comment whose explanation it quotes, one level further in. Only other remarks that are further in than that comment come between the two. | Drawing the margin for that level. |
-| Wrapping keeps every word | A wrapped line keeps all of its text, in order and once each, apart from the ordinary spaces at the breaks. No break is inside a word, or has a danda as the very next character. Each piece has a margin and the line's indent. It only runs over if it can't be broken, or by spaces at its end. Without `--width`, a line is printed whole. | Reading N. That a line takes as many words as fit, so a short one is left alone. The margins' marks, and that each piece's margin is as wide as the first's. That an unplaced comment's heading and reason are wrapped, though it's proved for a tie's locations. |
+| Wrapping keeps every word | A wrapped line keeps all of its text, in order and once each, apart from the ordinary spaces at the breaks. No break is inside a word, or has a danda next, even after spaces or invisible characters. Each piece has a margin and the line's indent. It only runs over if it can't be broken, or by spaces at its end. Without `--width`, a line is printed whole. | Reading N. That a line takes as many words as fit, so a short one is left alone. The margins' marks, and that each piece's margin is as wide as the first's. That an unplaced comment's heading and reason are wrapped, though it's proved for a tie's locations. |
 | The width moves nothing | The width plays no part in locating the comments, or in deciding where their entries go. | That the summary is the same. |
-
-An invisible character just before a danda hides it from the rule for wrapping, so a printed line can still start with that danda.
 
 Two things are checked on every run, which panics if either fails: the order never rules out all of a comment's locations, and the search meets its matches in the text's order. Given the first, it's proved that a quotation that the search found is never reported as missing.
 

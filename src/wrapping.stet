@@ -1,5 +1,6 @@
 // Breaks a long line into rows that fit a page. It knows nothing of the margins.
 import unicode
+import ./words
 
 // The offsets of a row in its line.
 pub data Row { start: Size, end: Size }
@@ -15,7 +16,8 @@ pub fn rows(line: Str, room: Int) -> List<Row> {
   // A row only runs over if it can't be broken.
   claim every row in result { fits(line.bytes, row.start, row.end, room) }
 
-  var found = List<Row>(), start: Size = 0, end = next_stop(line, 0)
+  is_held = held_offsets(line)
+  var found = List<Row>(), start: Size = 0, end = next_stop(line, is_held, 0)
   var used = line[..end].char_count()
   loop {
     invariant start <= end <= line.size and is_stop(line.bytes, end)
@@ -29,7 +31,7 @@ pub fn rows(line: Str, room: Int) -> List<Row> {
     next = line.bytes.skip(end, " ")
     if next == line.size { break }
 
-    stop = next_stop(line, next)
+    stop = next_stop(line, is_held, next)
     proof counts_add_up(line.bytes, start, end, stop)
     used += line[end..stop].char_count()
     if used > room {
@@ -48,8 +50,8 @@ pub fn rows(line: Str, room: Int) -> List<Row> {
 }
 
 // The end of the word at `start`, and of any dandas after it, since no row may start with those.
-fn next_stop(line: Str, start: Size) -> Size {
-  proved require start <= line.size and line.get(start) != ' '
+fn next_stop(line: Str, is_held: [Bool], start: Size) -> Size {
+  proved require start <= line.size and line.get(start) != ' ' and are_held(line.bytes, is_held)
   claim start <= result <= line.size and is_stop(line.bytes, result)
   claim has_no_break(line.bytes, start, result)
 
@@ -60,12 +62,31 @@ fn next_stop(line: Str, start: Size) -> Size {
 
     end = at + line.bytes[at..].find_or_end(' ')
     at = line.bytes.skip(end, " ")
-    if not starts_with_danda(line.bytes[at..]) { return end }
+    if not is_held[at] { return end }
   }
 }
 
-fn starts_with_danda(text: [u8]) -> Bool {
-  text.starts_with("।") or text.starts_with("॥") or text.starts_with("|")
+// For each offset, whether only spaces and invisible characters come before a danda. Looking ahead
+// from each space instead would take quadratic time on a long run of those.
+fn held_offsets(line: Str) -> List<Bool> {
+  claim are_held(line.bytes, result)
+
+  var is_held = List.filled(line.size + 1, false)
+  for at in reverse 0..line.size {
+    invariant is_held.size == line.size + 1 and every each in 0..=line.size {
+      is_held[each] == (each >= at and shows_danda_first(line.bytes, each))
+    }
+
+    (c, size) = line.bytes.decode_char(at) else continue
+    is_held[at] = c is '।' | '॥' | '|' or (is_held[at + size] and words.is_blank_char(c))
+  }
+
+  is_held
+}
+
+spec fn are_held(line: [u8], is_held: [Bool]) -> Bool {
+  is_held.size == line.size + 1
+    and every at in 0..=line.size { is_held[at] == shows_danda_first(line, at) }
 }
 
 // Whether these rows are all that a line has before `end`, with just a break between each two.

@@ -23,3 +23,15 @@ words edition | cmp - plain_words
 # With one byte for each character, every line of an entry fits, and none starts with a danda.
 sed -e 's/│/:/g' -e 's/┌/:/' -e 's/├/:/' -e 's/┆/:/' -e 's/«/</' -e 's/»/>/' -e 's/—/-/' edition \
   | awk '/^  / && (length > 30 || /^[ :]*\|/) { print; exit 1 }'
+
+# A long run of invisible words is broken like any other, at 13 to a line, unless a danda follows it.
+awk 'BEGIN {
+  for (line = 0; line < 2; line++) {
+    printf "%s", (line ? "b" : "[[verse @ 1]] a")
+    for (n = 0; n < 300000; n++) printf " \342\200\213"
+    print (line ? " |" : " c")
+  }
+}' > invisible
+timeout 20 "$PROGRAM" --width 30 sutra invisible > rows 2> summary
+[ "$(grep -c '^  │' rows)" = 23079 ]
+grep -q '^  │ b .* |$' rows

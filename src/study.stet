@@ -93,8 +93,7 @@ pub fn Study.new(name: Str, base: Str, sandhi: Bool = false) -> Study {
   Study { base, sandhi, verses: found, works: [work], notes: [] }
 }
 
-// Locates a commentary's comments in the files that have been added so far. Each of its parts is
-// taken by itself, so that none affects another.
+// Locates a commentary's comments in the files that have been added so far.
 pub fn Study.add_commentary(edit self, name: Str, take comments: List<Comment>) {
   from name, comments
 
@@ -103,13 +102,8 @@ pub fn Study.add_commentary(edit self, name: Str, take comments: List<Comment>) 
   // The earlier notes are kept, and each of the file's comments is added once.
   claim @notes.map(note => note.comment) == (old @notes).map(note => note.comment) + old comments
 
-  var notes = List<Note>(), reaches = List<Reach>()
-  for part in comments.chunks_by(comment => comment.part) {
-    located = @locate(copy part)
-    reaches.append(@reaches(located))
-    notes.append(located)
-  }
-
+  notes = @locate_parts(comments)
+  reaches = notes.chunks_by(note => note.comment.part).flat_map(part => @reaches(part))
   units = notes.map(note => Unit {
     text: note.comment.explanation,
     line: note.comment.explanation_line(),
@@ -118,6 +112,27 @@ pub fn Study.add_commentary(edit self, name: Str, take comments: List<Comment>) 
 
   @works.push(Work { name, source: Source(units), reaches, first_note: @notes.size })
   @notes.append(notes)
+}
+
+// Each part is located by itself, so that none affects another.
+fn Study.locate_parts(self, take comments: List<Comment>) -> List<Note> {
+  from comments
+
+  claim result.map(note => note.comment) == comments
+  claim every note in result { note.work == @works.size }
+  claim every note in result { is_faithful(@works, @sandhi, note.comment, note.outcome) }
+
+  var notes = List<Note>()
+  parts = comments.chunks_by(comment => comment.part)
+  for done, part in parts {
+    invariant notes.map(note => note.comment) == parts[..done].flat_map(each => each)
+    invariant every note in notes { note.work == @works.size }
+    invariant every note in notes { is_faithful(@works, @sandhi, note.comment, note.outcome) }
+
+    notes.append(@locate(copy part))
+  }
+
+  notes
 }
 
 // Locates the comments of one part.

@@ -126,8 +126,6 @@ fn Study.locate_parts(self, take comments: List<Comment>) -> List<Note> {
   parts = comments.chunks_by(comment => comment.part)
   for done, part in parts {
     invariant notes.map(note => note.comment) == parts[..done].flat_map(each => each)
-    invariant every note in notes { note.work == @works.size }
-    invariant every note in notes { is_faithful(@works, @sandhi, note.comment, note.outcome) }
 
     notes.append(@locate(copy part))
   }

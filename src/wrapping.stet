@@ -58,6 +58,8 @@ fn next_stop(line: Str, is_held: [Bool], start: Size) -> Size {
   var at = start
   loop {
     invariant start <= at <= line.size and line.get(at) != ' '
+
+    // Every space that has been passed had a danda next.
     invariant has_no_break(line.bytes, start, at + 1)
 
     end = at + line.bytes[at..].find_or_end(' ')

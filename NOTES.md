@@ -1,14 +1,13 @@
 # Notes
 
 ## Open questions
-- Should a commentary that starts on the base text with no `on:` line, and later says `on: sutra`, start a part there? The ticket says that the first `on:` line for each file does, so today it does, and the comments above that line don't guide those below it. Starting such a file with `on: sutra` avoids that.
-- Should `--width` wrap the base text too? The ticket speaks of long lines, but doesn't name the base text, and SPEC.md says that it's reproduced exactly. So today it's never wrapped, and a long line of it runs off the page.
+- Should a commentary that starts on the base text with no `on:` line, and later says `on: sutra`, start a part there? The rule is that the first `on:` line for each file does, so today it does, and the comments above that line don't guide those below it. Starting such a file with `on: sutra` avoids that.
 
 ## Rules that must always hold
 1. The base text comes out exactly as it was typed, byte for byte, with every diacritic and every mark, whatever the width.
 2. Every comment appears once, either attached or in the unplaced list. Apart from the `on:` lines that count, a commentary's every word is in exactly one comment.
 3. A comment that gives a verse number is never attached to, or offered, a place in any other verse.
-4. The program never guesses. If several locations are equally good, the comment is left unplaced and all of them are reported.
+4. The program never picks among equally good locations. If there are several, the comment is left unplaced and all of them are reported.
 5. A comment is only attached to a passage that has the words that it quotes, or with `--sandhi`, their letters by README.md's rules. A location that lacks the words as typed is always shown with `≈`.
 6. A remark on another comment is printed beneath that comment, wherever that one is.
 7. No location spans a mark, read or unread, and an unread mark never gives a verse a number.

@@ -1,6 +1,6 @@
 # Commentary Beside Its Verse
 
-`beside` makes a study edition from a base text and its commentaries. It finds the passage that each comment quotes, prints the comment beneath that verse, and nests later commentators' remarks beneath the comments that they discuss. Whatever it can't locate for certain goes in a list at the end, for a reader to settle.
+`beside` makes a study edition from a base text and its commentaries. It finds the passage that each comment quotes, prints the comment beneath that verse, and nests later commentators' remarks beneath the comments that they discuss. A comment that it can't find, or that has several equally good locations, goes in a list at the end, for a reader to settle.
 
     stet build
     tmp/main example/sutra.txt example/bhashya.txt example/tika.txt > tmp/edition.txt
@@ -93,6 +93,12 @@ In an `on:` line or after an `@`, a file may be named with its own extension too
 
 Diacritics have to match. Case, punctuation and line breaks don't. So take care with Harvard-Kyoto or ITRANS, where a capital is another letter: `[[kAla]]` matches `kala` too, and may be attached to it.
 
+Mind these limits too, since each can misplace a comment with no warning:
+- Below the first quotation, a misspelled `on:` line is ordinary text. It's printed in the comment above, and the quotations after it are looked for in the same file as before. Type the file's name exactly, and look for a stray `on:` in the edition.
+- A `[[` in mid line is ordinary text, as in `2. [[jīva]]`, so that comment becomes part of the one above. Begin the line with the `[[`.
+- A `:` isn't a visarga, so `[[जीव:]]` matches `जीव` and not `जीवः`. Type `ः` or `ḥ`, in the text and in the quotation.
+- A footnote digit or a bracket in a word keeps it from matching as typed, so `[[jīvaḥ]]` isn't in `jīvaḥ¹` or `jī[va]ḥ`, and may go to a plain `jīvaḥ` elsewhere. Quote the word as the text has it, as in `[[jīvaḥ¹]]` or `[[jī[va]ḥ]]`, or cut it, as in `[[jīvaḥ-]]`.
+
 ## Finding quotations by sound
 A commentator writes `निसर्गादिति` or `adhigamāt` where the text has `तन्निसर्गादधिगमाद्वा`. With `--sandhi`, each verse or explanation that a quotation may be in gets three tries, and the first that matches there gives its locations there:
 1. As typed.
@@ -144,14 +150,22 @@ The order starts again at the first `on:` line that names each file, and each *p
 
 The two counts are taken separately, so a comment that is out of order by verse can still be in order by word. That goes by where the matched letters are, even inside one word. Words are only compared among comments that quote the same file.
 
-A long file that is far out of order can have too many readings to weigh. After a few seconds' work, the program then uses only the order of the verses for that file. It reports more ties, and each of them says that its locations were only compared by verse. It still doesn't guess.
+A long file or part that is far out of order can have too many readings to weigh. After a few seconds' work, the program then uses only the order of the verses for it. It reports more ties, and each of them says that its locations were only compared by verse.
+
+**The order can misplace a comment, with no warning,** if its quotation matches in several places and the file doesn't follow the text. A verse number always wins over the order.
+
+| Where | What to type instead |
+|-|-|
+| A glossary, or any other list that isn't in the text's order | A verse number in every quotation, as in `[[jīva @ 1.4]]`, and a `#` too if that verse has the words twice |
+| A file that goes back, chapter by chapter, as from the text to the bhashya and back again. Only the first `on:` line for each file starts the order again | Each stretch in a file of its own, or verse numbers |
+| A second comment on the same word, which is taken for a refrain, and moves on to the word's next match | The same verse number and `#` in both, or both explanations under one quotation |
 
 ## What's proved and what's tested
 What's proved holds for every input, in a run that ends with exit code 0. That a run does end that way, and doesn't panic, is only tested.
 
 Several of the rules rest on these jobs, which are only tested:
 - Reading the base text: finding its marks and their numbers, and splitting it into verses. So it's only tested that no location spans a mark, and that an unread mark gives no number.
-- Reading a commentary: where each comment ends, which `on:` lines count, and each quotation's words, file name, verse number and `#`.
+- Reading a commentary: where each comment ends, which `on:` lines count or start a part, which file a name means, and each quotation's words, cuts, verse number and `#`.
 - Splitting a text into words and letters, leaving out case and punctuation, and telling which marks are diacritics.
 - Finding every match, and counting them for `#`. If the search missed one, a comment that should be in a tie could be attached.
 - Telling whether a whole word lies between two parts of a match. So it's only tested that words are skipped just at a `...`.
@@ -165,7 +179,7 @@ Below, a comment's *entry* is its heading and its text as they're printed.
 | The base text is exact | Every byte of it is printed, in order, with only the entries and line breaks put in. | That those go between its lines, and that nothing but the unplaced list's title is added to an entry. |
 | Every comment appears once | All of a commentary is in its comments, in order and once each, apart from `on:` lines and the blanks between comments. Each comment has exactly one entry, with every line of its explanation that isn't blank, and the quotation too if it's unplaced. | That an entry has its lines in order and once each. |
 | A verse number limits the search | A comment that gives one is only attached to, or offered, text under that number. It's printed after such a verse, or after the whole text. A remark with a number only finds a comment whose locations all have that number, or one that has no location and gives the number itself. | |
-| Nothing is guessed | A first pass rules out locations by the order of the verses. Of those that remain, each one that a best reading uses is kept. A comment is attached only if just one is kept, and otherwise its entry lists them all. The search by word order is allowed at least a billion steps. | The first pass, which verses a comment could be in, and how steps are counted. That a tie has no more than the best locations, says if they were only compared by verse, and is settled by typing its `@`. |
+| Equally good locations are reported | In each part, a first pass rules out locations by the order of the verses. Of those that remain, each one that a best reading uses is kept. A comment is attached only if just one is kept, and otherwise its entry lists them all. The search by word order is allowed at least a billion steps. | The first pass, which verses a comment could be in, and how steps are counted. That a tie has no more than the best locations, says if they were only compared by verse, and is settled by typing its `@`. That no part affects where another's comments are placed. |
 | The passage has the quoted words | A location is in the file that the comment names. Unless it was found by sound, it has the quotation's phrases in order, all starting in one verse or explanation. They're whole words unless they're marked as cut, and no cut drops a letter's diacritic. | |
 | What is found by sound is marked | Without `--sandhi`, nothing is found by sound. With it, a location that is found by sound has the letters of the second or third try in order, all in one verse or explanation. Letters differ only as the nasals and the groups allow. Its heading has a `≈`, or in a tie its line ends with one. | Reading Devanagari as IAST, and dropping a final letter or an `iti`. That only the first try that matches is used. |
 | A remark is beneath its comment | It comes after the comment whose explanation it quotes, one level further in. Only other remarks that are further in than that comment come between the two. | Drawing the margin for that level. |
@@ -174,7 +188,7 @@ Below, a comment's *entry* is its heading and its text as they're printed.
 
 Two things are checked on every run, which panics if either fails: the order never rules out all of a comment's locations, and the search meets its matches in the text's order. Given the first, it's proved that a quotation that the search found is never reported as missing.
 
-src/rule_of_order.stet says exactly what a best reading is. The search for quotations, as typed and by sound, the first pass, the rule of order as a whole and the wrapping are each tested against a slow model that tries everything. Generated files check the rules in NOTES.md on the printed text. The marks, the `on:` lines and the refusal of a CR are each tested on generated files too. test/large.sh runs 20,000 verses, test/sandhi.sh 1,000 verses with 6,000 comments by sound, test/long.sh a commentary of 6 MB, test/width.sh a line of a million words, and test/tangled.sh commentaries that are in no order.
+src/rule_of_order.stet says exactly what a best reading is. The search for quotations, as typed and by sound, the first pass, the rule of order as a whole and the wrapping are each tested against a slow model that tries everything. Generated files check the rules in NOTES.md on the printed text. The marks, the `on:` lines, the parts, the marks of a cut and the refusal of a CR are each tested on generated files too. test/large.sh runs 20,000 verses, test/sandhi.sh 1,000 verses with 6,000 comments by sound, test/long.sh a commentary of 6 MB, test/width.sh a line of a million words, and test/tangled.sh commentaries that are in no order.
 
 Time and memory grow with the number of matches. 100,000 comments (7 MB) that quote single words, with no verse numbers, took 9 seconds and 660 MB. A bad case, of 10,000 unnumbered comments that each match all of 10,000 verses, took 17 seconds and 8 GB. A remark on an unplaced comment costs as much as a match in every verse that the comment could be in. So 12,000 remarks on a commentary that was all unplaced, with 5,000 verses, took 9 seconds and 5 GB.
 

@@ -29,11 +29,13 @@ The owner has since answered these. README.md and NOTES.md say what holds now.
 I read the code and its claims, and compared the built program with a model of my own, written from README.md's rules, on about 20,000 random studies. They mixed Devanagari and IAST, cuts, gaps, `iti`, `#`, remarks and widths, and every location, tie, `≈` and wrapped line agreed. On 20,000 more, of stray accents, controls and marks, nothing panicked, no base text changed, and the width changed no word or summary. I also tried odd widths, links, pipes, a file cut short and a full disk. Sanskrit-like studies of up to 18,000 comments or 12 commentaries took under 4 seconds, and a shuffled one took 6.
 
 ### Bugs, worst first
-I found one, and it only affects how the page looks.
+I found one, and it only affects how the page looks. It has since been fixed.
 
 1. **An invisible character lets a wrapped line start with a danda.** On the text `1 a`, run `--width 30` with `[[a]] tad eva tattvam ity ucyate । kutaḥ`, and a U+200B, U+200C or U+200D just before the `।`. The second line should be `ucyate । kutaḥ`, as it is without that character. README.md says that a line is never broken just before a danda, and NOTES.md that invisible characters don't change how a file is read. The program ended the first line with `ucyate`, and began the second with `। kutaḥ`.
 
 ### For the owner to decide
+The owner has since answered these. README.md and NOTES.md say what holds now.
+
 Each follows README.md or NOTES.md. The first four put a comment in the wrong place, with no warning.
 
 - **Should `on: bhashya.txt` count?** Below a file's first quotation, it's printed as part of the comment above, since a file is known without its extension. So the `[[soul]]` after it was attached to the base text's "soul", and not the bhashya's. A misspelled name does the same.
@@ -49,9 +51,11 @@ The second review asked whether the program follows README.md's rules. I read th
 I also retyped 2,500 random studies with separate accents, capitals, CR LF, byte order marks, invisible characters, other spaces and Gujarati letters, and no comment moved. In 1,991 of them I typed one of a tie's `@`s, and each time the comment was attached to that passage. Odd file names, empty and UTF-16 files, closed outputs and an edition fed back in gave no panic.
 
 ### Bugs
-I found no new one. The second review's, of the danda, is still open, since the code hasn't changed.
+I found no new one. The second review's, of the danda, was still open then.
 
 ### For the owner to decide
+The owner has since answered these. README.md and NOTES.md say what holds now.
+
 None of these breaks a rule in README.md or NOTES.md. The first five put a comment in the wrong place, with no warning, and the worst is first.
 
 - **Should the order of the verses start again at an `on:` line?** A file may go through the base text, and then through an earlier commentary. Both parts are in order, but they're weighed as one, which pulls the end of the first part back, or the start of the second forward. With the files below, D was attached to "soul bound" under verse 3. With the second part in a file of its own, it goes to "soul knows" under verse 1. I tried ten such files of about 2,000 comments on 350 verses, quoting a word or two with no numbers. Nine had 50 to 133 comments under a wrong verse, and the tenth was called "too far out of order". The same comments, arranged verse by verse, had none.

@@ -1,8 +1,5 @@
 # Notes
 
-## Open questions
-- Should a commentary that starts on the base text with no `on:` line, and later says `on: sutra`, start a part there? The rule is that the first `on:` line for each file does, so today it does, and the comments above that line don't guide those below it. Starting such a file with `on: sutra` avoids that.
-
 ## Rules that must always hold
 1. The base text comes out exactly as it was typed, byte for byte, with every diacritic and every mark, whatever the width.
 2. Every comment appears once, either attached or in the unplaced list. Apart from the `on:` lines that count, a commentary's every word is in exactly one comment.

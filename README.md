@@ -146,7 +146,7 @@ In a tie, the line of a location that was found by sound ends with `≈`. The li
 ## How a location is chosen
 A quotation that matches in one place is attached there. If it matches in several, the order of the file decides. A reading is one way to locate all of its comments, and the best readings leave the fewest out of order, first by verse and then by word. If those all agree about a comment, it's attached. If not, every location that they give it is reported.
 
-The order starts again at the first `on:` line that names each file, and each *part* is then ordered as if it were a file of its own. So a commentary can go through the base text, and then after `on: bhashya` through the bhashya, from verse 1 again. A later `on:` line for the same file doesn't start a part, nor does an `@`, so a commentary that alternates verse by verse keeps its order.
+The order starts again at the first `on:` line that names each file, and each *part* is then ordered as if it were a file of its own. So a commentary can go through the base text, and then after `on: bhashya` through the bhashya, from verse 1 again. A later `on:` line for the same file doesn't start a part, nor does an `@`, so a commentary that alternates verse by verse keeps its order. The first `on: sutra` starts a part even in a file that began on the base text with no `on:` line, so the comments above it don't guide those below. Begin the file with `on: sutra` to avoid that.
 
 The two counts are taken separately, so a comment that is out of order by verse can still be in order by word. That goes by where the matched letters are, even inside one word. Words are only compared among comments that quote the same file.
 

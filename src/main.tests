@@ -18,6 +18,27 @@ fn run_on(texts: [Str], options: Str = "") -> CommandResult {
   run_command("{options} {file_names[..texts.size].join(" ")}")
 }
 
+// Runs the tool once, on a machine of its own. Each file is a path and its text.
+fn beside_files(files: [(Str, Str)], options: Str = "") -> CommandResult {
+  var run = CommandResult {}
+  with_tool(() => {
+    for (path, text) in files { write_file(path, text) }
+    run = run_command("{options} {files.map(file => "'{file.0}'").join(" ")}")
+  })
+
+  run
+}
+
+// The same, for files that have the usual names.
+fn beside(texts: [Str], options: Str = "") -> CommandResult {
+  beside_files(List.filled_by(texts.size, index => (file_names[index][..], texts[index])), options)
+}
+
+fn success(edition: Str, summary: Str, warning: Str? = none) -> CommandResult {
+  first_line = if warning is some(text) { "beside: {text}\n" } else { "" }
+  CommandResult { stdout: edition, stderr: "{first_line}beside: {summary}\n" }
+}
+
 fn refusal(message: Str) -> CommandResult {
   CommandResult { exit_code: 2, stderr: "beside: {message}\n" }
 }
@@ -168,29 +189,28 @@ test "a closing mark that isn't a number still parts two verses" with scenarios 
     [[bhottā @ 4]] The enjoyer.
 
     """
-  with_tool(() => {
-    run = run_on([base, comments])
-    expect run.exit_code == 0 and run.stdout == """
-      jīvo uvaogamao ॥ 1 ॥
-      amutti kattā ॥ 2-3 ॥
-        ┌ «amutti» — bhashya, line 1
-        │ Without form.
-      bhottā saṃsārattho ॥ 4 ॥
-        ┌ «bhottā» — bhashya, line 4
-        │ The enjoyer.
+  edition = """
+    jīvo uvaogamao ॥ 1 ॥
+    amutti kattā ॥ 2-3 ॥
+      ┌ «amutti» — bhashya, line 1
+      │ Without form.
+    bhottā saṃsārattho ॥ 4 ॥
+      ┌ «bhottā» — bhashya, line 4
+      │ The enjoyer.
 
-      ══ Unplaced comments ══
+    ══ Unplaced comments ══
 
-        ┌ Unplaced — bhashya, line 2
-        ├ The quotation isn't in sutra at verse 4.
-        │ [[kattā @ 4]] The doer.
+      ┌ Unplaced — bhashya, line 2
+      ├ The quotation isn't in sutra at verse 4.
+      │ [[kattā @ 4]] The doer.
 
-        ┌ Unplaced — bhashya, line 3
-        ├ There is no verse 2 in sutra.
-        │ [[kattā @ 2]] The agent.
+      ┌ Unplaced — bhashya, line 3
+      ├ There is no verse 2 in sutra.
+      │ [[kattā @ 2]] The agent.
 
-      """
-  })
+    """
+  warning = "1 unread verse mark in sutra, starting on line 2"
+  expect beside([base, comments]) == success(edition, "4 comments: 2 attached, 2 unplaced", warning)
 }
 
 test "a closing number may have a full stop, single dandas or brackets" with scenarios {
@@ -210,27 +230,25 @@ test "a closing number may have a full stop, single dandas or brackets" with sce
     [[ca @ 9]] Nine.
 
     """
-  with_tool(() => {
-    run = run_on([base, comments])
-    expect run.exit_code == 0 and run.stdout == """
-      jīva ca ॥ 5. ॥
-        ┌ «ca» — bhashya, line 1
-        │ Five.
-      ajīva ca । ६ ।
-        ┌ «ca» — bhashya, line 2
-        │ Six.
-      āsrava ca (7)
-        ┌ «ca» — bhashya, line 3
-        │ Seven.
-      bandha (2) ca | 8 |
-        ┌ «bandha (2) ca» — bhashya, line 4
-        │ Eight.
-      mokṣa ca ॥ 9 ॥
-        ┌ «ca» — bhashya, line 5
-        │ Nine.
+  edition = """
+    jīva ca ॥ 5. ॥
+      ┌ «ca» — bhashya, line 1
+      │ Five.
+    ajīva ca । ६ ।
+      ┌ «ca» — bhashya, line 2
+      │ Six.
+    āsrava ca (7)
+      ┌ «ca» — bhashya, line 3
+      │ Seven.
+    bandha (2) ca | 8 |
+      ┌ «bandha (2) ca» — bhashya, line 4
+      │ Eight.
+    mokṣa ca ॥ 9 ॥
+      ┌ «ca» — bhashya, line 5
+      │ Nine.
 
-      """
-  })
+    """
+  expect beside([base, comments]) == success(edition, "5 comments: 5 attached, 0 unplaced")
 }
 
 test "an opening mark that isn't a number starts a verse, and can't be quoted" with scenarios {
@@ -248,30 +266,29 @@ test "an opening mark that isn't a number starts a verse, and can't be quoted" w
     [[4a]] A mark.
 
     """
-  with_tool(() => {
-    run = run_on([base, comments])
-    expect run.exit_code == 0 and run.stdout == """
-      1 jīva tattvam
-        ┌ «tattvam» — bhashya, line 1
-        │ Only the first.
-      2-3 ajīva tattvam
-        ┌ «ajīva» — bhashya, line 2
-        │ Not soul.
-      (4a) āsrava
-      5 bandha
+  edition = """
+    1 jīva tattvam
+      ┌ «tattvam» — bhashya, line 1
+      │ Only the first.
+    2-3 ajīva tattvam
+      ┌ «ajīva» — bhashya, line 2
+      │ Not soul.
+    (4a) āsrava
+    5 bandha
 
-      ══ Unplaced comments ══
+    ══ Unplaced comments ══
 
-        ┌ Unplaced — bhashya, line 3
-        ├ The quotation isn't in sutra at verse 1.
-        │ [[āsrava @ 1]] Inflow.
+      ┌ Unplaced — bhashya, line 3
+      ├ The quotation isn't in sutra at verse 1.
+      │ [[āsrava @ 1]] Inflow.
 
-        ┌ Unplaced — bhashya, line 4
-        ├ The quotation isn't in sutra.
-        │ [[4a]] A mark.
+      ┌ Unplaced — bhashya, line 4
+      ├ The quotation isn't in sutra.
+      │ [[4a]] A mark.
 
-      """
-  })
+    """
+  warning = "2 unread verse marks in sutra, starting on line 2"
+  expect beside([base, comments]) == success(edition, "4 comments: 2 attached, 2 unplaced", warning)
 }
 
 test "a verse keeps its opening number, and a long stretch between dandas is text" with scenarios {
@@ -288,27 +305,26 @@ test "a verse keeps its opening number, and a long stretch between dandas is tex
     [[āsrava ... tattvam @ 3]] The rest.
 
     """
-  with_tool(() => {
-    run = run_on([base, comments])
-    expect run.exit_code == 0 and run.stdout == """
-      1 jīva || TS_1.1 ||
-        ┌ «jīva» — bhashya, line 1
-        │ Soul.
-      2 ajīva (9)
-        ┌ «ajīva» — bhashya, line 2
-        │ Not soul.
-      āsrava ॥ bandha saṃvara nirjarā 2 mokṣa ॥ tattvam ॥ 3 ॥
-        ┌ «āsrava ॥ bandha saṃvara nirjarā 2 mokṣa ॥ tattvam» — bhashya, line 4
-        │ The rest.
+  edition = """
+    1 jīva || TS_1.1 ||
+      ┌ «jīva» — bhashya, line 1
+      │ Soul.
+    2 ajīva (9)
+      ┌ «ajīva» — bhashya, line 2
+      │ Not soul.
+    āsrava ॥ bandha saṃvara nirjarā 2 mokṣa ॥ tattvam ॥ 3 ॥
+      ┌ «āsrava ॥ bandha saṃvara nirjarā 2 mokṣa ॥ tattvam» — bhashya, line 4
+      │ The rest.
 
-      ══ Unplaced comments ══
+    ══ Unplaced comments ══
 
-        ┌ Unplaced — bhashya, line 3
-        ├ There is no verse 9 in sutra.
-        │ [[ajīva @ 9]] Nine.
+      ┌ Unplaced — bhashya, line 3
+      ├ There is no verse 9 in sutra.
+      │ [[ajīva @ 9]] Nine.
 
-      """
-  })
+    """
+  warning = "1 unread verse mark in sutra, starting on line 1"
+  expect beside([base, comments]) == success(edition, "4 comments: 3 attached, 1 unplaced", warning)
 }
 
 test "unread marks are counted, and the first one's line is given" with scenarios {
@@ -336,27 +352,25 @@ test "an on: line counts after a title" with scenarios {
     [[soul]] The living one.
 
     """
-  with_tool(() => {
-    run = run_on([base, comments, remarks])
-    expect run.exit_code == 0 and run.stdout == """
-      1 The soul knows.
-        ┌ «knows» — bhashya, line 1
-        │ The soul is aware.
-        │  ┌ «soul» — tika, line 4
-        │  │ The living one.
+  edition = """
+    1 The soul knows.
+      ┌ «knows» — bhashya, line 1
+      │ The soul is aware.
+      │  ┌ «soul» — tika, line 4
+      │  │ The living one.
 
-      ══ Unplaced comments ══
+    ══ Unplaced comments ══
 
-        ┌ Unplaced — tika, line 1
-        ├ This text comes before the file's first [[quotation]].
-        │ A short tika
+      ┌ Unplaced — tika, line 1
+      ├ This text comes before the file's first [[quotation]].
+      │ A short tika
 
-        ┌ Unplaced — tika, line 3
-        ├ This text comes before the file's first [[quotation]].
-        │ Homage.
+      ┌ Unplaced — tika, line 3
+      ├ This text comes before the file's first [[quotation]].
+      │ Homage.
 
-      """
-  })
+    """
+  expect beside([base, comments, remarks]) == success(edition, "4 comments: 2 attached, 2 unplaced")
 }
 
 test "below the first quotation, an on: line counts if it names a file" with scenarios {
@@ -372,28 +386,26 @@ test "below the first quotation, an on: line counts if it names a file" with sce
     [[knows]] Always.
 
     """
-  with_tool(() => {
-    run = run_on([base, comments, remarks])
-    expect run.exit_code == 0 and run.stdout == """
-      1 The soul knows.
-        ┌ «soul» — tika, line 1
-        │ What it dwells
-        │ on: the body.
-        ┌ «knows» — bhashya, line 1
-        │ The soul is aware.
-        │  ┌ «soul» — tika, line 5
-        │  │ The living one.
-        ┌ «knows» — tika, line 7
-        │ Always.
+  edition = """
+    1 The soul knows.
+      ┌ «soul» — tika, line 1
+      │ What it dwells
+      │ on: the body.
+      ┌ «knows» — bhashya, line 1
+      │ The soul is aware.
+      │  ┌ «soul» — tika, line 5
+      │  │ The living one.
+      ┌ «knows» — tika, line 7
+      │ Always.
 
-      ══ Unplaced comments ══
+    ══ Unplaced comments ══
 
-        ┌ Unplaced — tika, line 4
-        ├ This text has no [[quotation]].
-        │ Part two
+      ┌ Unplaced — tika, line 4
+      ├ This text has no [[quotation]].
+      │ Part two
 
-      """
-  })
+    """
+  expect beside([base, comments, remarks]) == success(edition, "5 comments: 4 attached, 1 unplaced")
 }
 
 fn cr_refusal(file: Str, line: Int) -> CommandResult {
@@ -468,71 +480,64 @@ test "commentators' own spellings are found by sound, and marked" with scenarios
     [[अधिगमात्]] Through teaching.
 
     """
-  with_tool(() => {
-    run = run_on([base, comments], "--sandhi")
-    expect run.stderr == "beside: 5 comments: 5 attached (5 by sound), 0 unplaced\n"
-    expect run.exit_code == 0 and run.stdout == """
-      तत्त्वार्थश्रद्धानं सम्यग्दर्शनम् ॥ २ ॥
-        ┌ «तत्त्वार्थश्रद्धानं» ≈ [[तत्त्वार्थेत्यादि]] — bhashya, line 1
-        │ Faith defined.
-        ┌ «सम्यग्दर्शनम्» ≈ [[सम्यग्दर्शनमिति]] — bhashya, line 2
-        │ Right faith.
-      तन्निसर्गादधिगमाद्वा ॥ ३ ॥
-        ┌ «तन्निसर्गादधिगमाद्वा» ≈ [[तदिति @ 3]] — bhashya, line 3
-        │ That faith.
-        ┌ «तन्निसर्गादधिगमाद्वा» ≈ [[॰निसर्गाद्॰]] — bhashya, line 4
-        │ By nature.
-        ┌ «तन्निसर्गादधिगमाद्वा» ≈ [[अधिगमात्]] — bhashya, line 5
-        │ Through teaching.
+  edition = """
+    तत्त्वार्थश्रद्धानं सम्यग्दर्शनम् ॥ २ ॥
+      ┌ «तत्त्वार्थश्रद्धानं» ≈ [[तत्त्वार्थेत्यादि]] — bhashya, line 1
+      │ Faith defined.
+      ┌ «सम्यग्दर्शनम्» ≈ [[सम्यग्दर्शनमिति]] — bhashya, line 2
+      │ Right faith.
+    तन्निसर्गादधिगमाद्वा ॥ ३ ॥
+      ┌ «तन्निसर्गादधिगमाद्वा» ≈ [[तदिति @ 3]] — bhashya, line 3
+      │ That faith.
+      ┌ «तन्निसर्गादधिगमाद्वा» ≈ [[॰निसर्गाद्॰]] — bhashya, line 4
+      │ By nature.
+      ┌ «तन्निसर्गादधिगमाद्वा» ≈ [[अधिगमात्]] — bhashya, line 5
+      │ Through teaching.
 
-      """
-  })
+    """
+  expect beside([base, comments], "--sandhi")
+    == success(edition, "5 comments: 5 attached (5 by sound), 0 unplaced")
 }
 
 test "the order chooses among the locations of every try" with scenarios {
   base = "1 jīvo vacanaṃ ca\n2 guptisamitidharmāḥ sadā\n3 jīvaḥ\n"
   comments = "[[jīvaḥ]] The soul.\n[[ca]] And.\n[[samiti]] Care.\n"
-  with_tool(() => {
-    run = run_on([base, comments], "--sandhi")
-    expect run.stderr == "beside: 3 comments: 3 attached (2 by sound), 0 unplaced\n"
-    expect run.exit_code == 0 and run.stdout == """
-      1 jīvo vacanaṃ ca
-        ┌ «jīvo» ≈ [[jīvaḥ]] — bhashya, line 1
-        │ The soul.
-        ┌ «ca» — bhashya, line 2
-        │ And.
-      2 guptisamitidharmāḥ sadā
-        ┌ «guptisamitidharmāḥ» ≈ [[samiti]] — bhashya, line 3
-        │ Care.
-      3 jīvaḥ
+  edition = """
+    1 jīvo vacanaṃ ca
+      ┌ «jīvo» ≈ [[jīvaḥ]] — bhashya, line 1
+      │ The soul.
+      ┌ «ca» — bhashya, line 2
+      │ And.
+    2 guptisamitidharmāḥ sadā
+      ┌ «guptisamitidharmāḥ» ≈ [[samiti]] — bhashya, line 3
+      │ Care.
+    3 jīvaḥ
 
-      """
-  })
+    """
+  expect beside([base, comments], "--sandhi")
+    == success(edition, "3 comments: 3 attached (2 by sound), 0 unplaced")
 }
 
 test "without the option, nothing is found by sound" with scenarios {
   base = "1 jīvo vacanaṃ ca\n2 guptisamitidharmāḥ sadā\n3 jīvaḥ\n"
   comments = "[[jīvaḥ]] The soul.\n[[ca]] And.\n[[samiti]] Care.\n"
-  with_tool(() => {
-    run = run_on([base, comments])
-    expect run.stderr == "beside: 3 comments: 2 attached, 1 unplaced\n"
-    expect run.exit_code == 0 and run.stdout == """
-      1 jīvo vacanaṃ ca
-        ┌ «ca» — bhashya, line 2
-        │ And.
-      2 guptisamitidharmāḥ sadā
-      3 jīvaḥ
-        ┌ «jīvaḥ» — bhashya, line 1
-        │ The soul.
+  edition = """
+    1 jīvo vacanaṃ ca
+      ┌ «ca» — bhashya, line 2
+      │ And.
+    2 guptisamitidharmāḥ sadā
+    3 jīvaḥ
+      ┌ «jīvaḥ» — bhashya, line 1
+      │ The soul.
 
-      ══ Unplaced comments ══
+    ══ Unplaced comments ══
 
-        ┌ Unplaced — bhashya, line 3
-        ├ The quotation isn't in sutra.
-        │ [[samiti]] Care.
+      ┌ Unplaced — bhashya, line 3
+      ├ The quotation isn't in sutra.
+      │ [[samiti]] Care.
 
-      """
-  })
+    """
+  expect beside([base, comments]) == success(edition, "3 comments: 2 attached, 1 unplaced")
 }
 
 test "by sound, scripts, hyphens and nasals don't matter, but verses and long vowels do"
@@ -548,39 +553,37 @@ test "by sound, scripts, hyphens and nasals don't matter, but verses and long vo
     [[saṁkhyā]] Number.
 
     """
-  with_tool(() => {
-    run = run_on([base, comments], "--sandhi")
-    expect run.stderr == "beside: 7 comments: 4 attached (4 by sound), 3 unplaced\n"
-    expect run.exit_code == 0 and run.stdout == """
-      1 samyag-darśana-jñāna-cāri-
-      trāṇi
-        ┌ «samyag-darśana» ≈ [[samyagdarśana]] — bhashya, line 1
-        │ Faith.
-        ┌ «cāri- trāṇi» ≈ [[चारित्राणि]] — bhashya, line 2
-        │ Conduct.
-      2 bandhaḥ kāla
-        ┌ «bandhaḥ» ≈ [[बंधः]] — bhashya, line 3
-        │ Bondage.
-      3 saṅkhyā
-        ┌ «saṅkhyā» ≈ [[saṁkhyā]] — bhashya, line 7
-        │ Number.
+  edition = """
+    1 samyag-darśana-jñāna-cāri-
+    trāṇi
+      ┌ «samyag-darśana» ≈ [[samyagdarśana]] — bhashya, line 1
+      │ Faith.
+      ┌ «cāri- trāṇi» ≈ [[चारित्राणि]] — bhashya, line 2
+      │ Conduct.
+    2 bandhaḥ kāla
+      ┌ «bandhaḥ» ≈ [[बंधः]] — bhashya, line 3
+      │ Bondage.
+    3 saṅkhyā
+      ┌ «saṅkhyā» ≈ [[saṁkhyā]] — bhashya, line 7
+      │ Number.
 
-      ══ Unplaced comments ══
+    ══ Unplaced comments ══
 
-        ┌ Unplaced — bhashya, line 4
-        ├ The quotation isn't in sutra.
-        │ [[kala]] A part.
+      ┌ Unplaced — bhashya, line 4
+      ├ The quotation isn't in sutra.
+      │ [[kala]] A part.
 
-        ┌ Unplaced — bhashya, line 5
-        ├ The quotation isn't in sutra.
-        │ [[kālasaṅkhyā]] Both.
+      ┌ Unplaced — bhashya, line 5
+      ├ The quotation isn't in sutra.
+      │ [[kālasaṅkhyā]] Both.
 
-        ┌ Unplaced — bhashya, line 6
-        ├ The quotation isn't in sutra at verse 2.
-        │ [[saṁkhyā @ 2]] Misnumbered.
+      ┌ Unplaced — bhashya, line 6
+      ├ The quotation isn't in sutra at verse 2.
+      │ [[saṁkhyā @ 2]] Misnumbered.
 
-      """
-  })
+    """
+  expect beside([base, comments], "--sandhi")
+    == success(edition, "7 comments: 4 attached (4 by sound), 3 unplaced")
 }
 
 test "by sound, only a phrase's first and last letters may change" with scenarios {
@@ -596,38 +599,36 @@ test "by sound, only a phrase's first and last letters may change" with scenario
     [[ā @ 5]] One letter.
 
     """
-  with_tool(() => {
-    run = run_on([base, comments], "--sandhi")
-    expect run.stderr == "beside: 7 comments: 5 attached (5 by sound), 2 unplaced\n"
-    expect run.exit_code == 0 and run.stdout == """
-      1 सोऽपि
-        ┌ «सोऽपि» ≈ [[api]] — bhashya, line 1
-        │ Also.
-      2 caiva
-        ┌ «caiva» ≈ [[eveti @ 2]] — bhashya, line 2
-        │ Only.
-      3 vyavahārarjusūtraśabdāḥ
-        ┌ «vyavahārarjusūtraśabdāḥ» ≈ [[ṛjusūtraḥ]] — bhashya, line 3
-        │ A standpoint.
-      4 jīvājīvās tattvam
-        ┌ «jīvājīvās tattvam» ≈ [[ajīvāḥ ... tattvam]] — bhashya, line 5
-        │ The rest.
-      5 madhvatra
-        ┌ «madhvatra» ≈ [[madhvityādinā]] — bhashya, line 7
-        │ Honey.
+  edition = """
+    1 सोऽपि
+      ┌ «सोऽपि» ≈ [[api]] — bhashya, line 1
+      │ Also.
+    2 caiva
+      ┌ «caiva» ≈ [[eveti @ 2]] — bhashya, line 2
+      │ Only.
+    3 vyavahārarjusūtraśabdāḥ
+      ┌ «vyavahārarjusūtraśabdāḥ» ≈ [[ṛjusūtraḥ]] — bhashya, line 3
+      │ A standpoint.
+    4 jīvājīvās tattvam
+      ┌ «jīvājīvās tattvam» ≈ [[ajīvāḥ ... tattvam]] — bhashya, line 5
+      │ The rest.
+    5 madhvatra
+      ┌ «madhvatra» ≈ [[madhvityādinā]] — bhashya, line 7
+      │ Honey.
 
-      ══ Unplaced comments ══
+    ══ Unplaced comments ══
 
-        ┌ Unplaced — bhashya, line 4
-        ├ The quotation isn't in sutra.
-        │ [[jīvaḥ ajīvaḥ]] Both.
+      ┌ Unplaced — bhashya, line 4
+      ├ The quotation isn't in sutra.
+      │ [[jīvaḥ ajīvaḥ]] Both.
 
-        ┌ Unplaced — bhashya, line 8
-        ├ The quotation isn't in sutra at verse 5.
-        │ [[ā @ 5]] One letter.
+      ┌ Unplaced — bhashya, line 8
+      ├ The quotation isn't in sutra at verse 5.
+      │ [[ā @ 5]] One letter.
 
-      """
-  })
+    """
+  expect beside([base, comments], "--sandhi")
+    == success(edition, "7 comments: 5 attached (5 by sound), 2 unplaced")
 }
 
 test "by sound, only a gap skips a word, and comments are printed in the order of their letters"
@@ -639,69 +640,63 @@ test "by sound, only a gap skips a word, and comments are printed in the order o
     [[tattva ... samyag @ 2]] One is skipped.
 
     """
-  with_tool(() => {
-    run = run_on([base, comments], "--sandhi")
-    expect run.stderr == "beside: 3 comments: 3 attached (3 by sound), 0 unplaced\n"
-    expect run.exit_code == 0 and run.stdout == """
-      1 tattvārthaśraddhānaṃ samyagdarśanam
-        ┌ «tattvārthaśraddhānaṃ samyagdarśanam» ≈ [[तत्त्व॰ सम्यग्॰]] — bhashya, line 2
-        │ No word is skipped.
-        ┌ «tattvārthaśraddhānaṃ» ≈ [[॰श्रद्धानम्]] — bhashya, line 1
-        │ Trust.
-      2 tattvaṃ tu samyak
-        ┌ «tattvaṃ tu samyak» ≈ [[tattva ... samyag @ 2]] — bhashya, line 3
-        │ One is skipped.
+  edition = """
+    1 tattvārthaśraddhānaṃ samyagdarśanam
+      ┌ «tattvārthaśraddhānaṃ samyagdarśanam» ≈ [[तत्त्व॰ सम्यग्॰]] — bhashya, line 2
+      │ No word is skipped.
+      ┌ «tattvārthaśraddhānaṃ» ≈ [[॰श्रद्धानम्]] — bhashya, line 1
+      │ Trust.
+    2 tattvaṃ tu samyak
+      ┌ «tattvaṃ tu samyak» ≈ [[tattva ... samyag @ 2]] — bhashya, line 3
+      │ One is skipped.
 
-      """
-  })
+    """
+  expect beside([base, comments], "--sandhi")
+    == success(edition, "3 comments: 3 attached (3 by sound), 0 unplaced")
 }
 
 test "a tie marks what was found by sound, and numbers it last" with scenarios {
   base = "1 upayogo lakṣaṇam\n"
   comments = "[[upayogaḥ]] jīvasya bhāvo bodhaḥ\n[[lakṣaṇam]] asādhāraṇo bhāvaḥ\n"
   remarks = "on: bhashya\n[[bhāvaḥ]] A state.\n"
-  with_tool(() => {
-    run = run_on([base, comments, remarks], "--sandhi")
-    expect run.stderr == "beside: 3 comments: 2 attached (1 by sound), 1 unplaced\n"
-    expect run.exit_code == 0 and run.stdout == """
-      1 upayogo lakṣaṇam
-        ┌ «upayogo» ≈ [[upayogaḥ]] — bhashya, line 1
-        │ jīvasya bhāvo bodhaḥ
-        ┌ «lakṣaṇam» — bhashya, line 2
-        │ asādhāraṇo bhāvaḥ
+  edition = """
+    1 upayogo lakṣaṇam
+      ┌ «upayogo» ≈ [[upayogaḥ]] — bhashya, line 1
+      │ jīvasya bhāvo bodhaḥ
+      ┌ «lakṣaṇam» — bhashya, line 2
+      │ asādhāraṇo bhāvaḥ
 
-      ══ Unplaced comments ══
+    ══ Unplaced comments ══
 
-        ┌ Unplaced — tika, line 2
-        ├ These locations are equally good. To choose one, end the quotation with its @.
-        ├   @ 1 #2   bhashya, line 1: jīvasya «bhāvo» bodhaḥ ≈
-        ├   @ 1 #1   bhashya, line 2: asādhāraṇo «bhāvaḥ»
-        │ [[bhāvaḥ]] A state.
+      ┌ Unplaced — tika, line 2
+      ├ These locations are equally good. To choose one, end the quotation with its @.
+      ├   @ 1 #2   bhashya, line 1: jīvasya «bhāvo» bodhaḥ ≈
+      ├   @ 1 #1   bhashya, line 2: asādhāraṇo «bhāvaḥ»
+      │ [[bhāvaḥ]] A state.
 
-      """
-  })
+    """
+  expect beside([base, comments, remarks], "--sandhi")
+    == success(edition, "3 comments: 2 attached (1 by sound), 1 unplaced")
 }
 
 test "typing that tie's @ settles it" with scenarios {
   base = "1 upayogo lakṣaṇam\n"
   comments = "[[upayogaḥ]] jīvasya bhāvo bodhaḥ\n[[lakṣaṇam]] asādhāraṇo bhāvaḥ\n"
   remarks = "on: bhashya\n[[bhāvaḥ @ 1 #1]] A mark.\n[[bhāvaḥ @ 1 #2]] A state.\n"
-  with_tool(() => {
-    run = run_on([base, comments, remarks], "--sandhi")
-    expect run.stderr == "beside: 4 comments: 4 attached (2 by sound), 0 unplaced\n"
-    expect run.exit_code == 0 and run.stdout == """
-      1 upayogo lakṣaṇam
-        ┌ «upayogo» ≈ [[upayogaḥ]] — bhashya, line 1
-        │ jīvasya bhāvo bodhaḥ
-        │  ┌ «bhāvo» ≈ [[bhāvaḥ @ 1 #2]] — tika, line 3
-        │  │ A state.
-        ┌ «lakṣaṇam» — bhashya, line 2
-        │ asādhāraṇo bhāvaḥ
-        │  ┌ «bhāvaḥ» — tika, line 2
-        │  │ A mark.
+  edition = """
+    1 upayogo lakṣaṇam
+      ┌ «upayogo» ≈ [[upayogaḥ]] — bhashya, line 1
+      │ jīvasya bhāvo bodhaḥ
+      │  ┌ «bhāvo» ≈ [[bhāvaḥ @ 1 #2]] — tika, line 3
+      │  │ A state.
+      ┌ «lakṣaṇam» — bhashya, line 2
+      │ asādhāraṇo bhāvaḥ
+      │  ┌ «bhāvaḥ» — tika, line 2
+      │  │ A mark.
 
-      """
-  })
+    """
+  expect beside([base, comments, remarks], "--sandhi")
+    == success(edition, "4 comments: 4 attached (2 by sound), 0 unplaced")
 }
 
 test "with the option, the summary counts what was found by sound even if that's nothing"
@@ -736,32 +731,30 @@ test "an iti after a gap or a cut is dropped" with scenarios {
     [[iti]] Five.
 
     """
-  with_tool(() => {
-    run = run_on([base, comments], "--sandhi")
-    expect run.stderr == "beside: 5 comments: 3 attached (3 by sound), 2 unplaced\n"
-    expect run.exit_code == 0 and run.stdout == """
-      तत्त्वार्थश्रद्धानं सम्यग्दर्शनम् ॥ २ ॥
-        ┌ «तत्त्वार्थश्रद्धानं» ≈ [[तत्त्वार्थ॰ इति]] — bhashya, line 1
-        │ One.
-      तन्निसर्गादधिगमाद्वा ॥ ३ ॥
-        ┌ «तन्निसर्गादधिगमाद्वा» ≈ [[nisargāt ... iti]] — bhashya, line 2
-        │ Two.
-      जीवाजीवास्रवबन्धसंवरनिर्जरामोक्षास्तत्त्वम् ॥ ४ ॥
-        ┌ «जीवाजीवास्रवबन्धसंवरनिर्जरामोक्षास्तत्त्वम्» ≈ [[jīvājīva- ityādi]] — bhashya, line 3
-        │ Three.
+  edition = """
+    तत्त्वार्थश्रद्धानं सम्यग्दर्शनम् ॥ २ ॥
+      ┌ «तत्त्वार्थश्रद्धानं» ≈ [[तत्त्वार्थ॰ इति]] — bhashya, line 1
+      │ One.
+    तन्निसर्गादधिगमाद्वा ॥ ३ ॥
+      ┌ «तन्निसर्गादधिगमाद्वा» ≈ [[nisargāt ... iti]] — bhashya, line 2
+      │ Two.
+    जीवाजीवास्रवबन्धसंवरनिर्जरामोक्षास्तत्त्वम् ॥ ४ ॥
+      ┌ «जीवाजीवास्रवबन्धसंवरनिर्जरामोक्षास्तत्त्वम्» ≈ [[jīvājīva- ityādi]] — bhashya, line 3
+      │ Three.
 
-      ══ Unplaced comments ══
+    ══ Unplaced comments ══
 
-        ┌ Unplaced — bhashya, line 4
-        ├ The quotation isn't in sutra.
-        │ [[v- iti]] Four.
+      ┌ Unplaced — bhashya, line 4
+      ├ The quotation isn't in sutra.
+      │ [[v- iti]] Four.
 
-        ┌ Unplaced — bhashya, line 5
-        ├ The quotation isn't in sutra.
-        │ [[iti]] Five.
+      ┌ Unplaced — bhashya, line 5
+      ├ The quotation isn't in sutra.
+      │ [[iti]] Five.
 
-      """
-  })
+    """
+  expect beside([base, comments], "--sandhi")
+    == success(edition, "5 comments: 3 attached (3 by sound), 2 unplaced")
 }
 
 test "a width wraps headings, comments and remarks behind their margins" with scenarios {
@@ -772,22 +765,20 @@ test "a width wraps headings, comments and remarks behind their margins" with sc
     [[or through teaching]] That is, from a teacher or from scripture, and not by oneself.
 
     """
-  with_tool(() => {
-    run = run_on([base, comments, remarks], "--width 40")
-    expect run.stderr == "beside: 2 comments: 2 attached, 0 unplaced\n"
-    expect run.exit_code == 0 and run.stdout == """
-      tan nisargād adhigamād vā ॥ 3 ॥
-        ┌ «nisargād adhigamād vā» — bhashya,
-        ┆ line 2
-        │ Right faith arises by nature, or
-        │ through teaching.
-        │  ┌ «or through teaching» — tika,
-        │  ┆ line 2
-        │  │ That is, from a teacher or from
-        │  │ scripture, and not by oneself.
+  edition = """
+    tan nisargād adhigamād vā ॥ 3 ॥
+      ┌ «nisargād adhigamād vā» — bhashya,
+      ┆ line 2
+      │ Right faith arises by nature, or
+      │ through teaching.
+      │  ┌ «or through teaching» — tika,
+      │  ┆ line 2
+      │  │ That is, from a teacher or from
+      │  │ scripture, and not by oneself.
 
-      """
-  })
+    """
+  expect beside([base, comments, remarks], "--width 40")
+    == success(edition, "2 comments: 2 attached, 0 unplaced")
 }
 
 test "a wrapped line keeps its indent and inner spaces, and short lines aren't joined"
@@ -803,25 +794,23 @@ test "a wrapped line keeps its indent and inner spaces, and short lines aren't j
       As is said:  it is aware,  and has no form.
 
     """
-  with_tool(() => {
-    run = run_on([base, comments], "--width 30")
-    expect run.stderr == "beside: 1 comment: 1 attached, 0 unplaced\n"
-    expect run.exit_code == 0 and run.stdout == """
-      1 jīva ajīva
-        ┌ «jīva» — bhashya, line 1
-        │ The soul is what can know.
-        │ The soul is what can
-        │ sense.
-        │ The jīva is what can
-        │ know.
-        │ It acts.
-        │ It reaps.
-        │
-        │   As is said:  it is
-        │   aware,  and has no form.
+  edition = """
+    1 jīva ajīva
+      ┌ «jīva» — bhashya, line 1
+      │ The soul is what can know.
+      │ The soul is what can
+      │ sense.
+      │ The jīva is what can
+      │ know.
+      │ It acts.
+      │ It reaps.
+      │
+      │   As is said:  it is
+      │   aware,  and has no form.
 
-      """
-  })
+    """
+  expect beside([base, comments], "--width 30")
+    == success(edition, "1 comment: 1 attached, 0 unplaced")
 }
 
 test "a long compound runs over, and no line is broken before a danda" with scenarios {
@@ -833,73 +822,65 @@ test "a long compound runs over, and no line is broken before a danda" with scen
     tad eva tattvam ity ucyate || iti
 
     """
-  with_tool(() => {
-    write_file("a.txt", base)
-    write_file("b.txt", comments)
-    run = run_command("--width 30 a.txt b.txt")
-    expect run.stderr == "beside: 1 comment: 1 attached, 0 unplaced\n"
-    expect run.exit_code == 0 and run.stdout == """
-      तत्त्वम् ॥ ४ ॥
-        ┌ «तत्त्वम्» — b, line 1
-        │ See
-        │ jīvājīvāsravabandhasaṃvaranirjarāmokṣāḥ
-        │ for the seven.
-        │ tasya bhāvas tattvam
-        │ ucyate । tad eva
-        │ tad eva tattvam ity
-        │ ucyate । kutaḥ
-        │ tad eva tattvam ity
-        │ ucyate || iti
+  edition = """
+    तत्त्वम् ॥ ४ ॥
+      ┌ «तत्त्वम्» — b, line 1
+      │ See
+      │ jīvājīvāsravabandhasaṃvaranirjarāmokṣāḥ
+      │ for the seven.
+      │ tasya bhāvas tattvam
+      │ ucyate । tad eva
+      │ tad eva tattvam ity
+      │ ucyate । kutaḥ
+      │ tad eva tattvam ity
+      │ ucyate || iti
 
-      """
-  })
+    """
+  expect beside_files([("a.txt", base), ("b.txt", comments)], "--width 30")
+    == success(edition, "1 comment: 1 attached, 0 unplaced")
 }
 
 test "the unplaced list is wrapped too" with scenarios {
   base = "1 matiḥ smṛtiḥ saṃjñā cintā\n2 matiḥ śrutam avadhiḥ\n"
   comments = "[[matiḥ]] Knowledge that comes through the senses and the mind.\n"
   remarks = "[[senses @ bhashya]] They are five, from touch up to hearing.\n"
-  with_tool(() => {
-    run = run_on([base, comments, remarks], "--width 40")
-    expect run.stderr == "beside: 2 comments: 1 attached, 1 unplaced\n"
-    expect run.exit_code == 0 and run.stdout == """
-      1 matiḥ smṛtiḥ saṃjñā cintā
-      2 matiḥ śrutam avadhiḥ
+  edition = """
+    1 matiḥ smṛtiḥ saṃjñā cintā
+    2 matiḥ śrutam avadhiḥ
 
-      ══ Unplaced comments ══
+    ══ Unplaced comments ══
 
-        ┌ Unplaced — bhashya, line 1
-        ├ These locations are equally good. To
-        ┆ choose one, end the quotation with
-        ┆ its @.
-        ├   @ 1   sutra, line 1: «matiḥ»
-        ┆   smṛtiḥ saṃjñā cintā
-        ├   @ 2   sutra, line 2: «matiḥ»
-        ┆   śrutam avadhiḥ
-        │ [[matiḥ]] Knowledge that comes
-        │ through the senses and the mind.
-        │  ┌ «senses» — tika, line 1
-        │  │ They are five, from touch up to
-        │  │ hearing.
+      ┌ Unplaced — bhashya, line 1
+      ├ These locations are equally good. To
+      ┆ choose one, end the quotation with
+      ┆ its @.
+      ├   @ 1   sutra, line 1: «matiḥ»
+      ┆   smṛtiḥ saṃjñā cintā
+      ├   @ 2   sutra, line 2: «matiḥ»
+      ┆   śrutam avadhiḥ
+      │ [[matiḥ]] Knowledge that comes
+      │ through the senses and the mind.
+      │  ┌ «senses» — tika, line 1
+      │  │ They are five, from touch up to
+      │  │ hearing.
 
-      """
-  })
+    """
+  expect beside([base, comments, remarks], "--width 40")
+    == success(edition, "2 comments: 1 attached, 1 unplaced")
 }
 
 test "a heading that has a ≈ is wrapped like any other" with scenarios {
   base = "tan nisargād adhigamād vā ॥ 3 ॥\n"
   comments = "[[adhigamāt @ 3]] Through teaching.\n"
-  with_tool(() => {
-    run = run_on([base, comments], "--sandhi --width 40")
-    expect run.stderr == "beside: 1 comment: 1 attached (1 by sound), 0 unplaced\n"
-    expect run.exit_code == 0 and run.stdout == """
-      tan nisargād adhigamād vā ॥ 3 ॥
-        ┌ «adhigamād» ≈ [[adhigamāt @ 3]] —
-        ┆ bhashya, line 1
-        │ Through teaching.
+  edition = """
+    tan nisargād adhigamād vā ॥ 3 ॥
+      ┌ «adhigamād» ≈ [[adhigamāt @ 3]] —
+      ┆ bhashya, line 1
+      │ Through teaching.
 
-      """
-  })
+    """
+  expect beside([base, comments], "--sandhi --width 40")
+    == success(edition, "1 comment: 1 attached (1 by sound), 0 unplaced")
 }
 
 test "a width has to be a whole number, 30 or more" with scenarios {
@@ -945,34 +926,31 @@ test "the order starts again at the first on: line for a file" with scenarios {
     [[bandha @ sutra]] F
 
     """
-  with_tool(() => {
-    run = run_on([base, comments, remarks])
-    expect run.stderr == "beside: 9 comments: 9 attached, 0 unplaced\n"
-    expect run.exit_code == 0 and run.stdout == """
-      1 jīva
-        ┌ «jīva» — bhashya, line 1
-        │ soul knows
-        │  ┌ «soul» — tika, line 5
-        │  │ D
-        ┌ «jīva» — tika, line 1
-        │ A
-      2 ajīva
-        ┌ «ajīva» — bhashya, line 2
-        │ matter
-        │  ┌ «matter» — tika, line 6
-        │  │ E
-        ┌ «ajīva» — tika, line 2
-        │ B
-      3 bandha
-        ┌ «bandha» — bhashya, line 3
-        │ soul bound
-        ┌ «bandha» — tika, line 3
-        │ C
-        ┌ «bandha» — tika, line 7
-        │ F
+  edition = """
+    1 jīva
+      ┌ «jīva» — bhashya, line 1
+      │ soul knows
+      │  ┌ «soul» — tika, line 5
+      │  │ D
+      ┌ «jīva» — tika, line 1
+      │ A
+    2 ajīva
+      ┌ «ajīva» — bhashya, line 2
+      │ matter
+      │  ┌ «matter» — tika, line 6
+      │  │ E
+      ┌ «ajīva» — tika, line 2
+      │ B
+    3 bandha
+      ┌ «bandha» — bhashya, line 3
+      │ soul bound
+      ┌ «bandha» — tika, line 3
+      │ C
+      ┌ «bandha» — tika, line 7
+      │ F
 
-      """
-  })
+    """
+  expect beside([base, comments, remarks]) == success(edition, "9 comments: 9 attached, 0 unplaced")
 }
 
 test "a commentary that alternates verse by verse keeps its order" with scenarios {
@@ -989,30 +967,27 @@ test "a commentary that alternates verse by verse keeps its order" with scenario
     [[soul]] D
 
     """
-  with_tool(() => {
-    run = run_on([base, comments, remarks])
-    expect run.stderr == "beside: 7 comments: 7 attached, 0 unplaced\n"
-    expect run.exit_code == 0 and run.stdout == """
-      1 jīva
-        ┌ «jīva» — bhashya, line 1
-        │ soul knows
-        │  ┌ «knows» — tika, line 4
-        │  │ B
-        ┌ «jīva» — tika, line 2
-        │ A
-      2 ajīva
-        ┌ «ajīva» — bhashya, line 2
-        │ matter
-      3 bandha
-        ┌ «bandha» — bhashya, line 3
-        │ soul bound
-        │  ┌ «soul» — tika, line 8
-        │  │ D
-        ┌ «bandha» — tika, line 6
-        │ C
+  edition = """
+    1 jīva
+      ┌ «jīva» — bhashya, line 1
+      │ soul knows
+      │  ┌ «knows» — tika, line 4
+      │  │ B
+      ┌ «jīva» — tika, line 2
+      │ A
+    2 ajīva
+      ┌ «ajīva» — bhashya, line 2
+      │ matter
+    3 bandha
+      ┌ «bandha» — bhashya, line 3
+      │ soul bound
+      │  ┌ «soul» — tika, line 8
+      │  │ D
+      ┌ «bandha» — tika, line 6
+      │ C
 
-      """
-  })
+    """
+  expect beside([base, comments, remarks]) == success(edition, "7 comments: 7 attached, 0 unplaced")
 }
 
 test "a closing number needs no last dandas at a line's end" with scenarios {
@@ -1024,29 +999,26 @@ test "a closing number needs no last dandas at a line's end" with scenarios {
     [[āsrava @ 6]] Six.
 
     """
-  with_tool(() => {
-    run = run_on([base, comments])
-    expect run.stderr == "beside: 4 comments: 3 attached, 1 unplaced\n"
-    expect run.exit_code == 0 and run.stdout == """
-      jīva ca ॥ 3
-        ┌ «ca» — bhashya, line 1
-        │ Three.
-      ajīva ca || ४.
-        ┌ «ca» — bhashya, line 3
-        │ Four.
-      āsrava 5
-      bandha ca ॥ 6 ॥
-        ┌ «āsrava» — bhashya, line 4
-        │ Six.
+  edition = """
+    jīva ca ॥ 3
+      ┌ «ca» — bhashya, line 1
+      │ Three.
+    ajīva ca || ४.
+      ┌ «ca» — bhashya, line 3
+      │ Four.
+    āsrava 5
+    bandha ca ॥ 6 ॥
+      ┌ «āsrava» — bhashya, line 4
+      │ Six.
 
-      ══ Unplaced comments ══
+    ══ Unplaced comments ══
 
-        ┌ Unplaced — bhashya, line 2
-        ├ The quotation isn't in sutra at verse 4.
-        │ [[jīva @ 4]] Misnumbered.
+      ┌ Unplaced — bhashya, line 2
+      ├ The quotation isn't in sutra at verse 4.
+      │ [[jīva @ 4]] Misnumbered.
 
-      """
-  })
+    """
+  expect beside([base, comments]) == success(edition, "4 comments: 3 attached, 1 unplaced")
 }
 
 test "a number in double dandas opens a line that has words" with scenarios {
@@ -1058,32 +1030,29 @@ test "a number in double dandas opens a line that has words" with scenarios {
     [[ca @ 3]] Three.
 
     """
-  with_tool(() => {
-    run = run_on([base, comments])
-    expect run.stderr == "beside: 4 comments: 3 attached, 1 unplaced\n"
-    expect run.exit_code == 0 and run.stdout == """
-      Title
-      ॥1॥ jīva ca
-        ┌ «ca» — bhashya, line 2
-        │ One.
-      || 2 || ajīva
-      ca
-        ┌ «ca» — bhashya, line 3
-        │ Two.
+  edition = """
+    Title
+    ॥1॥ jīva ca
+      ┌ «ca» — bhashya, line 2
+      │ One.
+    || 2 || ajīva
+    ca
+      ┌ «ca» — bhashya, line 3
+      │ Two.
 
-      bandha ca
-      ॥3॥
-        ┌ «ca» — bhashya, line 4
-        │ Three.
+    bandha ca
+    ॥3॥
+      ┌ «ca» — bhashya, line 4
+      │ Three.
 
-      ══ Unplaced comments ══
+    ══ Unplaced comments ══
 
-        ┌ Unplaced — bhashya, line 1
-        ├ The quotation isn't in sutra at verse 1.
-        │ [[title @ 1]] Not a verse.
+      ┌ Unplaced — bhashya, line 1
+      ├ The quotation isn't in sutra at verse 1.
+      │ [[title @ 1]] Not a verse.
 
-      """
-  })
+    """
+  expect beside([base, comments]) == success(edition, "4 comments: 3 attached, 1 unplaced")
 }
 
 test "a file may be named with its own extension" with scenarios {
@@ -1098,25 +1067,22 @@ test "a file may be named with its own extension" with scenarios {
     [[soul @ Sutra.TXT 1]] The self.
 
     """
-  with_tool(() => {
-    run = run_on([base, comments, remarks])
-    expect run.stderr == "beside: 5 comments: 5 attached, 0 unplaced\n"
-    expect run.exit_code == 0 and run.stdout == """
-      1 The soul knows.
-        ┌ «soul» — tika, line 6
-        │ The self.
-        ┌ «knows» — bhashya, line 1
-        │ The soul is aware.
-        │  ┌ «soul» — tika, line 3
-        │  │ The living one.
-        │  │ on: sutra.md
-        │  ┌ «aware» — tika, line 5
-        │  │ Awake.
-        ┌ «knows» — tika, line 1
-        │ Always.
+  edition = """
+    1 The soul knows.
+      ┌ «soul» — tika, line 6
+      │ The self.
+      ┌ «knows» — bhashya, line 1
+      │ The soul is aware.
+      │  ┌ «soul» — tika, line 3
+      │  │ The living one.
+      │  │ on: sutra.md
+      │  ┌ «aware» — tika, line 5
+      │  │ Awake.
+      ┌ «knows» — tika, line 1
+      │ Always.
 
-      """
-  })
+    """
+  expect beside([base, comments, remarks]) == success(edition, "5 comments: 5 attached, 0 unplaced")
 }
 
 // The whole name of a commentary's file, and another way to type that.
@@ -1199,33 +1165,30 @@ test "other hyphens and signs of abbreviation mark a cut too" with scenarios {
     [[jīva –]] Not cut.
 
     """
-  with_tool(() => {
-    run = run_on([base, comments, remarks])
-    expect run.stderr == "beside: 6 comments: 5 attached, 1 unplaced\n"
-    expect run.exit_code == 0 and run.stdout == """
-      1 jīvasya
-        ┌ «jīvasya» — tika, line 1
-        │ Ring.
-        ┌ «jīvasya» — tika, line 2
-        │ Hyphen.
-        ┌ «jīvasya» — tika, line 4
-        │ Dash.
-        ┌ «jīvasya» — tika, line 3
-        │ No-break hyphen.
-      2 jīva
-        ┌ «jīva» — tika, line 5
-        │ Not cut.
+  edition = """
+    1 jīvasya
+      ┌ «jīvasya» — tika, line 1
+      │ Ring.
+      ┌ «jīvasya» — tika, line 2
+      │ Hyphen.
+      ┌ «jīvasya» — tika, line 4
+      │ Dash.
+      ┌ «jīvasya» — tika, line 3
+      │ No-break hyphen.
+    2 jīva
+      ┌ «jīva» — tika, line 5
+      │ Not cut.
 
-      ══ Unplaced comments ══
+    ══ Unplaced comments ══
 
-        ┌ Unplaced — bhashya, line 1
-        ├ These locations are equally good. To choose one, end the quotation with its @.
-        ├   @ 1   sutra, line 1: «jīvasya»
-        ├   @ 2   sutra, line 2: «jīva»
-        │ [[jīva૰]] Cut.
+      ┌ Unplaced — bhashya, line 1
+      ├ These locations are equally good. To choose one, end the quotation with its @.
+      ├   @ 1   sutra, line 1: «jīvasya»
+      ├   @ 2   sutra, line 2: «jīva»
+      │ [[jīva૰]] Cut.
 
-      """
-  })
+    """
+  expect beside([base, comments, remarks]) == success(edition, "6 comments: 5 attached, 1 unplaced")
 }
 
 test "an invisible character doesn't let a line start with a danda" with scenarios {
@@ -1237,23 +1200,19 @@ test "an invisible character doesn't let a line start with a danda" with scenari
     tad eva tattvam ity ucyate \u{200b}kutaḥ
 
     """
-  with_tool(() => {
-    write_file("a.txt", base)
-    write_file("b.txt", comments)
-    run = run_command("--width 30 a.txt b.txt")
-    expect run.stderr == "beside: 1 comment: 1 attached, 0 unplaced\n"
-    expect run.exit_code == 0 and run.stdout == """
-      1 a
-        ┌ «a» — b, line 1
-        │ tad eva tattvam ity
-        │ ucyate \u{200b}। kutaḥ
-        │ tad eva tattvam ity
-        │ ucyate \u{200d}\u{200c}॥ iti
-        │ tad eva tattvam ity
-        │ ucyate \u{200c} | iti
-        │ tad eva tattvam ity ucyate
-        │ \u{200b}kutaḥ
+  edition = """
+    1 a
+      ┌ «a» — b, line 1
+      │ tad eva tattvam ity
+      │ ucyate \u{200b}। kutaḥ
+      │ tad eva tattvam ity
+      │ ucyate \u{200d}\u{200c}॥ iti
+      │ tad eva tattvam ity
+      │ ucyate \u{200c} | iti
+      │ tad eva tattvam ity ucyate
+      │ \u{200b}kutaḥ
 
-      """
-  })
+    """
+  expect beside_files([("a.txt", base), ("b.txt", comments)], "--width 30")
+    == success(edition, "1 comment: 1 attached, 0 unplaced")
 }

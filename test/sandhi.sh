@@ -29,7 +29,7 @@ awk '
     }
   }'
 
-# It takes well under a second, and the ticket asks for seconds at most.
+# It takes well under a second, and a study of this size should never take more than seconds.
 timeout 20 "$PROGRAM" --sandhi sutra bhashya tika > edition 2> summary
 echo 'beside: 6,000 comments: 6,000 attached (6,000 by sound), 0 unplaced' | diff - summary
 grep -v '^  ' edition | cmp - sutra

@@ -12,9 +12,9 @@ pub fn with_tool(scene: fn()) {
   )
 }
 
-pub const file_names: List<Text> = ["sutra.txt", "bhashya.txt", "tika.txt"]
+pub const file_names: List<Text> = ["sutra.txt", "bhashya.txt", "tika.txt", "notes.txt"]
 
-// Runs the tool on a base text and up to two commentaries, inside `with_tool`.
+// Runs the tool on a base text and up to three commentaries, inside `with_tool`.
 pub fn run_on(texts: [Str], options: Str = "") -> CommandResult {
   for index, text in texts { write_file(file_names[index], text) }
   run_command("{options} {file_names[..texts.size].join(" ")}")

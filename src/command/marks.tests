@@ -231,3 +231,51 @@ test "unread marks are counted, and the first one's line is given" with scenario
   expect run.exit_code == 0
   expect run.stderr == "beside: {warning}\nbeside: 1 comment: 1 attached, 0 unplaced\n"
 }
+
+test "two marks may share a double danda, and a line of just (7) opens a verse" with scenarios {
+  base = """
+    jīva ca
+    ॥ 1 ॥ 25 ॥
+    ajīva ca
+    (7)
+    bandha ca
+
+    mokṣa ca ॥ 8 ॥ 26
+
+    """
+  comments = """
+    [[ca @ 1]] One.
+    [[ajīva @ 7]] Not seven.
+    [[ca @ 7]] Seven.
+    [[ca @ 8]] Eight.
+    [[ca @ 26]] Empty.
+
+    """
+  edition = """
+    jīva ca
+    ॥ 1 ॥ 25 ॥
+      ┌ «ca» — bhashya, line 1
+      │ One.
+    ajīva ca
+    (7)
+    bandha ca
+      ┌ «ca» — bhashya, line 3
+      │ Seven.
+
+    mokṣa ca ॥ 8 ॥ 26
+      ┌ «ca» — bhashya, line 4
+      │ Eight.
+
+    ══ Unplaced comments ══
+
+      ┌ Unplaced — bhashya, line 2
+      ├ The quotation isn't in sutra at verse 7.
+      │ [[ajīva @ 7]] Not seven.
+
+      ┌ Unplaced — bhashya, line 5
+      ├ The quotation isn't in sutra at verse 26.
+      │ [[ca @ 26]] Empty.
+
+    """
+  expect beside([base, comments]) == success(edition, "5 comments: 3 attached, 2 unplaced")
+}

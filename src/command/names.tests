@@ -1,6 +1,6 @@
 // Which file a name means, after an @ or in an on: line.
 import server/scenarios { run_command, write_file }
-import ../main { beside, refusal, success, with_tool }
+import ../main { beside, beside_files, refusal, success, with_tool }
 
 test "a file whose name ends with a number can be quoted" with scenarios {
   with_tool(() => {
@@ -148,4 +148,53 @@ test "a tie and a reason give a name with its extension, if that's how it was ty
     expect printed.contains("  ├   @ 2.txt #2   2, line 1: s «s»\n")
     expect printed.contains("\"Notes.txt\" is neither") and printed.contains("\"2.md\" is neither")
   })
+}
+
+test "a name may have a number and an extension, and a tie repeats it as typed" with scenarios {
+  base = "1 jīva\n2 ajīva\n"
+  comments = """
+    [[jīva]] soul and soul
+    [[ajīva]] matter
+
+    """
+  remarks = """
+    [[matter @ tika 2]] By name.
+    [[matter @ tika 2 2]] By name and verse.
+    on: sutra
+    [[soul @ Tika 2.MD]] Twice there.
+
+    """
+  edition = """
+    1 jīva
+      ┌ «jīva» — tika 2, line 1
+      │ soul and soul
+    2 ajīva
+      ┌ «ajīva» — tika 2, line 2
+      │ matter
+      │  ┌ «matter» — notes, line 1
+      │  │ By name.
+      │  ┌ «matter» — notes, line 2
+      │  │ By name and verse.
+
+    ══ Unplaced comments ══
+
+      ┌ Unplaced — notes, line 4
+      ├ These locations are equally good. To choose one, end the quotation with its @.
+      ├   @ Tika 2.MD 1 #1   tika 2, line 1: «soul» and soul
+      ├   @ Tika 2.MD 1 #2   tika 2, line 1: soul and «soul»
+      │ [[soul @ Tika 2.MD]] Twice there.
+
+    """
+  expect beside_files([("sutra.txt", base), ("old/tika 2.md", comments), ("notes.txt", remarks)])
+    == success(edition, "5 comments: 4 attached, 1 unplaced")
+}
+
+test "two files are refused if an @ could mean either" with scenarios {
+  files = [
+    ("sutra.txt", "1 jīva\n"),
+    ("tika.txt", "[[jīva]] One.\n"),
+    ("tika 2.txt", "[[jīva]] Two.\n"),
+  ]
+  expect beside_files(files)
+    == refusal("\"@ tika 2\" could also mean a place in \"tika\", so rename one of those files")
 }

@@ -144,3 +144,36 @@ test "a commentary that alternates verse by verse keeps its order" with scenario
     """
   expect beside([base, comments, remarks]) == success(edition, "7 comments: 7 attached, 0 unplaced")
 }
+
+test "the first on: sutra starts a part, even in a file that began on the base text"
+    with scenarios {
+  base = "1 jīva ca\n2 ajīva ca\n"
+  comments = "[[ajīva]] A\non: sutra\n[[ca]] B\n"
+  remarks = """
+    on: sutra
+    [[ajīva]] C
+    on: sutra
+    [[ca]] D
+
+    """
+  edition = """
+    1 jīva ca
+    2 ajīva ca
+      ┌ «ajīva» — bhashya, line 1
+      │ A
+      ┌ «ajīva» — tika, line 2
+      │ C
+      ┌ «ca» — tika, line 4
+      │ D
+
+    ══ Unplaced comments ══
+
+      ┌ Unplaced — bhashya, line 3
+      ├ These locations are equally good. To choose one, end the quotation with its @.
+      ├   @ 1   sutra, line 1: jīva «ca»
+      ├   @ 2   sutra, line 2: ajīva «ca»
+      │ [[ca]] B
+
+    """
+  expect beside([base, comments, remarks]) == success(edition, "4 comments: 3 attached, 1 unplaced")
+}

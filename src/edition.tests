@@ -1,16 +1,10 @@
 import random
-import ./commentary
 import ./samples
 
 // The files are named a, b, c and so on, starting with the base text.
-fn edition_of(files: [Str], sandhi: Bool = false, width: Width? = none) -> Text {
-  names = ["a", "b", "c", "d"]
-  var study = Study(names[0], files[0], sandhi)
-  for index in 1..files.size {
-    study.add_commentary(names[index], commentary.parse(files[index]))
-  }
-
-  write(study, width).into_text() else panic("the edition isn't UTF-8")
+fn edition_of(files: [Text], sandhi: Bool = false, width: Width? = none) -> Text {
+  printed = write(Study(samples.documents(files.map(file => file[..])), sandhi), width)
+  printed.into_text() else panic("the edition isn't UTF-8")
 }
 
 test "comments from every commentary are beneath their verse, in the order of their passages" {
@@ -132,6 +126,16 @@ test "a tie shows each location among its neighbors, and how to choose it" {
       """
 }
 
+fn before_unplaced(printed: Str) -> Str {
+  from printed
+
+  printed.cut_text("\n══ Unplaced comments ══\n").0
+}
+
+fn base_text_in(printed: Str) -> Text {
+  before_unplaced(printed).split_inclusive('\n').filter(line => not line.starts_with("  ")).join("")
+}
+
 fn has_in_order(line: Str, quoted: Str) -> Bool {
   var rest = line
   for word in quoted.split_text(" … ") { rest = rest.cut_text(word).1 else return false }
@@ -141,21 +145,18 @@ fn has_in_order(line: Str, quoted: Str) -> Bool {
 // This reads only what is printed, as a member of the study group would.
 test "the printed edition keeps the rules" (seed: u64) {
   var rng = random.new(seed)
-  base = samples.base(edit rng)
-  works = List.filled_by(3, index => samples.comments(edit rng, index + 1))
-  files = [base] + works.map(comments => samples.file_of(comments))
-  printed = edition_of(files.map(file => file[..]))
+  library = samples.draw(edit rng, sandhi: false)
+  printed = edition_of(library.files())
 
-  placed = printed.cut_text("\n══ Unplaced comments ══\n").0
-  expect placed.split_inclusive('\n').filter(line => not line.starts_with("  ")).join("") == base
+  expect base_text_in(printed) == library.base
 
   // The report of a tie shows a few words around each location, which may include a tag.
   lines = printed.lines().filter(line => not line.starts_with("  ├"))
-  for sample in works.flat_map(comments => comments) {
+  for sample in library.samples() {
     expect lines.sum(line => line.count(sample.tag)) == 1
     at = try lines.find_where(line => line.ends_with(sample.tag))
     if lines[at].contains("[[") {
-      expect not placed.contains(sample.tag)
+      expect not before_unplaced(printed).contains(sample.tag)
       continue
     }
 
@@ -167,7 +168,7 @@ test "the printed edition keeps the rules" (seed: u64) {
     work = try samples.names.find(sample.work else "a")
     expect if work == 0 { depth == 1 } else { above.contains("tag{work}") }
 
-    if sample.verse is some(number) and placed.contains(sample.tag) {
+    if sample.verse is some(number) and before_unplaced(printed).contains(sample.tag) {
       verse = try lines[..at].last_where(line => not line.starts_with("  "))
       expect verse.ends_with("॥{number}॥")
     }
@@ -199,17 +200,14 @@ test "a location has a ≈ just when it lacks the words as typed, and only with 
   seed: u64,
 ) {
   var rng = random.new(seed)
-  base = samples.base(edit rng, true)
-  works = List.filled_by(3, index => samples.comments(edit rng, index + 1, true))
-  files = [base] + works.map(comments => samples.file_of(comments))
-  expect not edition_of(files.map(file => file[..])).contains("≈")
+  library = samples.draw(edit rng, sandhi: true)
+  expect not edition_of(library.files()).contains("≈")
 
-  printed = edition_of(files.map(file => file[..]), true)
-  placed = printed.cut_text("\n══ Unplaced comments ══\n").0
-  expect placed.split_inclusive('\n').filter(line => not line.starts_with("  ")).join("") == base
+  printed = edition_of(library.files(), true)
+  expect base_text_in(printed) == library.base
 
   lines = printed.lines()
-  for sample in works.flat_map(comments => comments) {
+  for sample in library.samples() {
     at = try lines.find_where(line => line.ends_with(sample.tag) and not line.starts_with("  ├"))
     heading = try lines[..at].find_last_where(line => line.contains("┌"))
     for line in lines[heading..at].filter(line => line.contains("«")) {
@@ -237,18 +235,20 @@ test "a wrapped edition is the plain one, with each long line of an entry cut at
   chars: Chars,
 ) {
   var rng = random.new(seed)
-  base = "{"title ".repeat(10)}\n\n{samples.base(edit rng, sandhi)}"
-  files = [base] + List.filled_by(3, index => {
-    samples.comments(edit rng, index + 1, sandhi)
-      .map(sample => {
-        more = List.filled_by(rng.below(8), _ => samples.some_words(edit rng, sandhi).join(" "))
-        "{sample.typed()}\n{" ".repeat(rng.below(4))}{more.join(["  ", " । "][rng.below(2)])}\n"
-      })
-      .join("")
-  })
+  var library = samples.draw(edit rng, sandhi)
 
-  plain = edition_of(files.map(file => file[..]), sandhi)
-  wrapped = edition_of(files.map(file => file[..]), sandhi, Width { chars })
+  // Give the text a long title, and each comment a further paragraph that may be long.
+  library.base.insert(0, "{"title ".repeat(10)}\n\n")
+  for edit comments in library.commentaries {
+    for edit sample in comments {
+      more = List.filled_by(rng.below(8), _ => samples.some_words(edit rng, sandhi).join(" "))
+      indent = " ".repeat(rng.below(4))
+      sample.explanation.add("\n\n{indent}{more.join(["  ", " । "][rng.below(2)])}")
+    }
+  }
+
+  plain = edition_of(library.files(), sandhi)
+  wrapped = edition_of(library.files(), sandhi, Width { chars })
   lines = wrapped.lines()
   var at = 0
   for line in plain.lines() {

@@ -7,7 +7,7 @@ import ./edition
 import ./margins { Width }
 import ./naming
 import ./quotations
-import ./study { Study, base_work }
+import ./study { Document, Study, base_work, names_of }
 import ./words
 
 // Prints a study edition of TEXT, with each comment beneath the passage that it quotes.
@@ -25,7 +25,6 @@ Options is cli.Cli {
   text as "TEXT", commentaries as "COMMENTARY", width as "--width N"
 }
 
-type Document { name: Text, whole_name: Text, text: Text }
 type NameClash = same(name: Text) | alike(name: Text, other: Text)
 type LoneCr { file: Text, line: Int }
 
@@ -68,26 +67,6 @@ fn read_documents(files: [cli.File]) -> List<Document> {
   documents
 }
 
-fn names_of(documents: [Document]) -> List<Str> {
-  documents.map(document => document.whole_name[..])
-}
-
-fn study_of(documents: [Document], sandhi: Bool) -> Study {
-  from documents
-
-  // The first document is the base text, and every comment of the others is there once.
-  claim result.base == documents[0].text and result.sandhi == sandhi
-  claim result.notes.map(note => note.comment)
-    == documents[1..].flat_map(document => commentary.parse(document.text, names_of(documents)))
-
-  var study = Study(documents[0].name, documents[0].text, sandhi)
-  for document in documents[1..] {
-    study.add_commentary(document.name, commentary.parse(document.text, names_of(documents)))
-  }
-
-  study
-}
-
 fn print_edition(study: Study, width: Width?) {
   claim if succeeds { io.printed() == edition.write(study, width) }
 
@@ -127,7 +106,7 @@ fn main() -> u8 {
   claim before print_edition(study, width) {
     any cli.read<Options>(_, _, _, _, _) returned options {
       width == options.width and any read_documents(_) returned documents {
-        identical(study, study_of(documents, options.sandhi))
+        identical(study, Study(documents, options.sandhi))
       }
     }
   }
@@ -167,7 +146,7 @@ fn main() -> u8 {
     }
   }
 
-  study = study_of(documents, options.sandhi)
+  study = Study(documents, options.sandhi)
   print_edition(study, options.width) catch e {
     return report(3, "the edition is incomplete: {e.text()}")
   }

@@ -1,7 +1,15 @@
 // Makes small files from a few words, so that most quotations match in several places.
 import random
+import ./study { Document }
 
 pub const names: List<Text> = ["a", "b", "c", "d"]
+
+// Makes documents of a base text and its commentaries, as if read from a.txt, b.txt and so on.
+pub fn documents(texts: [Str]) -> List<Document> {
+  List.filled_by(texts.size, index => {
+    Document { name: names[index], whole_name: "{names[index]}.txt", text: texts[index] }
+  })
+}
 
 // A comment. `tag` is a word that no other has.
 pub data Sample { quoted: Text, work: Text?, verse: Int?, explanation: Text, tag: Text }
@@ -47,3 +55,17 @@ pub fn Sample.typed(self) -> Text {
 }
 
 pub fn file_of(samples: [Sample]) -> Text { samples.map(sample => sample.typed()).join("") }
+
+// A base text, and the comments of each of three commentaries.
+pub data Library { base: Text, commentaries: List<List<Sample>> }
+
+pub fn draw(edit rng: random.Rng, sandhi: Bool) -> Library {
+  Library {
+    base: base(edit rng, sandhi),
+    commentaries: List.filled_by(3, index => comments(edit rng, index + 1, sandhi)),
+  }
+}
+
+pub fn Library.files(self) -> List<Text> { [@base] + @commentaries.map(each => file_of(each)) }
+
+pub fn Library.samples(self) -> List<Sample> { @commentaries.flat_map(each => each) }

@@ -83,7 +83,30 @@ pub type Outcome =
 // One of several equally good locations, and what a reader would type to choose it.
 pub data Choice { passage: Passage, limit: Text }
 
-pub fn Study.new(name: Str, base: Str, sandhi: Bool = false) -> Study {
+// A file that has been read.
+pub data Document { name: Text, whole_name: Text, text: Text }
+
+pub fn names_of(documents: [Document]) -> List<Str> {
+  documents.map(document => document.whole_name[..])
+}
+
+pub fn Study.new(documents: [Document], sandhi: Bool) -> Study {
+  from documents
+
+  // The first document is the base text, and every comment of the others is there once.
+  claim result.base == documents[0].text and result.sandhi == sandhi
+  claim result.notes.map(note => note.comment)
+    == documents[1..].flat_map(document => commentary.parse(document.text, names_of(documents)))
+
+  var study = Study.of_base(documents[0].name, documents[0].text, sandhi)
+  for document in documents[1..] {
+    study.add_commentary(document.name, commentary.parse(document.text, names_of(documents)))
+  }
+
+  study
+}
+
+fn Study.of_base(name: Str, base: Str, sandhi: Bool) -> Study {
   claim result.base == base and result.sandhi == sandhi and result.notes.is_empty()
 
   found = verses.split(base)
@@ -94,7 +117,7 @@ pub fn Study.new(name: Str, base: Str, sandhi: Bool = false) -> Study {
 }
 
 // Locates a commentary's comments in the files that have been added so far.
-pub fn Study.add_commentary(edit self, name: Str, take comments: List<Comment>) {
+fn Study.add_commentary(edit self, name: Str, take comments: List<Comment>) {
   from name, comments
 
   claim @base == old @base and @sandhi == old @sandhi

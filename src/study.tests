@@ -4,10 +4,7 @@ import ./samples
 // Says where each comment of the last commentary went: the line that it's attached to, or "3|5" for
 // a tie, or "-". The base text is named a, and the commentaries b, c and d.
 fn places_among(base: Str, commentaries: [Str], sandhi: Bool = false) -> Text {
-  names = ["b", "c", "d"]
-  var study = Study("a", base, sandhi)
-  for index, text in commentaries { study.add_commentary(names[index], commentary.parse(text)) }
-
+  study = Study(samples.documents([base] + commentaries), sandhi)
   notes = study.notes.filter(note => note.work == commentaries.size)
   notes
     .map(note => match note.outcome {
@@ -160,19 +157,15 @@ test "typing what a tie suggests attaches the comment to that location" (seed: u
   earlier = samples.file_of(samples.comments(edit rng, 1, sandhi))
   comments = samples.comments(edit rng, 2, sandhi)
   file = samples.file_of(comments)
-  var before = Study("a", base, sandhi)
-  before.add_commentary("b", commentary.parse(earlier))
-  var study = copy before
-  study.add_commentary("c", commentary.parse(file))
-
-  for index, note in study.notes[before.notes.size..] {
+  study = Study(samples.documents([base, earlier, file]), sandhi)
+  first = study.works[2].first_note
+  for index, note in study.notes[first..] {
     :tied(work, choices) = note.outcome else continue
     for choice in choices {
       sample = comments[index]
       mended = file.replace(sample.typed(), "[[{sample.quoted} {choice.limit}]]\n")
-      var settled = copy before
-      settled.add_commentary("c", commentary.parse(mended))
-      expect settled.notes[before.notes.size + index].outcome == :attached(work, choice.passage)
+      settled = Study(samples.documents([base, earlier, mended]), sandhi)
+      expect settled.notes[first + index].outcome == :attached(work, choice.passage)
     }
   }
 }
@@ -357,9 +350,9 @@ test "the option doesn't renumber what is found as typed" (seed: u64) {
   quoted = samples.some_words(edit rng, true).first_items(2).join(" … ")
   for verse in ["", "1", "2"] {
     file = List.filled_by(8, index => "[[{quoted} @ {verse} #{index + 1}]]\n").join("")
-    var plain = Study("a", base), heard = Study("a", base, true)
-    plain.add_commentary("b", commentary.parse(file))
-    heard.add_commentary("b", commentary.parse(file))
+    documents = samples.documents([base, file])
+    plain = Study(documents, sandhi: false)
+    heard = Study(documents, sandhi: true)
     for index, note in plain.notes {
       if note.outcome is :attached(_, _) { expect heard.notes[index].outcome == note.outcome }
     }
@@ -367,11 +360,9 @@ test "the option doesn't renumber what is found as typed" (seed: u64) {
 }
 
 // Where each of the comments in `file` went, and which verses a remark on it can count as being in.
+// An empty file comes last, so that an on: line can name a later one.
 fn fates(base: Str, earlier: Str, file: Str) -> List<(Text, Reach)> {
-  names = samples.names.map(name => name[..])
-  var study = Study("a", base)
-  study.add_commentary("b", commentary.parse(earlier, names))
-  study.add_commentary("c", commentary.parse(file, names))
+  study = Study(samples.documents([base, earlier, file, ""]), sandhi: false)
   work = study.works[2]
   List.filled_by(work.reaches.size, index => {
     located = match study.notes[work.first_note + index].outcome {

@@ -23,6 +23,12 @@ fn place(study: Study, work: Size, passage: Passage) -> Text {
   "{name}{study.works[work].source.line_of(passage)}"
 }
 
+const refrains = "1 a r\n2 b r\n3 c r\n4 d r"
+
+const glosses = "[[a]] p s\n[[b]] q s\n[[c]] s r\n[[d]] s"
+
+// ── One comment
+
 test "a quotation with one location is attached, and one with several is reported" {
   expect places("1 a b\n2 a", "[[b]]") == "1"
   expect places("1 a b\n2 a", "[[a]]") == "1|2"
@@ -33,7 +39,27 @@ test "a verse number is obeyed, even if the words are only somewhere else" {
   expect places("1 a b\n2 a", "[[a @ 2]]\n[[b @ 2]]\n[[b @ 3]]") == "2 - -"
 }
 
-const refrains = "1 a r\n2 b r\n3 c r\n4 d r"
+test "typing what a tie suggests attaches the comment to that location" (seed: u64) {
+  sandhi = each(false, true)
+  var rng = random.new(seed)
+  base = samples.base(edit rng, sandhi)
+  earlier = samples.file_of(samples.comments(edit rng, 1, sandhi))
+  comments = samples.comments(edit rng, 2, sandhi)
+  file = samples.file_of(comments)
+  study = Study(samples.documents([base, earlier, file]), sandhi)
+  first = study.works[2].first_note
+  for index, note in study.notes[first..] {
+    :tied(work, choices) = note.outcome else continue
+    for choice in choices {
+      sample = comments[index]
+      mended = file.replace(sample.typed(), "[[{sample.quoted} {choice.limit}]]\n")
+      settled = Study(samples.documents([base, earlier, mended]), sandhi)
+      expect settled.notes[first + index].outcome == :attached(work, choice.passage)
+    }
+  }
+}
+
+// ── The order of a file
 
 test "the comments before and after decide which verse is meant" {
   expect places(refrains, "[[b]]\n[[r]]\n[[c]]") == "2 2 3"
@@ -66,6 +92,12 @@ test "a mistyped quotation's verse number still guides its neighbors" {
   expect places(refrains, "[[x @ 4]]\n[[r]]") == "- 4"
 }
 
+test "a mistyped quotation guides by every verse that has its number, even in a remark" {
+  expect places("1 a\n2 r\n3 b\n1 c\n4 r", "[[b]]\n[[x @ 1]]\n[[r]]") == "3 - 5"
+  expect places("2 r\n1 a\n2 r\n1 c\n4 b", "[[r]]\n[[x @ 1]]\n[[b]]") == "1|3 - 5"
+  expect places_among(refrains, [glosses, "[[x @ b 4]]\n[[r]]"]) == "- 4"
+}
+
 test "a whole verse may be followed by its first word, and the other way round" {
   expect places("1 a b\n2 a c", "[[a … b]]\n[[a]]") == "1 1|2"
   expect places("1 a b\n2 a b", "[[a @ 1]]\n[[a … b]]") == "1 1|2"
@@ -85,7 +117,52 @@ test "the order chooses among verses that share a number" {
   expect places("1 r\n2 a\n1 r", "[[a]]\n[[r @ 1]]") == "2 3"
 }
 
-const glosses = "[[a]] p s\n[[b]] q s\n[[c]] s r\n[[d]] s"
+// Quotes about half of the words, in order, and returns each comment with its first word's index.
+fn quote_some(edit rng: random.Rng, words: [Text], work: Str, verse: Int) -> List<(Text, Int)> {
+  var comments = List<(Text, Int)>()
+  for index, word in words {
+    if rng.below(2) == 0 { continue }
+
+    rest = if index + 1 < words.size and rng.below(2) == 0 { words[words.size - 1] } else { "" }
+    number = if rng.below(4) == 0 { "{verse}" } else { "" }
+    comments.push(("[[{word} … {rest} @ {work} {number}]]\n", index))
+  }
+
+  comments
+}
+
+test "a commentary that is in order is never attached to the wrong place" (
+  seed: u64,
+  has_remarks: Bool,
+) {
+  var rng = random.new(seed)
+
+  // Each word has a line to itself, so a line says exactly which was meant.
+  var base = "", earlier = "", file = "", meant = List<Text>()
+  for verse in 1..=6 {
+    words = samples.some_words(edit rng)
+    for (comment, index) in quote_some(edit rng, words, "a", verse) {
+      file.add(comment)
+      meant.push("{base.count("\n") + 1 + index}")
+    }
+
+    gloss = samples.some_words(edit rng)
+    for (comment, index) in quote_some(edit rng, gloss, "b", verse) {
+      if not has_remarks { break }
+      file.add(comment)
+      meant.push("b{earlier.count("\n") + 1 + index}")
+    }
+
+    base.add("{verse} {words.join("\n")}\n")
+    earlier.add("[[{words[0]} @ {verse}]] {gloss.join("\n")}\n")
+  }
+
+  offered = places_among(base, [earlier, file]).words().map(place => copy place)
+  expect offered.size == meant.size
+  for index, lines in offered { expect lines.split('|').has(meant[index]) }
+}
+
+// ── Remarks
 
 test "a remark is looked for in the file that it names, and otherwise in the base text" {
   expect places_among(refrains, [glosses, "[[q @ B]]\n[[q]]\n[[r @ b]]\n[[r @ 4]]"]) == "b2 - b3 4"
@@ -136,12 +213,6 @@ test "an unplaced comment lies anywhere between its nearest attached neighbors, 
   expect found == if is_between { "b1|b3" } else { "b1" }
 }
 
-test "a mistyped quotation guides by every verse that has its number, even in a remark" {
-  expect places("1 a\n2 r\n3 b\n1 c\n4 r", "[[b]]\n[[x @ 1]]\n[[r]]") == "3 - 5"
-  expect places("2 r\n1 a\n2 r\n1 c\n4 b", "[[r]]\n[[x @ 1]]\n[[b]]") == "1|3 - 5"
-  expect places_among(refrains, [glosses, "[[x @ b 4]]\n[[r]]"]) == "- 4"
-}
-
 test "a comment that is tied between two verses is in neither, and nor is a remark on it" {
   verse = each(1, 2, 3)
   expect places_among("1 r\n2 r", ["[[r]] s", "[[s @ b {verse}]]"]) == "-"
@@ -150,70 +221,87 @@ test "a comment that is tied between two verses is in neither, and nor is a rema
   expect places_among("1 r\n2 r", ["[[r]] s", "[[s @ b]] t", "[[t @ c {verse}]]"]) == "-"
 }
 
-test "typing what a tie suggests attaches the comment to that location" (seed: u64) {
-  sandhi = each(false, true)
+// ── Parts
+
+// Where each of the comments in `file` went, and which verses a remark on it can count as being in.
+// An empty file comes last, so that an on: line can name a later one.
+fn fates(base: Str, earlier: Str, file: Str) -> List<(Text, Reach)> {
+  study = Study(samples.documents([base, earlier, file, ""]), sandhi: false)
+  work = study.works[2]
+  List.filled_by(work.reaches.size, index => {
+    located = match study.notes[work.first_note + index].outcome {
+      :attached(quoted, passage) => "{quoted} {passage}"
+      :tied(quoted, choices) => "{quoted} {choices.map(choice => choice.passage)}"
+      :not_found(_, _) | :no_such_verse(_) | :no_such_work(_) | :unreadable(_) => "-"
+    }
+
+    (located, work.reaches[index])
+  })
+}
+
+test "each part of a commentary is placed as if it were a file of its own" (seed: u64) {
   var rng = random.new(seed)
-  base = samples.base(edit rng, sandhi)
-  earlier = samples.file_of(samples.comments(edit rng, 1, sandhi))
-  comments = samples.comments(edit rng, 2, sandhi)
-  file = samples.file_of(comments)
-  study = Study(samples.documents([base, earlier, file]), sandhi)
-  first = study.works[2].first_note
-  for index, note in study.notes[first..] {
-    :tied(work, choices) = note.outcome else continue
-    for choice in choices {
-      sample = comments[index]
-      mended = file.replace(sample.typed(), "[[{sample.quoted} {choice.limit}]]\n")
-      settled = Study(samples.documents([base, earlier, mended]), sandhi)
-      expect settled.notes[first + index].outcome == :attached(work, choice.passage)
+  for _ in 0..10 {
+    base = samples.base(edit rng)
+    earlier = samples.file_of(samples.comments(edit rng, 1))
+
+    // A part's own file has no on: line, since each of its quotations names a file.
+    var whole = "", parts: List<Text> = [""], subject = "a", named = Set<Text>()
+    for _ in 0..6 {
+      if rng.below(3) > 0 {
+        subject = ["a", "b", "a", "b", "c", "d"][rng.below(6)]
+        whole.add("on: {if rng.below(2) == 0 { subject.upper_ascii() } else { subject }}\n")
+        if named.add(subject) { parts.push("") }
+      }
+
+      for sample in samples.comments(edit rng, 2).first_items(2) {
+        whole.add(sample.typed())
+        parts[parts.size - 1].add(
+          samples.Sample { ..sample, work: sample.work else subject }.typed()
+        )
+      }
     }
+
+    expect fates(base, earlier, whole) == parts.flat_map(file => fates(base, earlier, file))
   }
 }
 
-// Quotes about half of the words, in order, and returns each comment with its first word's index.
-fn quote_some(edit rng: random.Rng, words: [Text], work: Str, verse: Int) -> List<(Text, Int)> {
-  var comments = List<(Text, Int)>()
-  for index, word in words {
-    if rng.below(2) == 0 { continue }
+// ── By sound
 
-    rest = if index + 1 < words.size and rng.below(2) == 0 { words[words.size - 1] } else { "" }
-    number = if rng.below(4) == 0 { "{verse}" } else { "" }
-    comments.push(("[[{word} … {rest} @ {work} {number}]]\n", index))
-  }
+fn places_by_sound(base: Str, comments: Str) -> Text { places_among(base, [comments], true) }
 
-  comments
+test "the order has no preference for any try" {
+  expect places_by_sound("1 ceti\n2 चेति\n3 ca", "[[ceti]]") == "1|2|3"
+  expect places_by_sound("1 ca\n2 ceti\n3 चेति", "[[ceti]]\n".repeat(3)) == "1 2 3"
 }
 
-test "a commentary that is in order is never attached to the wrong place" (
-  seed: u64,
-  has_remarks: Bool,
-) {
+test "the order compares what is found as typed and by sound, even inside one word" {
+  (before, after) = (each("॰ख॰", "kha"), each("॰भ॰", "bha"))
+  expect places_by_sound("1 प\nपखपभप\nप", "[[{before}]]\n[[pa]]\n[[{after}]]") == "2 2 2"
+  expect places_by_sound("1 प\nपखपपभप\nप", "[[{before}]]\n[[pa]]\n[[{after}]]") == "2 2|2 2"
+}
+
+test "a refrain goes to the next verse, whichever script quotes it" {
+  (first, second) = (each("तत्", "tat"), each("तत्", "tat", "taditi"))
+  expect places_by_sound(each("1 तत्\n2 तत्", "1 tat\n2 tat"), "[[{first}]]\n[[{second}]]") == "1 2"
+}
+
+test "the option doesn't renumber what is found as typed" (seed: u64) {
   var rng = random.new(seed)
-
-  // Each word has a line to itself, so a line says exactly which was meant.
-  var base = "", earlier = "", file = "", meant = List<Text>()
-  for verse in 1..=6 {
-    words = samples.some_words(edit rng)
-    for (comment, index) in quote_some(edit rng, words, "a", verse) {
-      file.add(comment)
-      meant.push("{base.count("\n") + 1 + index}")
+  base = samples.base(edit rng, true)
+  quoted = samples.some_words(edit rng, true).first_items(2).join(" … ")
+  for verse in ["", "1", "2"] {
+    file = List.filled_by(8, index => "[[{quoted} @ {verse} #{index + 1}]]\n").join("")
+    documents = samples.documents([base, file])
+    plain = Study(documents, sandhi: false)
+    heard = Study(documents, sandhi: true)
+    for index, note in plain.notes {
+      if note.outcome is :attached(_, _) { expect heard.notes[index].outcome == note.outcome }
     }
-
-    gloss = samples.some_words(edit rng)
-    for (comment, index) in quote_some(edit rng, gloss, "b", verse) {
-      if not has_remarks { break }
-      file.add(comment)
-      meant.push("b{earlier.count("\n") + 1 + index}")
-    }
-
-    base.add("{verse} {words.join("\n")}\n")
-    earlier.add("[[{words[0]} @ {verse}]] {gloss.join("\n")}\n")
   }
-
-  offered = places_among(base, [earlier, file]).words().map(place => copy place)
-  expect offered.size == meant.size
-  for index, lines in offered { expect lines.split('|').has(meant[index]) }
 }
+
+// ── Marks and invisible characters
 
 // Puts invisible characters anywhere, except inside a doubled mark such as [[ or ||.
 fn with_invisibles(edit rng: random.Rng, text: Str) -> Text {
@@ -324,80 +412,4 @@ test "however verses are marked, each has just its own words and its own number"
 
   expect places(base, comments) == expected.join(" ")
   expect verses.split(base).flat_map(verse => verse.unread[..]) == unread
-}
-
-fn places_by_sound(base: Str, comments: Str) -> Text { places_among(base, [comments], true) }
-
-test "the order has no preference for any try" {
-  expect places_by_sound("1 ceti\n2 चेति\n3 ca", "[[ceti]]") == "1|2|3"
-  expect places_by_sound("1 ca\n2 ceti\n3 चेति", "[[ceti]]\n".repeat(3)) == "1 2 3"
-}
-
-test "the order compares what is found as typed and by sound, even inside one word" {
-  (before, after) = (each("॰ख॰", "kha"), each("॰भ॰", "bha"))
-  expect places_by_sound("1 प\nपखपभप\nप", "[[{before}]]\n[[pa]]\n[[{after}]]") == "2 2 2"
-  expect places_by_sound("1 प\nपखपपभप\nप", "[[{before}]]\n[[pa]]\n[[{after}]]") == "2 2|2 2"
-}
-
-test "a refrain goes to the next verse, whichever script quotes it" {
-  (first, second) = (each("तत्", "tat"), each("तत्", "tat", "taditi"))
-  expect places_by_sound(each("1 तत्\n2 तत्", "1 tat\n2 tat"), "[[{first}]]\n[[{second}]]") == "1 2"
-}
-
-test "the option doesn't renumber what is found as typed" (seed: u64) {
-  var rng = random.new(seed)
-  base = samples.base(edit rng, true)
-  quoted = samples.some_words(edit rng, true).first_items(2).join(" … ")
-  for verse in ["", "1", "2"] {
-    file = List.filled_by(8, index => "[[{quoted} @ {verse} #{index + 1}]]\n").join("")
-    documents = samples.documents([base, file])
-    plain = Study(documents, sandhi: false)
-    heard = Study(documents, sandhi: true)
-    for index, note in plain.notes {
-      if note.outcome is :attached(_, _) { expect heard.notes[index].outcome == note.outcome }
-    }
-  }
-}
-
-// Where each of the comments in `file` went, and which verses a remark on it can count as being in.
-// An empty file comes last, so that an on: line can name a later one.
-fn fates(base: Str, earlier: Str, file: Str) -> List<(Text, Reach)> {
-  study = Study(samples.documents([base, earlier, file, ""]), sandhi: false)
-  work = study.works[2]
-  List.filled_by(work.reaches.size, index => {
-    located = match study.notes[work.first_note + index].outcome {
-      :attached(quoted, passage) => "{quoted} {passage}"
-      :tied(quoted, choices) => "{quoted} {choices.map(choice => choice.passage)}"
-      :not_found(_, _) | :no_such_verse(_) | :no_such_work(_) | :unreadable(_) => "-"
-    }
-
-    (located, work.reaches[index])
-  })
-}
-
-test "each part of a commentary is placed as if it were a file of its own" (seed: u64) {
-  var rng = random.new(seed)
-  for _ in 0..10 {
-    base = samples.base(edit rng)
-    earlier = samples.file_of(samples.comments(edit rng, 1))
-
-    // A part's own file has no on: line, since each of its quotations names a file.
-    var whole = "", parts: List<Text> = [""], subject = "a", named = Set<Text>()
-    for _ in 0..6 {
-      if rng.below(3) > 0 {
-        subject = ["a", "b", "a", "b", "c", "d"][rng.below(6)]
-        whole.add("on: {if rng.below(2) == 0 { subject.upper_ascii() } else { subject }}\n")
-        if named.add(subject) { parts.push("") }
-      }
-
-      for sample in samples.comments(edit rng, 2).first_items(2) {
-        whole.add(sample.typed())
-        parts[parts.size - 1].add(
-          samples.Sample { ..sample, work: sample.work else subject }.typed()
-        )
-      }
-    }
-
-    expect fates(base, earlier, whole) == parts.flat_map(file => fates(base, earlier, file))
-  }
 }

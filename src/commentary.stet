@@ -3,7 +3,7 @@
 part proofs/commentary
 
 import unicode
-import ./naming { Name }
+import ./naming { FileName, Name }
 import ./quotations { Defect, Quotation }
 import ./words
 
@@ -40,9 +40,8 @@ type Context {
 }
 
 // No text is dropped. Any that follows no quotation is returned as a comment too, apart from a line
-// such as "on: bhashya", which names the file that the comments below it quote. `names` are those
-// of all the files, with their extensions.
-pub fn parse(text: Str, names: [Str] = []) -> List<Comment> {
+// such as "on: bhashya", which names the file that the comments below it quote.
+pub fn parse(text: Str, files: [FileName]) -> List<Comment> {
   from text
 
   // All of the file is in the comments, in order and once each, apart from blanks and "on:" lines.
@@ -60,26 +59,26 @@ pub fn parse(text: Str, names: [Str] = []) -> List<Comment> {
     proof utf8_match(text.bytes, line.bytes, at)
     prove text.slice(at, at + line.size) == line
     if words.after_blanks(line).starts_with("[[") {
-      if parse_comment(text[start..at], context, names) is some(comment) { comments.push(comment) }
+      if parse_comment(text[start..at], context, files) is some(comment) { comments.push(comment) }
       start = at
       context.line = index + 1
       context.is_at_top = false
-    } else if subject_named(line) is some(name)
-        and (context.is_at_top or naming.find(name, names) is not none) {
-      if parse_comment(text[start..at], context, names) is some(comment) { comments.push(comment) }
+    } else if subject_named(line).map(typed => Name(typed, files)) is some(name)
+        and (context.is_at_top or name.file is not none) {
+      if parse_comment(text[start..at], context, files) is some(comment) { comments.push(comment) }
       prove is_made_of(text, at, comments)
       prove may_be_left_out(line)
       prove is_made_of(text, at + line.size, comments)
       start = at + line.size
       context.line = index + 2
-      if naming.find(name, names) is some(file) { context.named.push_unique(file) }
-      context.subject = Name(name, names)
+      if name.file is some(file) { context.named.push_unique(file) }
+      context.subject = name
     }
 
     at += line.size
   }
 
-  if parse_comment(text[start..], context, names) is some(comment) { comments.push(comment) }
+  if parse_comment(text[start..], context, files) is some(comment) { comments.push(comment) }
   comments
 }
 
@@ -110,7 +109,7 @@ fn subject_named(line: Str) -> Text? {
 }
 
 // Returns none if the text is blank.
-fn parse_comment(text: Str, context: Context, names: [Str]) -> Comment? {
+fn parse_comment(text: Str, context: Context, files: [FileName]) -> Comment? {
   from text
 
   // The comment keeps all of its text, and the explanation is all that follows the quotation.
@@ -137,7 +136,7 @@ fn parse_comment(text: Str, context: Context, names: [Str]) -> Comment? {
 
   (inside, some(rest)) = marked.cut_text("]]") else return unreadable(typed, line, part, :unclosed)
   explanation = unicode.trim(rest)
-  var quotation = quotations.parse(inside, names) catch defect {
+  var quotation = quotations.parse(inside, files) catch defect {
     return Comment { line, part, typed, opening: :unreadable(defect), explanation }
   }
 

@@ -5,7 +5,7 @@ import system
 import ./commentary
 import ./edition
 import ./margins { Width }
-import ./naming
+import ./naming { FileName }
 import ./quotations
 import ./study { Document, Study, base_work, names_of }
 import ./words
@@ -34,7 +34,7 @@ spec fn was_read(file: cli.File, text: Str) -> Bool {
 
 // The edition and the comments tell files apart by their names, so no two may be confused.
 fn check_names(first: Str, second: Str) {
-  if naming.key(first) == naming.key(second) { fail NameClash.same(second) }
+  if naming.are_same(first, second) { fail NameClash.same(second) }
   if quotations.could_mean(first, second) { fail NameClash.alike(first, second) }
   if quotations.could_mean(second, first) { fail NameClash.alike(second, first) }
 }
@@ -57,11 +57,11 @@ fn read_documents(files: [cli.File]) -> List<Document> {
 
   var documents = List<Document>()
   for file in files {
-    name = naming.short(file.text())
-    for earlier in documents { check_names(earlier.name, name) }
+    name = FileName(file.text())
+    for earlier in documents { check_names(earlier.name.short, name.short) }
     text = io.read_text(file.path())
     check_line_ends(file.text(), text)
-    documents.push(Document { name, whole_name: naming.whole(file.text()), text })
+    documents.push(Document { name, text })
   }
 
   documents

@@ -2,36 +2,62 @@
 import unicode
 import ./words
 
-// A name in an "on:" line or after an @. `short` is that of the file that it means, if any.
-pub data Name { typed: Text, short: Text }
-
-// `files` are the names of all the files, with their extensions.
-pub fn Name.new(typed: Str, files: [Str]) -> Name {
-  Name { typed, short: if find(typed, files) is some(file) { short(files[file]) } else { typed } }
+// Neither spelling has the file's folder.
+pub data FileName {
+  short: Text,  // It has no extension, and is what the edition prints.
+  whole: Text,
 }
 
-// The index of the file that a name means. It may have the extension, unless that's another's name.
-pub fn find(typed: Str, files: [Str]) -> Size? {
-  position(typed, files.map(file => short(file))) else position(typed, files)
+pub fn FileName.new(path: Str) -> FileName {
+  whole = path.cut_last('/').1 else path
+  (stem, extension) = whole.cut_last('.')
+  FileName { short: if extension is none or stem.is_empty() { whole } else { stem }, whole }
 }
 
-// The index of the first of these names that is the same as the typed one.
-pub fn position(typed: Str, names: [Str]) -> Size? {
-  wanted = key(typed)
-  names.find_where(name => key(name) == wanted)
+// A name in an "on:" line or after an @.
+pub data Name {
+  typed: Text,
+  file: Size?,  // The index of the file that it means, among all those that the command was given.
 }
 
-// A file's name without its folder.
-pub fn whole(path: Str) -> Str { path.cut_last('/').1 else path }
+pub fn Name.new(typed: Str, files: [FileName]) -> Name { choose([typed], files).1 }
 
-// A file's name without its folder or extension, as the edition prints it.
-pub fn short(path: Str) -> Str {
-  name = whole(path)
-  (stem, extension) = name.cut_last('.')
-  if extension is none or stem.is_empty() { name } else { stem }
+// Takes one or more ways to read a name, and returns the first that means a file, with its index.
+// An extension only counts if no way is a file's short name. If none means a file, it's the first.
+pub fn choose(ways: [Str], files: [FileName]) -> (Size, Name) {
+  // A name only means a file that is called that.
+  claim if result.1.file is some(file) {
+    file < files.size
+      and (key(result.1.typed) == key(files[file].short)
+        or key(result.1.typed) == key(files[file].whole))
+  }
+
+  for with_extension in [false, true] {
+    for index, typed in ways {
+      wanted = key(typed)
+      file = files.find_where(
+        each => key(if with_extension { each.whole } else { each.short }) == wanted
+      )
+      if file is not none { return (index, Name { typed, file }) }
+    }
+  }
+
+  (0, Name { typed: ways[0], file: none })
 }
+
+pub fn are_same(name: Str, other: Str) -> Bool { key(name) == key(other) }
 
 // The spelling by which a file's name is compared.
-pub fn key(name: Str) -> Text { unicode.words(words.key(name)).join(" ") }
+fn key(name: Str) -> Text { unicode.words(words.key(name)).join(" ") }
 
-expect short("a.d/b.c.txt") == "b.c" and short("a.d/b") == "b" and short(".a") == ".a"
+test "a file's name leaves out its folder, and the short one its last extension too" {
+  expect FileName("a.d/b.c.txt") == FileName { short: "b.c", whole: "b.c.txt" }
+  expect FileName("a.d/b").short == "b" and FileName(".a").short == ".a"
+}
+
+test "any way to read a short name comes before one with an extension" {
+  files = [FileName("a.txt"), FileName("a.txt 2.md")]
+  expect choose(["a.txt", "A.txt 2"], files) == (1, Name { typed: "A.txt 2", file: 1 })
+  expect choose(["a.txt", "a.txt 3"], files) == (0, Name { typed: "a.txt", file: 0 })
+  expect choose(["a.md", "a.md 2"], files) == (0, Name { typed: "a.md", file: none })
+}

@@ -1,5 +1,6 @@
 // Makes small files from a few words, so that most quotations match in several places.
 import random
+import ./naming { FileName }
 import ./study { Document }
 
 pub const names: List<Text> = ["a", "b", "c", "d"]
@@ -7,7 +8,7 @@ pub const names: List<Text> = ["a", "b", "c", "d"]
 // Makes documents of a base text and its commentaries, as if read from a.txt, b.txt and so on.
 pub fn documents(texts: [Str]) -> List<Document> {
   List.filled_by(texts.size, index => {
-    Document { name: names[index], whole_name: "{names[index]}.txt", text: texts[index] }
+    Document { name: FileName("{names[index]}.txt"), text: texts[index] }
   })
 }
 

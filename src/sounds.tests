@@ -2,7 +2,7 @@ import ./quotations
 
 // Each try, with a + where its sounds adjoin.
 fn tried(quoted: Str) -> List<Text> {
-  tries(quotations.parse(quoted).phrases).map(sounds => {
+  tries(quotations.parse_alone(quoted).phrases).map(sounds => {
     var text = ""
     for index, sound in sounds {
       if index > 0 {

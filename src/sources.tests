@@ -10,7 +10,7 @@ fn source_of(base: Str) -> Source {
 // Describes each passage that is found as "LINE:excerpt".
 fn search(base: Str, quoted: Str) -> List<Text> {
   source = source_of(base)
-  quotation = quotations.parse(quoted)
+  quotation = quotations.parse_alone(quoted)
   found = source.find(quotation, source.concordance(quotation.phrases))
   found.map(passage => "{source.line_of(passage)}:{source.excerpt(passage)}")
 }
@@ -159,7 +159,7 @@ test "the search agrees with trying every offset" (
   if wanted is some(number) { typed.add(" @ {number}") }
 
   source = source_of(base)
-  quotation = quotations.parse(typed)
+  quotation = quotations.parse_alone(typed)
   found = source.find(quotation, source.concordance(quotation.phrases))
   expect found.map(passage => (Int(passage.unit), Int(passage.start), Int(passage.end))) == expected
 }
@@ -186,7 +186,7 @@ fn find_by_sound(source: Source, quotation: Quotation) -> List<Passage> {
 // Like `search`, with a ≈ in place of the colon for a passage that is found by sound.
 fn hear(base: Str, quoted: Str) -> List<Text> {
   source = source_of(base)
-  find_by_sound(source, quotations.parse(quoted)).map(passage => {
+  find_by_sound(source, quotations.parse_alone(quoted)).map(passage => {
     "{source.line_of(passage)}{if passage.is_by_sound { "≈" } else { ":" }}{source.excerpt(passage)}"
   })
 }
@@ -218,8 +218,8 @@ test "by sound, phrases don't overlap, and only a gap skips a word" {
 test "the same letters are the same passage, whether they're found as typed or by sound" {
   source = source_of("1 तत् क ऽजीव खै")
   (typed, heard) = each(("तत्", "tat"), ("क", "ka"), ("ऽजीव", "jīva"), ("ख-", "kh"), ("खै", "khai"))
-  [as_typed] = find_by_sound(source, quotations.parse(typed)) else panic("it's there once")
-  expect find_by_sound(source, quotations.parse(heard))
+  [as_typed] = find_by_sound(source, quotations.parse_alone(typed)) else panic("it's there once")
+  expect find_by_sound(source, quotations.parse_alone(heard))
     .has(Passage { ..as_typed, is_by_sound: true })
 }
 
@@ -231,7 +231,8 @@ test "# counts what is found as typed first" {
     == ["5:jīvaḥ", "1≈jīvo", "1≈jīvā"]
 
   source = source_of(base)
-  expect source.occurrences(find_by_sound(source, quotations.parse("jīvaḥ"))) == [2, 3, 5, 1, 2]
+  expect source.occurrences(find_by_sound(source, quotations.parse_alone("jīvaḥ")))
+    == [2, 3, 5, 1, 2]
 }
 
 test "more long sounds than fit in a pass, which all start alike, are each compared in full" {
@@ -389,7 +390,7 @@ test "the search by sound agrees with trying every letter" (seed: u64, is_limite
       typed.add(run.terms.map(each => each.text()).join(" "))
     }
 
-    quotation = quotations.parse(if is_limited { "{typed} @ 1" } else { typed })
+    quotation = quotations.parse_alone(if is_limited { "{typed} @ 1" } else { typed })
     as_typed = source.find(quotation, source.concordance(quotation.phrases))
     var expected = List<Passage>()
     for unit, verse in text {

@@ -1,6 +1,6 @@
 // A base text and its commentaries, with each comment located.
 import ./commentary { Comment }
-import ./naming
+import ./naming { FileName }
 import ./narrowing { Basis, Narrowed, Search }
 import ./numbers { VerseNumber }
 import ./order { Reach }
@@ -84,10 +84,10 @@ pub type Outcome =
 pub data Choice { passage: Passage, limit: Text }
 
 // A file that has been read.
-pub data Document { name: Text, whole_name: Text, text: Text }
+pub data Document { name: FileName, text: Text }
 
-pub fn names_of(documents: [Document]) -> List<Str> {
-  documents.map(document => document.whole_name[..])
+pub fn names_of(documents: [Document]) -> List<FileName> {
+  documents.map(document => document.name)
 }
 
 pub fn Study.new(documents: [Document], sandhi: Bool) -> Study {
@@ -98,9 +98,13 @@ pub fn Study.new(documents: [Document], sandhi: Bool) -> Study {
   claim result.notes.map(note => note.comment)
     == documents[1..].flat_map(document => commentary.parse(document.text, names_of(documents)))
 
-  var study = Study.of_base(documents[0].name, documents[0].text, sandhi)
+  // The works are the documents, in order, so the index that a name has is that of its work.
+  claim result.works.map(work => work.name) == documents.map(document => document.name.short[..])
+
+  files = names_of(documents)
+  var study = Study.of_base(documents[0].name.short, documents[0].text, sandhi)
   for document in documents[1..] {
-    study.add_commentary(document.name, commentary.parse(document.text, names_of(documents)))
+    study.add_commentary(document.name.short, commentary.parse(document.text, files))
   }
 
   study
@@ -248,11 +252,7 @@ spec fn is_allowed(
     } else {
       works[work].source.has_words(passage, quotation.phrases)
     })
-    and if quotation.work_name() is some(name) {
-      naming.key(works[work].name) == naming.key(name.short)
-    } else {
-      work == base_work
-    }
+    and if quotation.work_name() is some(name) { name.file == work } else { work == base_work }
 }
 
 spec fn bear_out(works: [Work], known: [Concordance]) -> Bool {
@@ -263,10 +263,11 @@ spec fn is_limited(works: [Work], sandhi: Bool, search: Search, quotation: Quota
   every passage in search.passages { is_allowed(works, sandhi, search.work, passage, quotation) }
 }
 
+// Returns none unless the quotation means a file that has been added, and so an earlier one.
 fn Study.quoted_work(self, quotation: Quotation) -> Size? {
   name = quotation.work_name() else return base_work
-  key = naming.key(name.short)
-  @works.find_where(work => naming.key(work.name) == key)
+  file = try name.file
+  if file < @works.size { file } else { none }
 }
 
 fn Study.tries_by_sound(self, quotation: Quotation) -> List<List<Sound>> {

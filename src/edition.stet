@@ -7,7 +7,7 @@ import ./commentary { Comment }
 import ./margins { Width, drawn }
 import ./narrowing { Basis }
 import ./quotations { Quotation }
-import ./study { Choice, Note, Study, Work, base_work, is_under }
+import ./study { Choice, Miss, Note, Study, Work, base_work, is_under }
 import ./weaving { Piece, Slot }
 
 // The width only fits the entries to the page. The base text is never wrapped.
@@ -236,10 +236,7 @@ fn reason(study: Study, note: Note) -> List<Text> {
     :tied(work, choices) => [
       "{tie_heading(note.basis)} To choose one, end the quotation with its @.",
     ] + choices.map(choice => choice_line(study.works[work], choice))
-    :not_found(work, quotation) => [absence(study.works[work], quotation)]
-    :no_such_verse(verse) => ["There is no verse {verse} in {study.works[base_work].name}."]
-    :no_such_work(name) => ["\"{name}\" is neither a verse number nor the name of an earlier file."]
-    :unreadable(defect) => [defect.message]
+    :no_location(miss) => [miss_line(study, miss)]
   }
 }
 
@@ -254,6 +251,15 @@ fn choice_line(work: Work, choice: Choice) -> Text {
   line = work.source.line_of(choice.passage)
   mark = if choice.passage.is_by_sound { " ≈" } else { "" }
   "  {choice.limit}   {work.name}, line {line}: {work.source.in_context(choice.passage)}{mark}"
+}
+
+fn miss_line(study: Study, miss: Miss) -> Text {
+  match miss {
+    :not_found(work, quotation) => absence(study.works[work], quotation)
+    :no_such_verse(verse) => "There is no verse {verse} in {study.works[base_work].name}."
+    :no_such_work(name) => "\"{name}\" is neither a verse number nor the name of an earlier file."
+    :unreadable(defect) => defect.message
+  }
 }
 
 fn absence(work: Work, quotation: Quotation) -> Text {

@@ -45,14 +45,11 @@ pub spec fn may_be_under(works: [Work], note: Note, number: VerseNumber?) -> Boo
     :attached(work, passage) => is_under(works, work, passage, number)
     :tied(work, choices) => number is none
       or every choice in choices { is_under(works, work, choice.passage, number) }
-    :not_found(_, _)
-      | :no_such_verse(_)
-      | :no_such_work(_)
-      | :unreadable(_) => if note.comment.opening is :quoted(quotation) {
-        number == quotation.verse
-      } else {
-        number is none
-      }
+    :no_location(_) => if note.comment.opening is :quoted(quotation) {
+      number == quotation.verse
+    } else {
+      number is none
+    }
   }
 }
 
@@ -75,6 +72,10 @@ pub data Note { work: Size, comment: Comment, outcome: Outcome, basis: Basis }
 pub type Outcome =
   | attached(work: Size, Passage)
   | tied(work: Size, List<Choice>)
+  | no_location(Miss)
+
+// Why a comment has no location at all.
+pub type Miss =
   | not_found(work: Size, Quotation)
   | no_such_verse(VerseNumber)
   | no_such_work(name: Text)
@@ -207,7 +208,7 @@ spec fn locations(outcome: Outcome) -> [Passage] {
   match outcome {
     :attached(_, passage) => [passage]
     :tied(_, choices) => choices.map(choice => choice.passage)
-    :not_found(_, _) | :no_such_verse(_) | :no_such_work(_) | :unreadable(_) => []
+    :no_location(_) => []
   }
 }
 
@@ -217,8 +218,7 @@ spec fn reflects(outcome: Outcome, search: Search) -> Bool {
     :tied(work, choices) => work == search.work
       and choices.size > 1
       and every choice in choices { search.passages.has(choice.passage) }
-    :not_found(_, _) | :no_such_verse(_) | :no_such_work(_) | :unreadable(_) =>
-      search.passages.is_empty()
+    :no_location(_) => search.passages.is_empty()
   }
 }
 
@@ -226,13 +226,13 @@ spec fn reflects(outcome: Outcome, search: Search) -> Bool {
 // file that it names. With `sandhi`, a passage that is marked as found by sound has their sounds
 // instead. If the comment gives a verse number, the passage is in that verse.
 spec fn is_faithful(works: [Work], sandhi: Bool, comment: Comment, outcome: Outcome) -> Bool {
-  :quoted(quotation) = comment.opening else return outcome is :unreadable(_)
+  :quoted(quotation) = comment.opening else return outcome is :no_location(:unreadable(_))
   match outcome {
     :attached(work, passage) => is_allowed(works, sandhi, work, passage, quotation)
     :tied(work, choices) => every choice in choices {
       is_allowed(works, sandhi, work, choice.passage, quotation)
     }
-    :not_found(_, _) | :no_such_verse(_) | :no_such_work(_) | :unreadable(_) => true
+    :no_location(_) => true
   }
 }
 
@@ -345,7 +345,7 @@ fn Study.search(self, quotation: Quotation, known: [Concordance]) -> Search {
 }
 
 fn Study.outcome(self, comment: Comment, search: Search, best: [Passage]) -> Outcome {
-  claim comment.opening is :quoted(_) or result is :unreadable(_)
+  claim comment.opening is :quoted(_) or result is :no_location(:unreadable(_))
 
   // Nothing is picked from several best locations, and none of them goes unreported.
   claim if comment.opening is :quoted(_) {
@@ -353,20 +353,22 @@ fn Study.outcome(self, comment: Comment, search: Search, best: [Passage]) -> Out
       :attached(work, passage) => work == search.work and best == [passage]
       :tied(work, choices) =>
         work == search.work and best.size > 1 and choices.map(choice => choice.passage) == best
-      :not_found(_, _) | :no_such_verse(_) | :no_such_work(_) | :unreadable(_) => best.is_empty()
+      :no_location(_) => best.is_empty()
     }
   }
 
   quotation = match comment.opening {
     :quoted(readable) => readable
-    :unreadable(defect) => return :unreadable(defect)
+    :unreadable(defect) => return :no_location(:unreadable(defect))
   }
 
   if best is [only] { return :attached(search.work, only) }
-  if not best.is_empty() {
-    return :tied(search.work, best.map(passage => @choice(quotation, search, passage)))
-  }
+  if best.is_empty() { return :no_location(@miss(quotation)) }
+  :tied(search.work, best.map(passage => @choice(quotation, search, passage)))
+}
 
+// Why the search found nothing for a quotation.
+fn Study.miss(self, quotation: Quotation) -> Miss {
   work = @quoted_work(quotation) else {
     name = quotation.work_name() else panic("the base text is always there")
     return :no_such_work(name.typed)
@@ -397,8 +399,7 @@ fn Study.verse_number(self, note: Note) -> VerseNumber? {
       number = source.number_of(choices[0].passage)
       if choices.all(choice => source.number_of(choice.passage) == number) { number } else { none }
     }
-    :not_found(_, _) | :no_such_verse(_) | :no_such_work(_) | :unreadable(_) =>
-      note.comment.quotation()?.verse
+    :no_location(_) => note.comment.quotation()?.verse
   }
 }
 

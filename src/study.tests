@@ -10,7 +10,7 @@ fn places_among(base: Str, commentaries: [Str], sandhi: Bool = false) -> Text {
     .map(note => match note.outcome {
       :attached(work, passage) => place(study, work, passage)
       :tied(work, choices) => choices.map(choice => place(study, work, choice.passage)).join("|")
-      :not_found(_, _) | :no_such_verse(_) | :no_such_work(_) | :unreadable(_) => "-"
+      :no_location(_) => "-"
     })
     .join(" ")
 }
@@ -232,7 +232,7 @@ fn fates(base: Str, earlier: Str, file: Str) -> List<(Text, Reach)> {
     located = match study.notes[work.first_note + index].outcome {
       :attached(quoted, passage) => "{quoted} {passage}"
       :tied(quoted, choices) => "{quoted} {choices.map(choice => choice.passage)}"
-      :not_found(_, _) | :no_such_verse(_) | :no_such_work(_) | :unreadable(_) => "-"
+      :no_location(_) => "-"
     }
 
     (located, work.reaches[index])

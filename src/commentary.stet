@@ -1,5 +1,5 @@
-// Splits a commentary into its comments. Each starts at a line that begins with [[, or after
-// an "on:" line.
+// Splits a commentary into its parts and their comments. A comment starts at a line that begins
+// with [[, or after an "on:" line.
 part proofs/commentary
 
 import unicode
@@ -9,7 +9,6 @@ import ./words
 
 pub data Comment {
   line: Int,
-  part: Size,  // How many times the order has started again, above this comment.
   typed: Str,  // All of the comment, as it was typed.
   opening: Opening,
   explanation: Str,  // The end of `typed`, after the quotation.
@@ -31,29 +30,33 @@ pub fn Comment.quotation(self) -> Quotation? {
   if @opening is :quoted(quotation) { quotation } else { none }
 }
 
+// A run of comments that is ordered by itself. The first "on:" line for each file starts one, so it
+// may be empty.
+pub type Part = List<Comment>
+
 // What the lines above a comment say about it.
 type Context {
   line: Int = 1,           // The line on which its text starts.
   subject: Name? = none,   // The name in the last "on:" line that counted.
   is_at_top: Bool = true,  // There has been no quotation yet.
-  named: List<Size> = [],  // The files that "on:" lines have named. Each began a part.
 }
 
 // No text is dropped. Any that follows no quotation is returned as a comment too, apart from a line
 // such as "on: bhashya", which names the file that the comments below it quote.
-pub fn parse(text: Str, files: [FileName]) -> List<Comment> {
+pub fn parse(text: Str, files: [FileName]) -> List<Part> {
   from text
 
   // All of the file is in the comments, in order and once each, apart from blanks and "on:" lines.
-  claim is_made_of(text, text.size, result)
+  claim is_made_of(text, text.size, comments_of(result))
 
-  var comments = List<Comment>(), context = Context {}, start = 0, at = 0
+  var parts = List<Part>(), comments = Part(), named = Set<Size>()
+  var context = Context {}, start = 0, at = 0
   lines = text.split_inclusive('\n')
   proof lines_make_up(text)
   for index, line in lines {
     invariant 0 <= at <= text.size
       and lines[index..].flat_map(each => each.bytes) == text.bytes[at..]
-    invariant is_made_of(text, start, comments)
+    invariant is_made_of(text, start, comments_of(parts) + comments)
 
     prove appears_at(text.bytes, line.bytes, at)
     proof utf8_match(text.bytes, line.bytes, at)
@@ -66,12 +69,12 @@ pub fn parse(text: Str, files: [FileName]) -> List<Comment> {
     } else if subject_named(line).map(typed => Name(typed, files)) is some(name)
         and (context.is_at_top or name.file is not none) {
       if parse_comment(text[start..at], context, files) is some(comment) { comments.push(comment) }
-      prove is_made_of(text, at, comments)
+      prove is_made_of(text, at, comments_of(parts) + comments)
       prove may_be_left_out(line)
-      prove is_made_of(text, at + line.size, comments)
+      prove is_made_of(text, at + line.size, comments_of(parts) + comments)
       start = at + line.size
       context.line = index + 2
-      if name.file is some(file) { context.named.push_unique(file) }
+      if name.file is some(file) and named.add(file) { parts.push(comments.take()) }
       context.subject = name
     }
 
@@ -79,8 +82,11 @@ pub fn parse(text: Str, files: [FileName]) -> List<Comment> {
   }
 
   if parse_comment(text[start..], context, files) is some(comment) { comments.push(comment) }
-  comments
+  parts.push(comments)
+  parts
 }
+
+pub spec fn comments_of(parts: [Part]) -> [Comment] { parts.flat_map(part => part) }
 
 // Whether the text before `end` can be cut into these comments and pieces that may be left out.
 spec fn is_made_of(text: Str, end: Int, comments: [Comment]) -> Bool {
@@ -128,22 +134,21 @@ fn parse_comment(text: Str, context: Context, files: [FileName]) -> Comment? {
   if typed.is_empty() { return none }
 
   line = context.line + blanks.count("\n")
-  part = context.named.size
   marked = typed.strip_prefix("[[") else {
     defect: Defect = if context.is_at_top { :unmarked } else { :no_quotation }
-    return unreadable(typed, line, part, defect)
+    return unreadable(typed, line, defect)
   }
 
-  (inside, some(rest)) = marked.cut_text("]]") else return unreadable(typed, line, part, :unclosed)
+  (inside, some(rest)) = marked.cut_text("]]") else return unreadable(typed, line, :unclosed)
   explanation = unicode.trim(rest)
   var quotation = quotations.parse(inside, files) catch defect {
-    return Comment { line, part, typed, opening: :unreadable(defect), explanation }
+    return Comment { line, typed, opening: :unreadable(defect), explanation }
   }
 
   quotation.usual_work = context.subject
-  Comment { line, part, typed, opening: :quoted(quotation), explanation }
+  Comment { line, typed, opening: :quoted(quotation), explanation }
 }
 
-fn unreadable(typed: Str, line: Int, part: Size, defect: Defect) -> Comment {
-  Comment { line, part, typed, opening: :unreadable(defect), explanation: typed }
+fn unreadable(typed: Str, line: Int, defect: Defect) -> Comment {
+  Comment { line, typed, opening: :unreadable(defect), explanation: typed }
 }

@@ -2,7 +2,7 @@
 fn comments_in(text: Str) -> List<Comment> {
   from text
 
-  parse(text, [FileName("sutra"), FileName("old tika")])
+  parse(text, [FileName("sutra"), FileName("old tika")]).flatten()
 }
 
 test "a comment runs until the next line that begins with a quotation" {
@@ -116,4 +116,10 @@ test "a comment is on the file last named, and only an on: line that counts is l
       :unreadable(defect) => defect.message
     }
   }
+}
+
+test "only the first on: line for each file starts a part" {
+  text = "on: x\n[[a]]\non: sutra\n[[b]]\non: tika\non: Sutra.txt\n[[c]]\n[[d @ notes]]"
+  parts = parse(text, ["sutra.txt", "tika.txt", "notes.txt"].map(path => FileName(path)))
+  expect parts.map(part => part.map(comment => comment.line)) == [[2], [4], [7, 8]]
 }

@@ -2,7 +2,7 @@
 import cli
 import io
 import system
-import ./commentary
+import ./commentary { comments_of }
 import ./edition
 import ./margins { Width }
 import ./naming { FileName }
@@ -120,8 +120,9 @@ fn main() -> u8 {
 
   claim before print_edition(study, _) {
     any read_documents(_) returned documents {
-      study.notes.map(note => note.comment)
-        == documents[1..].flat_map(document => commentary.parse(document.text, names_of(documents)))
+      study.notes.map(note => note.comment) == documents[1..].flat_map(
+        document => comments_of(commentary.parse(document.text, names_of(documents)))
+      )
     }
   }
 

@@ -1,7 +1,7 @@
 // A base text and its commentaries, with each comment located.
 part rule_of_placing
 
-import ./commentary { Comment }
+import ./commentary { Comment, Part, comments_of }
 import ./naming { FileName }
 import ./narrowing { Basis, Narrowed, Search }
 import ./numbers { VerseNumber }
@@ -62,8 +62,9 @@ pub fn Study.new(documents: [Document], sandhi: Bool) -> Study {
 
   // The first document is the base text, and every comment of the others is there once.
   claim result.base == documents[0].text and result.sandhi == sandhi
-  claim result.notes.map(note => note.comment)
-    == documents[1..].flat_map(document => commentary.parse(document.text, names_of(documents)))
+  claim result.notes.map(note => note.comment) == documents[1..].flat_map(
+    document => comments_of(commentary.parse(document.text, names_of(documents)))
+  )
 
   // The works are the documents, in order, so the index that a name has is that of its work.
   claim result.works.map(work => work.name) == documents.map(document => document.name.short[..])
@@ -88,16 +89,28 @@ fn Study.of_base(name: Str, base: Str, sandhi: Bool) -> Study {
 }
 
 // Locates a commentary's comments in the files that have been added so far.
-fn Study.add_commentary(edit self, name: Str, take comments: List<Comment>) {
-  from name, comments
+fn Study.add_commentary(edit self, name: Str, take parts: List<Part>) {
+  from name, parts
 
   claim @base == old @base and @sandhi == old @sandhi
 
   // The earlier notes are kept, and each of the file's comments is added once.
-  claim @notes.map(note => note.comment) == (old @notes).map(note => note.comment) + old comments
+  claim @notes.map(note => note.comment)
+    == (old @notes).map(note => note.comment) + comments_of(old parts)
 
-  notes = @locate_parts(comments)
-  reaches = notes.chunks_by(note => note.comment.part).flat_map(part => @reaches(part))
+  // Each part is located by itself, so that none affects another.
+  var notes = List<Note>(), reaches = List<Reach>()
+  for done, part in take parts {
+    invariant notes.map(note => note.comment) == comments_of((old parts)[..done])
+    invariant every note in notes {
+      note.work == @works.size and is_faithful(@works, @sandhi, note.comment, note.outcome)
+    }
+
+    located = @locate(part)
+    reaches.append(@reaches(located))
+    notes.append(located)
+  }
+
   units = notes.map(note => Unit {
     text: note.comment.explanation,
     line: note.comment.explanation_line(),
@@ -108,51 +121,32 @@ fn Study.add_commentary(edit self, name: Str, take comments: List<Comment>) {
   @notes.append(notes)
 }
 
-// Each part is located by itself, so that none affects another.
-fn Study.locate_parts(self, take comments: List<Comment>) -> List<Note> {
-  from comments
-
-  claim result.map(note => note.comment) == comments
-  claim every note in result { note.work == @works.size }
-  claim every note in result { is_faithful(@works, @sandhi, note.comment, note.outcome) }
-
-  var notes = List<Note>()
-  parts = comments.chunks_by(comment => comment.part)
-  for done, part in parts {
-    invariant notes.map(note => note.comment) == parts[..done].flat_map(each => each)
-
-    notes.append(@locate(copy part))
-  }
-
-  notes
-}
-
 // Locates the comments of one part.
-fn Study.locate(self, take comments: List<Comment>) -> List<Note> {
+fn Study.locate(self, take comments: Part) -> List<Note> {
   from comments
 
   // Every comment gets one note.
-  claim result.size == comments.size
-    and every index in 0..comments.size { result[index].comment == comments[index] }
+  claim result.size == (old comments).size
+    and every index in 0..(old comments).size { result[index].comment == (old comments)[index] }
   claim every note in result { note.work == @works.size }
   claim every note in result { is_faithful(@works, @sandhi, note.comment, note.outcome) }
 
   // A comment is attached or tied whenever the search finds it, and only where it was found.
   claim every note in result {
     if note.comment.opening is :quoted(quotation) {
-      reflects(note.outcome, @search(quotation, @concordances(comments)))
+      reflects(note.outcome, @search(quotation, @concordances(old comments)))
     }
   }
 
   // Its note has all the passages that the order leaves it, so it's attached only if that's one.
-  claim every index, best in @best_of(@search_all(comments, @concordances(comments))).best {
+  claim every index, best in @best_of(@search_all(old comments, @concordances(old comments))).best {
     locations(result[index].outcome) == best
   }
 
   searches = @search_all(comments, @concordances(comments))
   Narrowed { best, basis } = @best_of(searches)
   var notes = List<Note>()
-  for index, comment in comments {
+  for index, comment in take comments {
     invariant notes.size == index
       and every done in 0..index { locations(notes[done].outcome) == best[done] }
 

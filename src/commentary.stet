@@ -10,7 +10,7 @@ import ./words
 pub data Comment {
   line: Int,
   typed: Str,  // All of the comment, as it was typed.
-  opening: Opening,
+  reference: Reference,
   explanation: Str,  // The end of `typed`, after the quotation.
 }
 
@@ -24,10 +24,11 @@ pub fn Comment.typed_quotation(self) -> Text {
   unicode.words(marked).join(" ")
 }
 
-pub type Opening = quoted(Quotation) | unreadable(Defect)
+// What a comment starts with, to say which passage it explains.
+pub type Reference = quoted(Quotation) | unreadable(Defect)
 
 pub fn Comment.quotation(self) -> Quotation? {
-  if @opening is :quoted(quotation) { quotation } else { none }
+  if @reference is :quoted(quotation) { quotation } else { none }
 }
 
 // A run of comments that is ordered by itself. The first "on:" line for each file starts one, so it
@@ -122,7 +123,7 @@ fn parse_comment(text: Str, context: Context, files: [FileName]) -> Comment? {
   claim (result is none) == unicode.trim(words.after_blanks(text)).is_empty()
   claim if result is some(comment) {
     comment.typed == unicode.trim(words.after_blanks(text))
-      and if comment.opening is :quoted(_) {
+      and if comment.reference is :quoted(_) {
         comment.typed.strip_prefix("[[") is some(marked)
           and marked.cut_text("]]").1 is some(rest)
           and comment.explanation == unicode.trim(rest)
@@ -142,13 +143,13 @@ fn parse_comment(text: Str, context: Context, files: [FileName]) -> Comment? {
   (inside, some(rest)) = marked.cut_text("]]") else return unreadable(typed, line, :unclosed)
   explanation = unicode.trim(rest)
   var quotation = quotations.parse(inside, files) catch defect {
-    return Comment { line, typed, opening: :unreadable(defect), explanation }
+    return Comment { line, typed, reference: :unreadable(defect), explanation }
   }
 
   quotation.usual_work = context.subject
-  Comment { line, typed, opening: :quoted(quotation), explanation }
+  Comment { line, typed, reference: :quoted(quotation), explanation }
 }
 
 fn unreadable(typed: Str, line: Int, defect: Defect) -> Comment {
-  Comment { line, typed, opening: :unreadable(defect), explanation: typed }
+  Comment { line, typed, reference: :unreadable(defect), explanation: typed }
 }

@@ -9,18 +9,18 @@ test "a comment runs until the next line that begins with a quotation" {
   comments = comments_in("\u{feff}[[a]] One [[b]]\n\n  two.\n\n  [[c …\nd]]\r\nThree.\r\n")
   expect comments.map(comment => comment.line) == [1, 5]
   expect comments.map(comment => comment.explanation) == ["One [[b]]\n\n  two.", "Three."]
-  expect comments[1].opening == :quoted(quotations.parse_alone("c … d"))
+  expect comments[1].reference == :quoted(quotations.parse_alone("c … d"))
 }
 
 test "text that has no readable quotation is kept" {
   comments = comments_in("\nHomage.\n[[a] One.\n[[]] Two.")
   expect comments.map(comment => comment.line) == [2, 3, 4]
   expect comments.map(comment => comment.typed) == ["Homage.", "[[a] One.", "[[]] Two."]
-  expect comments.map(comment => comment.opening)
+  expect comments.map(comment => comment.reference)
     == [:unreadable(:unmarked), :unreadable(:unclosed), :unreadable(:no_words)]
 }
 
-test "the opening line may name the file that is quoted, and a comment may name another" {
+test "the first line may name the file that is quoted, and a comment may name another" {
   comments = comments_in("\nOn: bhashya\r\nHomage.\n[[a]]\non: x\n[[b @ sutra 1]]")
   expect comments.map(comment => comment.line) == [3, 4, 6]
   expect comments.map(comment => comment.quotation()?.work_name()?.typed else "-")
@@ -76,7 +76,7 @@ fn counts(lines: [Line], at: Int) -> Bool {
 }
 
 // The file that a comment starting on this line quotes, or else why it's unplaced.
-fn model_opening(lines: [Line], at: Int) -> Text {
+fn model_reference(lines: [Line], at: Int) -> Text {
   if lines[at] == :limited { return "sutra" }
   if lines[at] == :unclosed { return "The quotation has no closing ]]." }
   if lines[at] == :quoted {
@@ -101,17 +101,17 @@ test "a comment is on the file last named, and only an on: line that counts is l
     } else if is_open and not line.is_quotation() {
       expected[expected.size - 1].2.add("\n{line.text}")
     } else if line != :blank {
-      expected.push((at + 1, model_opening(lines, at), copy line.text))
+      expected.push((at + 1, model_reference(lines, at), copy line.text))
       is_open = true
     }
   }
 
   comments = comments_in(lines.map(line => line.text).join("\n"))
   expect comments.size == expected.size
-  for index, (line, opening, typed) in expected {
+  for index, (line, reference, typed) in expected {
     comment = comments[index]
     expect comment.line == line and comment.typed == typed.trim()
-    expect opening == match comment.opening {
+    expect reference == match comment.reference {
       :quoted(quotation) => quotation.work_name()?.typed else "the base text"
       :unreadable(defect) => defect.message
     }

@@ -102,7 +102,7 @@ spec fn follows_its_verse(study: Study, index: Int, offset: Int) -> Bool {
   note = study.notes.get(index) else return false
   at = verse_above(study, index) else return offset == study.base.size
   verse = study.verses.get(at) else return false
-  :quoted(quotation) = note.comment.opening else return false
+  :quoted(quotation) = note.comment.reference else return false
   offset == verse.line_end and (quotation.verse is none or quotation.verse == verse.number)
 }
 

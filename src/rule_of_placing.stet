@@ -8,7 +8,7 @@ part of study
 // file that it names. With `sandhi`, a passage that is marked as found by sound has their sounds
 // instead. If the comment gives a verse number, the passage is in that verse.
 spec fn is_faithful(works: [Work], sandhi: Bool, comment: Comment, outcome: Outcome) -> Bool {
-  :quoted(quotation) = comment.opening else return outcome is :no_location(:unreadable(_))
+  :quoted(quotation) = comment.reference else return outcome is :no_location(:unreadable(_))
   match outcome {
     :attached(work, passage) => is_allowed(works, sandhi, work, passage, quotation)
     :tied(work, choices) => every choice in choices {
@@ -83,7 +83,7 @@ pub spec fn may_be_under(works: [Work], note: Note, number: VerseNumber?) -> Boo
     :attached(work, passage) => is_under(works, work, passage, number)
     :tied(work, choices) => number is none
       or every choice in choices { is_under(works, work, choice.passage, number) }
-    :no_location(_) => if note.comment.opening is :quoted(quotation) {
+    :no_location(_) => if note.comment.reference is :quoted(quotation) {
       number == quotation.verse
     } else {
       number is none

@@ -133,7 +133,7 @@ fn Study.locate(self, take comments: Part) -> List<Note> {
 
   // A comment is attached or tied whenever the search finds it, and only where it was found.
   claim every note in result {
-    if note.comment.opening is :quoted(quotation) {
+    if note.comment.reference is :quoted(quotation) {
       reflects(note.outcome, @search(quotation, @concordances(old comments)))
     }
   }
@@ -195,7 +195,7 @@ fn Study.concordances(self, comments: [Comment]) -> List<Concordance> {
 fn Study.search_all(self, comments: [Comment], known: [Concordance]) -> List<Frozen<Search>> {
   proved require bear_out(@works, known)
   claim result.size == comments.size and every index in 0..comments.size {
-    if comments[index].opening is :quoted(quotation) {
+    if comments[index].reference is :quoted(quotation) {
       is_limited(@works, @sandhi, result[index], quotation)
         and result[index] == @search(quotation, known)
     } else {
@@ -209,7 +209,7 @@ fn Study.search_all(self, comments: [Comment], known: [Concordance]) -> List<Fro
       is_limited(@works, @sandhi, search, quotation) and search == @search(quotation, known)
     }
 
-    searches.push(match comment.opening {
+    searches.push(match comment.reference {
       :quoted(quotation) =>
         done.get_or_insert_by(quotation, () => Frozen.of(@search(quotation, known)))
       :unreadable(_) => Frozen.of(Search {})
@@ -246,10 +246,10 @@ fn Study.search(self, quotation: Quotation, known: [Concordance]) -> Search {
 }
 
 fn Study.outcome(self, comment: Comment, search: Search, best: [Passage]) -> Outcome {
-  claim comment.opening is :quoted(_) or result is :no_location(:unreadable(_))
+  claim comment.reference is :quoted(_) or result is :no_location(:unreadable(_))
 
   // Nothing is picked from several best locations, and none of them goes unreported.
-  claim if comment.opening is :quoted(_) {
+  claim if comment.reference is :quoted(_) {
     match result {
       :attached(work, passage) => work == search.work and best == [passage]
       :tied(work, choices) =>
@@ -258,7 +258,7 @@ fn Study.outcome(self, comment: Comment, search: Search, best: [Passage]) -> Out
     }
   }
 
-  quotation = match comment.opening {
+  quotation = match comment.reference {
     :quoted(readable) => readable
     :unreadable(defect) => return :no_location(:unreadable(defect))
   }

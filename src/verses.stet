@@ -13,32 +13,32 @@ pub data Verse {
 }
 
 // The verse that is being read.
-type Opening { start: Int, line: Int, number: VerseNumber? = none, unread: List<Int> = [] }
+type Unfinished { start: Int, line: Int, number: VerseNumber? = none, unread: List<Int> = [] }
 
 // A verse starts at an opening mark, and ends at any other mark or a blank line.
 pub fn split(base: Str) -> List<Verse> {
-  var verses = List<Verse>(), open: Opening? = none, line_end = 0
+  var verses = List<Verse>(), unfinished: Unfinished? = none, line_end = 0
   for index, line in base.split_inclusive('\n') {
     line_start = line_end
     line_end += line.size
     found = marks.in_line(line)
     if found.first()?.kind == :opening or is_blank(line) {
-      if open.take() is some(verse) { verses.push(verse.until(base, line_start, line_start)) }
+      if unfinished.take() is some(verse) { verses.push(verse.until(base, line_start, line_start)) }
     }
 
     var at = line_start
     for mark in found {
       unread: List<Int> = if mark.number is none { [index + 1] } else { [] }
       if mark.kind == :opening {
-        open = Opening {
+        unfinished = Unfinished {
           start: line_start + mark.end,
           line: index + 1,
           number: mark.number,
           unread,
         }
       } else {
-        verse = open.take() else Opening { start: at, line: index + 1 }
-        numbered = Opening {
+        verse = unfinished.take() else Unfinished { start: at, line: index + 1 }
+        numbered = Unfinished {
           ..verse,
           number: number_of(verse.number, mark),
           unread: verse.unread + unread,
@@ -51,12 +51,12 @@ pub fn split(base: Str) -> List<Verse> {
       at = max(at, line_start + mark.end)
     }
 
-    if open is none and not is_blank(base[at..line_end]) {
-      open = Opening { start: at, line: index + 1 }
+    if unfinished is none and not is_blank(base[at..line_end]) {
+      unfinished = Unfinished { start: at, line: index + 1 }
     }
   }
 
-  if open is some(verse) { verses.push(verse.until(base, base.size, base.size)) }
+  if unfinished is some(verse) { verses.push(verse.until(base, base.size, base.size)) }
   verses
 }
 
@@ -65,7 +65,7 @@ fn number_of(opening: VerseNumber?, last: Mark) -> VerseNumber? {
   if last.kind == :ending { opening else last.number } else { last.number else opening }
 }
 
-fn Opening.until(self, base: Str, end: Int, line_end: Int) -> Verse {
+fn Unfinished.until(self, base: Str, end: Int, line_end: Int) -> Verse {
   from base
 
   Verse { number: @number, text: base[@start..end], line: @line, line_end, unread: @unread }

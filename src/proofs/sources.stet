@@ -6,8 +6,8 @@ spec fn is_in_order(chain: [Link]) -> Bool {
 }
 
 spec fn Source.is_stretch(self, passage: Passage, chain: [Link]) -> Bool {
-  opening = chain.first() else return false
-  any first in opening.places {
+  link = chain.first() else return false
+  any first in link.places {
     start_alike(first, passage) and @leads_through(chain, first, passage.end)
   }
 }

@@ -60,9 +60,13 @@ pub fn split(base: Str) -> List<Verse> {
   verses
 }
 
-// A number at the end of a line could be a footnote's, so it gives way to an opening one.
-fn number_of(opening: VerseNumber?, last: Mark) -> VerseNumber? {
-  if last.kind == :ending { opening else last.number } else { last.number else opening }
+// A verse that has both an opening and a closing number gets only one of them.
+fn number_of(opening: VerseNumber?, closing: Mark) -> VerseNumber? {
+  if closing.kind == :weak_closing {
+    opening else closing.number
+  } else {
+    closing.number else opening
+  }
 }
 
 fn Unfinished.until(self, base: Str, end: Int, line_end: Int) -> Verse {

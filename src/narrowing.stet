@@ -1,7 +1,7 @@
 // Narrows down where the comments of a file, or of one part of it, belong: first by the order of
 // the verses, and then by the order of the words. The verses come first because a commentator often
 // takes the words of one verse in another order.
-import ./order { Reach, Spot, Verdict }
+import ./order { Reach, Verdict }
 import ./quotations { Occurrence }
 import ./readings { Candidates }
 import ./sources { Passage }
@@ -11,7 +11,7 @@ pub data Search {
   work: Size = 0,  // The file that was searched.
   passages: List<Passage> = [],
   occurrences: List<Occurrence?> = [],  // One for each passage, as `Source.occurrences` gives.
-  verses: List<Spot> = [],              // The verses that it could be about, from `verse_spots`.
+  verses: List<Size> = [],              // The indexes of the verses that it could be about.
 }
 
 // The best of each comment's passages, and the orders by which they're the best.
@@ -94,7 +94,7 @@ spec fn were_found(best: [List<Passage>], searches: [Frozen<Search>]) -> Bool {
 }
 
 fn fits(verdict: Verdict, reach: Reach) -> Bool {
-  if reach.first == reach.last { return verdict.allows(order.verse_spot(reach.first)) }
-  :among(spots) = verdict else return true
-  spots.any(spot => reach.first <= spot.start <= reach.last)
+  if reach.first == reach.last { return verdict.allows(reach.first) }
+  :among(verses) = verdict else return true
+  verses.any(verse => reach.first <= verse <= reach.last)
 }

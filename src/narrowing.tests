@@ -13,7 +13,7 @@ fn picks_for(search: Search, reaches: [[Reach]]) -> List<Pick> {
   }
 
   if picks.is_empty() {
-    picks = search.verses.map(spot => Pick { work: search.work, verse: spot.start, passage: none })
+    picks = search.verses.map(verse => Pick { work: search.work, verse, passage: none })
   }
 
   if picks.is_empty() { [Pick { work: search.work, verse: none, passage: none }] } else { picks }
@@ -62,7 +62,7 @@ fn model(searches: [Frozen<Search>], reaches: [[Reach]], use_words: Bool) -> Lis
 }
 
 fn search_of(work: Size, passages: List<Passage>, reaches: [[Reach]]) -> Frozen<Search> {
-  verses = order.verse_spots(passages.map(passage => reaches[work][passage.unit]))
+  verses = order.verses_in(passages.map(passage => reaches[work][passage.unit]))
   Frozen.of(Search { work, passages, verses })
 }
 
@@ -104,7 +104,7 @@ fn some_search(edit rng: random.Rng, reaches: [[Reach]]) -> Frozen<Search> {
   work = rng.below(reaches.size)
   units = reaches[work].size
   if rng.below(10) == 0 {
-    verses = order.verse_spots(List.filled_by(rng.below(3), _ => Reach.of(rng.below(units))))
+    verses = order.verses_in(List.filled_by(rng.below(3), _ => Reach.of(rng.below(units))))
     return Frozen.of(Search { work, verses })
   }
 

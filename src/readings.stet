@@ -5,8 +5,8 @@
 // time, and keeps only the drafts that could still turn out best.
 part rule_of_order, proofs/readings
 
-import ./order { Reach, Spot }
-import ./outlook { Outlook }
+import ./order { Reach }
+import ./outlook { Outlook, Position, Spot, at_words }
 import ./sources { Passage }
 
 // What one comment could mean.
@@ -14,7 +14,7 @@ pub data Candidates {
   work: Size,
   passages: [Passage],
   reaches: [Reach],  // One for each unit of the work.
-  verses: [Spot],    // The verses that it's about, if it has no passages.
+  verses: [Size],    // The indexes of the verses that it's about, if it has no passages.
 }
 
 // Where a comment could be. It has no spot if only its verse is known.
@@ -29,7 +29,7 @@ fn Candidates.places(self) -> List<Place> {
   claim result == @possible_places()
 
   if @passages.is_empty() {
-    @verses.map(verse => Place { reach: Reach.of(verse.start), spot: none })
+    @verses.map(verse => Place { reach: Reach.of(verse), spot: none })
   } else {
     @passages.map(passage => @place_of(passage))
   }
@@ -96,24 +96,30 @@ type Prospects { verses: Outlook, words: List<Outlook> }
 fn Prospects.new(comments: [Candidates], works: Size) -> Prospects {
   claim result.words.size == works and result.are_for(comments, 0)
 
-  var verses = Outlook(:allowed), words = List.filled(works, Outlook(:refused))
+  var verses = Outlook(), words = List.filled(works, Outlook())
   for index, comment in reverse comments {
     invariant words.size == works and foresees_verses(verses, comments, index)
     invariant every work in 0..works { foresees_words(words[work], work, comments, index) }
 
     places = comment.places()
-    verses.add_first(order.verse_spots(places.map(place => place.reach)))
-    spots = places.filter_map(place => place.spot)
+    verses.add_first(verse_positions(places))
+    positions = places.filter_map(place => at_words(place.spot))
     for work in 0..works {
       invariant every each in 0..works {
         foresees_words(words[each], each, comments, if each < work { index } else { index + 1 })
       }
 
-      words[work].add_first(if work == comment.work { spots } else { [] })
+      words[work].add_first(if work == comment.work { positions } else { [] })
     }
   }
 
   Prospects { verses, words }
+}
+
+fn verse_positions(places: [Place]) -> List<Position> {
+  claim has_verses(result, places)
+
+  order.verses_in(places.map(place => place.reach)).map(verse => Position.verse(verse))
 }
 
 fn Prospects.remove_first(edit self) {
@@ -128,14 +134,13 @@ fn Prospects.remove_first(edit self) {
 // No reading that starts with this draft scores more, on either count.
 fn Prospects.most_after(self, draft: Draft) -> Score {
   claim result.by_verse
-    == draft.score.by_verse
-      + @verses.bound(@verses.choices.size, Spot { start: draft.verse, end: draft.verse })
+    == draft.score.by_verse + @verses.bound(@verses.choices.size, Position.verse(draft.verse))
   claim result.by_word == draft.score.by_word + words_bound(@words, draft.spots, @words.size, 0)
 
   var by_word = draft.score.by_word
-  for work, each in @words { by_word += each.longest_after(draft.spots[work]) }
+  for work, each in @words { by_word += each.longest_after(at_words(draft.spots[work])) }
 
-  by_verse = draft.score.by_verse + @verses.longest_after(order.verse_spot(draft.verse))
+  by_verse = draft.score.by_verse + @verses.longest_after(Position.verse(draft.verse))
   Score { by_verse, by_word }
 }
 
@@ -458,7 +463,11 @@ fn Gap.takes(self, place: Place) -> Bool {
   are_in_order(earlier, place.spot) and are_in_order(place.spot, later)
 }
 
-fn mirrored(offset: Size) -> Size { (1 << 56) - offset }
+// No verse or offset lies beyond this. Counting back from it reverses any file's order, so the code
+// that extends a draft can extend an ending too.
+const far_end = Size.largest()
+
+fn mirrored(offset: Size) -> Size { far_end - offset }
 
 fn mirrored_spot(spot: Spot?) -> Spot? {
   spot.map(each => Spot { start: mirrored(each.start), end: each.end })

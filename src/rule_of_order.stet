@@ -56,10 +56,7 @@ pub spec fn are_among(used: [List<Passage>], comments: [Candidates]) -> Bool {
 
 spec fn Candidates.possible_places(self) -> [Place] {
   if @passages.is_empty() {
-    @verses.map(verse => Place {
-      reach: Reach { first: verse.start, last: verse.start },
-      spot: none,
-    })
+    @verses.map(verse => Place { reach: Reach { first: verse, last: verse }, spot: none })
   } else {
     @passages.map(passage => @possible_place(passage))
   }
@@ -81,7 +78,9 @@ spec fn Place.offers(self, move: Move) -> Bool {
 
 spec fn can_come_after(move: Move, verse: Size, spot: Spot?) -> Bool {
   (if move.verse is some(next) { verse <= next })
-    and if move.spot is some(next) { outlook.may_follow(spot, next, :refused) }
+    and if move.spot is some(next) {
+      if spot is some(last) { last.start <= next.start and last != next }
+    }
 }
 
 spec fn last_verse(moves: [Move]) -> Size {

@@ -242,7 +242,7 @@ fn Study.search(self, quotation: Quotation, known: [Concordance]) -> Search {
   }
 
   occurrences = @works[work].source.occurrences(passages)
-  Search { work, passages, occurrences, verses: order.verse_spots(reaches) }
+  Search { work, passages, occurrences, verses: order.verses_in(reaches) }
 }
 
 fn Study.outcome(self, comment: Comment, search: Search, best: [Passage]) -> Outcome {

@@ -2,49 +2,49 @@
 part of outlook
 
 // What `longest_after` gave when only the first `count` comments had been added.
-pub spec fn Outlook.bound(self, count: Int, last: Spot?) -> Int {
+pub spec fn Outlook.bound(self, count: Int, last: Position?) -> Int {
   opaque
 
   claim result >= 0
 
-  if 0 <= count < @history.size { room(@history[count], last, @repeats) } else { 0 }
+  if 0 <= count < @history.size { room(@history[count], last) } else { 0 }
 }
 
 pub spec fn Outlook.is_rest_of(self, whole: Outlook) -> Bool {
-  @repeats == whole.repeats
-    and @choices.size == whole.choices.size - 1
-    and @choices.is_prefix_of(whole.choices)
+  @choices.size == whole.choices.size - 1 and @choices.is_prefix_of(whole.choices)
 }
 
 // With no comments, there's no chain.
-pub proof fn bound_starts_at_zero(outlook: Outlook, last: Spot?) {
+pub proof fn bound_starts_at_zero(outlook: Outlook, last: Position?) {
   claim outlook.bound(0, last) == 0
 }
 
-// A comment never lowers the bound, and raises it by one if it has a spot that can come next.
-pub proof fn bound_rises(outlook: Outlook, count: Int, last: Spot?, next: Spot?) {
+// A comment never lowers the bound, and raises it by one if it has a position that can come next.
+pub proof fn bound_rises(outlook: Outlook, count: Int, last: Position?, next: Position?) {
   require 0 <= count < outlook.choices.size
   claim outlook.bound(count + 1, last) >= outlook.bound(count, last)
-  claim if next is some(spot)
-      and outlook.choices[count].has(spot)
-      and may_follow(last, spot, outlook.repeats) {
-    outlook.bound(count + 1, last) > outlook.bound(count, spot)
+  claim if next is some(position)
+      and outlook.choices[count].has(position)
+      and may_follow(last, position) {
+    outlook.bound(count + 1, last) > outlook.bound(count, position)
   }
 }
 
-pub spec fn may_follow(last: Spot?, spot: Spot, repeats: Repeats) -> Bool {
+pub spec fn may_follow(last: Position?, next: Position) -> Bool {
   before = last else return true
-  before.start <= spot.start and (repeats is :allowed or before != spot)
+  before.start() <= next.start() and (next is :verse(_) or before != next)
 }
 
-spec fn room(heads: [Head], last: Spot?, repeats: Repeats) -> Int {
+spec fn room(heads: [Head], last: Position?) -> Int {
   claim 0 <= result <= heads.size
 
-  spot = last else return heads.size
-  length = heads.find_where(head => head.start < spot.start) else heads.size
-  is_repeat =
-    length > 0 and heads[length - 1].start == spot.start and heads[length - 1].end == spot.end
-  if is_repeat and repeats is :refused { length - 1 } else { length }
+  position = last else return heads.size
+  length = heads.find_where(head => head.start < position.start()) else heads.size
+  is_repeat = position is :words(spot)
+    and length > 0
+    and heads[length - 1].start == spot.start
+    and heads[length - 1].end == spot.end
+  if is_repeat { length - 1 } else { length }
 }
 
 spec fn are_sorted(heads: [Head]) -> Bool {
@@ -61,16 +61,17 @@ spec fn are_no_earlier(heads: [Head], before: [Head]) -> Bool {
   }
 }
 
-// Whether the head at this index starts at the spot, or later.
-spec fn admits(heads: [Head], index: Int, spot: Spot) -> Bool {
+// Whether the head at this index starts at the position, or later.
+spec fn admits(heads: [Head], index: Int, position: Position) -> Bool {
   head = heads.get(index) else return false
-  head.start > spot.start
-    or (head.start == spot.start and (head.end is none or head.end == spot.end))
+  head.start > position.start()
+    or (head.start == position.start()
+      and (head.end is none or (position is :words(spot) and head.end == spot.end)))
 }
 
-spec fn has_grown(before: [Head], after: [Head], spots: [Spot], repeats: Repeats) -> Bool {
+spec fn has_grown(before: [Head], after: [Head], positions: [Position]) -> Bool {
   are_no_earlier(after, before)
-    and every spot in spots { admits(after, room(before, spot, repeats), spot) }
+    and every position in positions { admits(after, room(before, position), position) }
 }
 
 spec fn undone(heads: [Head], replaced: [(Size, Head)], size: Size) -> [Head] {

@@ -8,25 +8,27 @@ part of readings
 
 // The outlook has the comments from `first` on.
 spec fn foresees_verses(verses: Outlook, comments: [Candidates], first: Int) -> Bool {
-  verses.repeats is :allowed
-    and 0 <= first
+  0 <= first
     and verses.choices.size == comments.size - first
     and every index in first..comments.size {
       has_verses(verses.choices[comments.size - 1 - index], comments[index].possible_places())
     }
 }
 
-spec fn has_verses(spots: [Spot], places: [Place]) -> Bool {
+spec fn has_verses(positions: [Position], places: [Place]) -> Bool {
   every place in places {
-    every verse in place.reach.first..=place.reach.last {
-      spots.has(Spot { start: verse, end: verse })
+    every verse: Size {
+      if place.reach.first <= verse <= place.reach.last { has_verse(positions, verse) }
     }
   }
 }
 
+spec fn has_verse(positions: [Position], verse: Size) -> Bool {
+  positions.has(Position.verse(verse))
+}
+
 spec fn foresees_words(words: Outlook, work: Int, comments: [Candidates], first: Int) -> Bool {
-  words.repeats is :refused
-    and 0 <= first
+  0 <= first
     and words.choices.size == comments.size - first
     and every index in first..comments.size {
       comments[index].work != work
@@ -34,9 +36,9 @@ spec fn foresees_words(words: Outlook, work: Int, comments: [Candidates], first:
     }
 }
 
-spec fn has_spots(spots: [Spot], places: [Place]) -> Bool {
+spec fn has_spots(positions: [Position], places: [Place]) -> Bool {
   every place in places {
-    if place.spot is some(spot) { spots.has(spot) }
+    if place.spot is some(spot) { positions.has(Position.words(spot)) }
   }
 }
 
@@ -50,13 +52,13 @@ spec fn words_bound(words: [Outlook], spots: [Spot?], works: Int, skipped: Int) 
   if works <= 0 { return 0 }
   last = words.get(works - 1) else return 0
   spot: Spot? = if works <= spots.size { spots[works - 1] } else { none }
-  words_bound(words, spots, works - 1, skipped) + last.bound(last.choices.size - skipped, spot)
+  words_bound(words, spots, works - 1, skipped)
+    + last.bound(last.choices.size - skipped, at_words(spot))
 }
 
 spec fn could_meet(draft: Draft, prospects: Prospects, goal: Score) -> Bool {
   verses = prospects.verses
-  draft.score.by_verse
-        + verses.bound(verses.choices.size, Spot { start: draft.verse, end: draft.verse })
+  draft.score.by_verse + verses.bound(verses.choices.size, Position.verse(draft.verse))
       >= goal.by_verse
     and draft.score.by_word + words_bound(prospects.words, draft.spots, prospects.words.size, 0)
       >= goal.by_word
@@ -252,20 +254,15 @@ proof fn verses_are_bounded(
     moves.size == comments.size,
     is_reading(comments, moves)
   require first <= index <= moves.size, verse <= last_verse(moves[..index])
-  claim verse_count(moves[index..])
-    <= verses.bound(moves.size - index, Spot { start: verse, end: verse })
+  claim verse_count(moves[index..]) <= verses.bound(moves.size - index, Position.verse(verse))
   decreases moves.size - index
 
   if index < moves.size {
     move_is_valid(comments, moves, index)
     spec next = moves[index].verse else verse
+    prove moves[index].verse is none or has_verse(verses.choices[moves.size - index - 1], next)
     verses_are_bounded(verses, comments, first, moves, index + 1, next)
-    outlook.bound_rises(
-      verses,
-      moves.size - index - 1,
-      Spot { start: verse, end: verse },
-      Spot { start: next, end: next },
-    )
+    outlook.bound_rises(verses, moves.size - index - 1, Position.verse(verse), Position.verse(next))
   }
 }
 
@@ -290,7 +287,7 @@ proof fn one_work_is_bounded(
     moves.size == comments.size,
     is_reading(comments, moves)
   require first <= index <= moves.size, leaves_as_much_room(spot, last_spot(moves[..index], work))
-  claim words_in(moves[index..], work) <= words.bound(moves.size - index, spot)
+  claim words_in(moves[index..], work) <= words.bound(moves.size - index, at_words(spot))
   decreases moves.size - index
 
   if index < moves.size {
@@ -298,7 +295,7 @@ proof fn one_work_is_bounded(
     spec counts = moves[index].work == work and moves[index].spot is not none
     spec next = if counts { moves[index].spot } else { spot }
     one_work_is_bounded(words, work, comments, first, moves, index + 1, next)
-    outlook.bound_rises(words, moves.size - index - 1, spot, next)
+    outlook.bound_rises(words, moves.size - index - 1, at_words(spot), at_words(next))
   }
 }
 
@@ -347,10 +344,8 @@ proof fn reading_is_bounded(
   require 0 <= index <= moves.size, draft.matches(moves[..index], prospects.words.size)
   require every comment in comments { comment.work < prospects.words.size }
   claim verse_count(moves)
-    <= draft.score.by_verse + prospects.verses.bound(prospects.verses.choices.size, Spot {
-      start: draft.verse,
-      end: draft.verse,
-    })
+    <= draft.score.by_verse
+      + prospects.verses.bound(prospects.verses.choices.size, Position.verse(draft.verse))
 
   claim word_count(moves)
     <= draft.score.by_word + words_bound(prospects.words, draft.spots, prospects.words.size, 0)
@@ -412,7 +407,7 @@ proof fn goal_is_traced(
 spec fn first_verse(moves: [Move], from: Int) -> Size {
   decreases max(moves.size - from, 0)
 
-  move = moves.get(from) else return 1 << 56
+  move = moves.get(from) else return far_end
   move.verse else first_verse(moves, from + 1)
 }
 
@@ -655,7 +650,7 @@ proof fn rest_is_traced(
 // After the last comment, a draft can't score any more.
 proof fn nothing_is_left(prospects: Prospects, comments: [Candidates], draft: Draft, works: Int) {
   require prospects.are_for(comments, comments.size), 0 <= works <= prospects.words.size
-  claim prospects.verses.bound(0, Spot { start: draft.verse, end: draft.verse }) == 0
+  claim prospects.verses.bound(0, Position.verse(draft.verse)) == 0
   claim words_bound(prospects.words, draft.spots, works, 0) == 0
   decreases works
 

@@ -134,3 +134,9 @@ proof fn leads_through_sounds(
     }
   }
 }
+
+spec fn Source.adjoins_any(self, place: Passage, earlier: [Passage]) -> Bool {
+  any previous in earlier {
+    previous.end <= place.start and not @skips_to(place, previous.end)
+  }
+}

@@ -1,44 +1,6 @@
 // Finds where the sounds of phrases are in a source.
 part of sources
 
-// Whether a passage starts with the first sound and ends with the last, and has the others in order
-// between them. They all have to be in its unit's letters, and words are only skipped at a gap.
-pub spec fn Source.has_sounds(self, passage: Passage, wanted: [Sound]) -> Bool {
-  @sounds_through(wanted, passage.unit, passage.start, passage.end)
-}
-
-spec fn Source.sounds_through(self, wanted: [Sound], unit: Size, start: Int, end: Int) -> Bool {
-  last = wanted.last() else return false
-  if wanted.size == 1 { return @has_sound_at(last, unit, start, end) }
-  any at: Size {
-    @has_sound_at(last, unit, at, end) and any reached in 0..=at {
-      @sounds_through(wanted[..wanted.size - 1], unit, start, reached)
-        and not (last.adjoins and @skips_letters(reached, at))
-    }
-  }
-}
-
-spec fn Source.has_sound_at(self, sound: Sound, unit: Size, start: Int, end: Int) -> Bool {
-  opaque
-  unit < @units.size
-    and @letters_of(unit) returns _
-    and is_sound_at(sound, @letters_of(unit), start, end)
-}
-
-spec fn is_sound_at(sound: Sound, text: [Spelled], start: Int, end: Int) -> Bool {
-  any first in 0..=text.size - sound.letters.size {
-    sound.is_heard_in(text[first..first + sound.letters.size])
-      and text[first].start == start
-      and text[first + sound.letters.size - 1].end == end
-  }
-}
-
-spec fn Source.are_places_by_sound(self, places: [Passage], sound: Sound) -> Bool {
-  are_in_order(places) and every place in places {
-    place.is_by_sound and @has_sound_at(sound, place.unit, place.start, place.end)
-  }
-}
-
 fn Source.key_of(self, word: IndexedWord) -> Str {
   from self
 
@@ -107,16 +69,4 @@ fn place_by_sound(sound: Sound, unit: Size, text: [Spelled], at: Size) -> Passag
   heard = text[at..].first_items(sound.letters.size)
   if not sound.matches(heard) { return none }
   Passage { unit, start: heard[0].start, end: heard[heard.size - 1].end, is_by_sound: true }
-}
-
-fn Concordance.link_by_sound(self, sound: Sound) -> Link {
-  from self
-
-  places = @heard.get(sound) else panic("the concordance has every sound that is looked for")
-  Link { places, adjoins: sound.adjoins }
-}
-
-// Whether there's a whole word between two sounds. One with no letters, such as ऽ, doesn't count.
-fn Source.skips_letters(self, end: Int, start: Int) -> Bool {
-  any index in @word_at(end - 1) + 1..@word_at(start) { letters.has_any(@key_of(@words[index])) }
 }

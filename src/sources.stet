@@ -1,7 +1,7 @@
 // A text that quotations are looked for in. This file indexes its words, and those in sources/
 // search them, count the matches and word the excerpts.
-part sources/concordance, sources/by_sound, sources/finding, sources/counting, sources/excerpts
-part rule_of_matching, proofs/sources
+part sources/concordance, sources/by_sound, sources/batches, sources/finding, sources/counting
+part sources/excerpts, rule_of_matching, proofs/sources
 
 import extra/multi_search
 import ./letters { Spelled }

@@ -140,3 +140,17 @@ spec fn Source.adjoins_any(self, place: Passage, earlier: [Passage]) -> Bool {
     previous.end <= place.start and not @skips_to(place, previous.end)
   }
 }
+
+// Whether the places are in order, and `place_at` gave each of them for one of the texts.
+spec fn are_accepted<T: Exact>(
+  places: [Passage],
+  item: T,
+  texts: Int,
+  place_at: pure fn(T, Size, Size) -> Passage?,
+) -> Bool {
+  are_in_order(places) and every place in places {
+    any text: Size {
+      text < texts and any at: Size { place_at(item, text, at) == place }
+    }
+  }
+}

@@ -20,44 +20,17 @@ fn Source.letters_of(self, unit: Size) -> List<Spelled> {
 fn Source.places_by_sound(self, wanted: [Sound]) -> Map<Sound, List<Passage>> {
   claim every sound, places in result { @are_places_by_sound(places, sound) }
 
-  var places = Map<Sound, List<Passage>>()
-  if wanted.is_empty() { return places }
+  if wanted.is_empty() { return Map() }
 
   texts = List.filled_by(@units.size, unit => @letters_of(unit))
   outlines = texts.map(text => text.map(each => sounds.outline(each.letter)))
-  for batch in Set.of(wanted).keys().chunks(needles_per_pass / sounds.most_outlines) {
-    invariant every sound, each in places { @are_places_by_sound(each, sound) }
-
-    var needles = List<List<u8>>(), owners = List<Size>()
-    for index, sound in batch {
-      needles.append(sound.outlines(needle_size))
-      owners.grow_to(needles.size, index)
-    }
-
-    searcher = multi_search.compile(needles.map(each => each[..]), :overlapping, ignore_case: false)
-      else panic("the needles are few and short, and none is empty")
-
-    var found = List.filled(batch.size, List<Passage>())
-    for unit, text in texts {
-      invariant found.size == batch.size
-        and every each in 0..batch.size { @are_places_by_sound(found[each], batch[each]) }
-
-      searcher.each_end(outlines[unit], (needle_end, needle) => {
-        invariant found.size == batch.size
-          and every each in 0..batch.size { @are_places_by_sound(found[each], batch[each]) }
-
-        index = owners[needle]
-        if place_by_sound(batch[index], unit, text, needle_end - needles[needle].size)
-            is some(place) {
-          push_in_order(edit found[index], place)
-        }
-      })
-    }
-
-    for index, passages in take found { places[batch[index]] = passages }
-  }
-
-  places
+  search_in_batches(
+    outlines.map(each => each[..]),
+    wanted,
+    batch_size: needles_per_pass / sounds.most_outlines,
+    needles_of: sound => sound.outlines(needle_size),
+    place_at: (sound, unit, at) => place_by_sound(sound, unit, texts[unit], at),
+  )
 }
 
 // The place of a sound, if it starts at this index of a unit's letters.

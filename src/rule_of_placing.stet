@@ -61,6 +61,11 @@ spec fn locations(outcome: Outcome) -> [Passage] {
 
 // ── What is searched
 
+pub spec fn are_named_after(works: [Work], documents: [Document]) -> Bool {
+  works.size == documents.size
+    and every index, work in works { work.name == documents[index].name.short }
+}
+
 pub spec fn are_verses(units: [Unit], verses: [Verse]) -> Bool {
   units.size == verses.size and every index, unit in units {
     unit.text == verses[index].text and unit.number == verses[index].number

@@ -67,11 +67,13 @@ pub fn Study.new(documents: [Document], sandhi: Bool) -> Study {
   )
 
   // The works are the documents, in order, so the index that a name has is that of its work.
-  claim result.works.map(work => work.name) == documents.map(document => document.name.short[..])
+  claim are_named_after(result.works, documents)
 
   files = names_of(documents)
   var study = Study.of_base(documents[0].name.short, documents[0].text, sandhi)
-  for document in documents[1..] {
+  for done, document in documents[1..] {
+    invariant are_named_after(study.works, documents[..done + 1])
+
     study.add_commentary(document.name.short, commentary.parse(document.text, files))
   }
 
@@ -80,6 +82,7 @@ pub fn Study.new(documents: [Document], sandhi: Bool) -> Study {
 
 fn Study.of_base(name: Str, base: Str, sandhi: Bool) -> Study {
   claim result.base == base and result.sandhi == sandhi and result.notes.is_empty()
+  claim result.works.size == 1 and result.works[base_work].name == name
 
   found = verses.split(base)
   units = found.map(verse => Unit { text: verse.text, line: verse.line, number: verse.number })
@@ -93,6 +96,9 @@ fn Study.add_commentary(edit self, name: Str, take parts: List<Part>) {
   from name, parts
 
   claim @base == old @base and @sandhi == old @sandhi
+  claim @works.size == (old @works).size + 1 and every index, work in @works {
+    work.name == if index < (old @works).size { (old @works)[index].name } else { name }
+  }
 
   // The earlier notes are kept, and each of the file's comments is added once.
   claim @notes.map(note => note.comment)

@@ -241,6 +241,7 @@ fn used_passages(
   var used = List.filled(comments.size, List<Passage>())
   var endings: List<Draft> = [first_draft(works)]
   for index, comment in reverse comments {
+    // Some ending is as good as the rest of each best reading.
     invariant every moves: List<Move> {
       if scores(comments, moves, best) and are_traced(drafts, moves, works) {
         trace_rest(endings, moves, index, works)

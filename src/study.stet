@@ -72,6 +72,7 @@ pub fn Study.new(documents: [Document], sandhi: Bool) -> Study {
   files = names_of(documents)
   var study = Study.of_base(documents[0].name.short, documents[0].text, sandhi)
   for done, document in documents[1..] {
+    // Each document so far has become one work.
     invariant are_named_after(study.works, documents[..done + 1])
 
     study.add_commentary(document.name.short, commentary.parse(document.text, files))
@@ -107,6 +108,7 @@ fn Study.add_commentary(edit self, name: Str, take parts: List<Part>) {
   // Each part is located by itself, so that none affects another.
   var notes = List<Note>(), reaches = List<Reach>()
   for done, part in take parts {
+    // Each comment of the parts so far has one note.
     invariant notes.map(note => note.comment) == comments_of((old parts)[..done])
     invariant every note in notes {
       note.work == @works.size and is_faithful(@works, @sandhi, note.comment, note.outcome)

@@ -260,7 +260,6 @@ proof fn verses_are_bounded(
   if index < moves.size {
     move_is_valid(comments, moves, index)
     spec next = moves[index].verse else verse
-    prove moves[index].verse is none or has_verse(verses.choices[moves.size - index - 1], next)
     verses_are_bounded(verses, comments, first, moves, index + 1, next)
     outlook.bound_rises(verses, moves.size - index - 1, Position.verse(verse), Position.verse(next))
   }

@@ -112,7 +112,7 @@ pub fn Sound.matches(self, text: [Spelled]) -> Bool {
   true
 }
 
-// README.md's rules for a match, for the claims. The search calls none of this.
+// NOTES.md's rules for a match, for the claims. The search calls none of this.
 pub spec fn Sound.is_heard_in(self, text: [Spelled]) -> Bool {
   text.size == @letters.size and every index in 0..text.size {
     may_stand_for(

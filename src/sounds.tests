@@ -70,7 +70,7 @@ fn is_match(quoted: Str, text: Str) -> Bool {
   Sound { letters: letters.read(quoted).map(each => each.letter) }.matches(letters.read(text))
 }
 
-test "every pair of letters matches just as README.md says, wherever it is" {
+test "every pair of letters matches just as NOTES.md says, wherever it is" {
   alphabet = "a ā i ī u ū ṛ ṝ ḷ e o k g ṅ c j ñ ṭ ḍ ṇ t d n p b m y r l v ś ṣ s h ḥ ṃ r̥ m\u{310}"
   for one in alphabet.words() {
     for other in alphabet.words() {

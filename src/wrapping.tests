@@ -53,7 +53,7 @@ fn first_seen(text: [Char]) -> Char? {
   text.first_where(c => c is not ' ' | '\t' | '\u{a0}' | '\u{200b}'..='\u{200d}')
 }
 
-// README.md's rules for wrapping, by trying every place for each break.
+// NOTES.md's rules for wrapping, by trying every place for each break.
 fn model(line: [Char], room: Int) -> List<List<Char>> {
   var ends = List<Int>()
   for at in 1..=line.size {

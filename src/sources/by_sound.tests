@@ -43,7 +43,7 @@ test "more long sounds than fit in a pass, which all start alike, are each compa
     == [wanted[0], wanted[7], wanted[wanted.size - 1]]
 }
 
-// The rest compares the search by sound with a model of README.md's rules that tries every letter.
+// The rest compares the search by sound with a model of NOTES.md's rules that tries every letter.
 // The model is given each word's letters in IAST, and shares no code with the search.
 table Term | iast: Str  | devanagari: Str {
   a        | "a"        | "अ"
